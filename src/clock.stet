@@ -6,7 +6,9 @@
 const minutes_per_day = 24 * 60
 
 // No recipe takes a year over one step, and the bound keeps sums of these far from overflowing.
-pub type Minutes = Int where 0 <= it <= 365 * minutes_per_day
+pub const max_minutes = 365 * minutes_per_day
+
+pub type Minutes = Int where 0 <= it <= max_minutes
 pub type TimeOfDay = Int where 0 <= it < minutes_per_day
 
 table minutes_in(unit: Str) -> Int? {

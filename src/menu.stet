@@ -1,0 +1,54 @@
+// What the cook wants to make, and the kitchen that it's made in.
+import ./clock { Minutes, TimeOfDay }
+
+pub type Length = Int where 1 <= it <= clock.max_minutes
+pub type Degrees = Int where 1 <= it <= 999
+pub type BowlCount = Int where it >= 1
+
+pub data Step {
+  dish: Size,  // An index into the menu's dishes.
+  title: Text,
+  minutes: Length,
+  // How long the dish may stand after this step, until its next step or dinner. None is no limit.
+  may_wait: Minutes?,
+  hands: Bool = false,
+  bowl: Bool = false,
+  hob: Bool = false,
+  oven: Degrees? = none,
+}
+
+pub data Kitchen {
+  bowls: BowlCount = 1,
+  washing: Length = 5,      // For one bowl.
+  preheating: Length = 15,  // To reach any temperature, from cold or from another one.
+}
+
+pub data Menu {
+  dinner: TimeOfDay,
+  earliest: Int? = none,  // Nothing may begin before this time.
+  kitchen: Kitchen = Kitchen {},
+  dishes: List<Text>,
+  steps: List<Step>,  // Each dish's steps are together, in recipe order.
+} where every i in 1..steps.size { steps[i - 1].dish <= steps[i].dish }
+
+// Returns the step that follows this one in its recipe.
+pub fn Menu.next_step(self, step: Size) -> Size? {
+  if step + 1 < @steps.size and @steps[step + 1].dish == @steps[step].dish {
+    step + 1
+  } else {
+    none
+  }
+}
+
+// A dish stays in one bowl through a run of steps that need one. These say where a run has its
+// ends.
+pub fn Menu.takes_bowl(self, step: Size) -> Bool {
+  is_carried_on = step > 0 and @steps[step - 1].dish == @steps[step].dish and @steps[step - 1].bowl
+  @steps[step].bowl and not is_carried_on
+}
+
+pub fn Menu.empties_bowl(self, step: Size) -> Bool {
+  @steps[step].bowl and not (@next_step(step) is some(next) and @steps[next].bowl)
+}
+
+pub fn Menu.dish_name(self, step: Size) -> Str { @dishes[@steps[step].dish] }

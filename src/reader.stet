@@ -1,0 +1,161 @@
+// Reads a menu from the text that the cook typed. README.md describes the format.
+import unicode
+import ./clock { Minutes, TimeOfDay }
+import ./menu { BowlCount, Degrees, Kitchen, Length, Menu, Step }
+
+// `line` is none if the mistake is in the file as a whole.
+pub data Mistake { line: Int?, message: Text }
+
+// A mistake whose line isn't known yet.
+type Problem { message: Text }
+
+type Setting = dinner | start | bowls | washing | preheating
+
+// What has been read so far.
+type Reader {
+  settings_seen: List<Setting> = [],
+  dinner: TimeOfDay? = none,
+  start: TimeOfDay? = none,
+  kitchen: Kitchen = Kitchen {},
+  dishes: List<Text> = [],
+  steps: List<Step> = [],
+}
+
+pub fn read_menu(text: Str) -> Menu {
+  var reader = Reader {}
+  for index, line in text.trim_prefix("\u{feff}").lines() {
+    reader.add_line(line) catch problem {
+      fail Mistake { line: index + 1, message: problem.message }
+    }
+  }
+
+  reader.finish() catch problem { fail Mistake { line: none, message: problem.message } }
+}
+
+fn problem(message: Str) -> Problem { Problem { message } }
+
+fn Reader.add_line(edit self, typed: Str) {
+  line = unicode.words(typed).join(" ")
+  if line.is_empty() or line.starts_with("#") { return }
+  if line.chars.any(c => c.is_unsafe_to_print()) {
+    fail problem("this line has a hidden control character, so please type it again")
+  }
+
+  (word, rest) = split_word(line)
+  if word == "recipe" { return @add_recipe(rest) }
+
+  // A step's title may begin with a setting's word, as in "Start the dough: 5 min, no wait".
+  if not line.contains(",") and Setting.from_name(word) is some(setting) {
+    return @set(setting, rest.lower_ascii())
+  }
+
+  (title, some(details)) = line.cut_last(':') else fail problem(
+    "expected a setting, a recipe, or a step such as `Knead: 10 min, hands, no wait`"
+  )
+  if @dishes.is_empty() {
+    fail problem("a step needs a line such as `recipe Bread` above it")
+  }
+
+  @steps.push(read_step(@dishes.size - 1, title.trim(), details.lower_ascii()))
+}
+
+// Returns the first word, in lower case and without a colon after it, and the rest of the text.
+fn split_word(text: Str) -> (Text, Str) {
+  (word, rest) = text.cut(' ')
+  (word.trim_suffix(":").lower_ascii(), rest else "")
+}
+
+fn Reader.add_recipe(edit self, name: Str) {
+  if name.is_empty() { fail problem("a recipe needs a name, as in `recipe Bread`") }
+  if @dishes.any(other => unicode.equals_no_case(other, name)) {
+    fail problem("there's already a recipe called {name}")
+  }
+
+  @dishes.push(name)
+}
+
+fn Reader.set(edit self, setting: Setting, value: Str) {
+  if @settings_seen.has(setting) { fail problem("`{setting.name}` is given twice") }
+  @settings_seen.push(setting)
+  match setting {
+    :dinner => @dinner = read_time(value)
+    :start => @start = read_time(value)
+    :washing => @kitchen.washing = read_length(value)
+    :preheating => @kitchen.preheating = read_length(value)
+    :bowls => @kitchen.bowls = read_bowl_count(value)
+  }
+}
+
+fn Reader.finish(self) -> Menu {
+  dinner = @dinner else fail problem("say when dinner is, with a line such as `dinner 18:30`")
+  if @start is some(start) and start >= dinner {
+    fail problem("`start` has to be earlier in the day than `dinner`")
+  }
+
+  if @dishes.is_empty() {
+    fail problem("add a recipe, with a line such as `recipe Bread`")
+  }
+
+  for dish, name in @dishes {
+    if not @steps.any(step => step.dish == dish) { fail problem("{name} has no steps") }
+  }
+
+  Menu { dinner, earliest: @start, kitchen: @kitchen, dishes: @dishes, steps: @steps }
+}
+
+// Reads details such as "35 min, oven 220, wait 2 h". The duration comes first.
+fn read_step(dish: Size, title: Str, details: Str) -> Step {
+  if title.is_empty() { fail problem("a step needs a title before its colon") }
+  parts = details.split(',').map(part => part.trim())
+  var step = Step { dish, title, minutes: read_length(parts[0]), may_wait: none }
+  var seen = List<Text>()
+  for part in parts[1..] {
+    (word, value) = split_word(if part == "no wait" { "wait 0 min" } else { part })
+    if seen.has(word) { fail problem("`{word}` is given twice") }
+    seen.push(word)
+    match word {
+      "hands" if value.is_empty() => step.hands = true
+      "bowl" if value.is_empty() => step.bowl = true
+      "hob" if value.is_empty() => step.hob = true
+      "oven" => step.oven = read_degrees(value)
+      "wait" => step.may_wait = read_wait(value)
+      else => fail problem("expected `hands`, `bowl`, `hob`, `oven` or `wait`, but found `{part}`")
+    }
+  }
+
+  // No default is safe: none at all makes most dinners impossible, and any other could spoil a
+  // dish.
+  if not seen.has("wait") {
+    fail problem("say how long it may wait afterward: `wait 10 min`, `no wait` or `wait any`")
+  }
+
+  if step.hob and step.oven is not none {
+    fail problem("a dish can't be on the hob and in the oven at once")
+  }
+
+  step
+}
+
+fn read_time(text: Str) -> TimeOfDay {
+  clock.parse_time(text) else fail problem("expected a time such as 18:30 or 6:30 pm")
+}
+
+fn read_length(text: Str) -> Length {
+  if clock.parse_length(text) is some(minutes) and minutes >= 1 { return minutes }
+  fail problem("expected a length from 1 min to a year, such as `1 h 30 min`, but found `{text}`")
+}
+
+fn read_wait(text: Str) -> Minutes? {
+  if text == "any" { return none }
+  clock.parse_length(text) else fail problem("expected `wait 10 min`, `no wait` or `wait any`")
+}
+
+fn read_bowl_count(text: Str) -> BowlCount {
+  if text.to_int() is some(count) and count >= 1 { return count }
+  fail problem("expected how many bowls you own, from 1 up, as in `bowls 2`")
+}
+
+fn read_degrees(text: Str) -> Degrees {
+  if text.trim_suffix("°").to_int() is some(n) and Degrees.of(n) is some(degrees) { return degrees }
+  fail problem("expected just the number on the oven's dial, from 1 to 999, as in `oven 200`")
+}

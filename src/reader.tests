@@ -1,0 +1,71 @@
+const sunday: Str = embed "../examples/sunday.txt"
+
+test "reads every part of the format" {
+  read = read_menu("""
+    # A comment
+    Dinner: 6:30 PM
+    start 9:00
+    bowls 2
+    washing 3 min
+    preheating 20 min
+
+    Recipe Bread, brown
+    \tStart  the dough: 10 min, Hands, bowl, no wait
+      Bake: until hollow: 1 h, wait any, oven 220°
+    recipe Soup
+      Simmer: 30 min, hob, wait 1 h 5 min
+    """)
+
+  expect read == Menu {
+    dinner: 1110,
+    earliest: 540,
+    kitchen: Kitchen { bowls: 2, washing: 3, preheating: 20 },
+    dishes: ["Bread, brown", "Soup"],
+    steps: [
+      Step { dish: 0, title: "Start the dough", minutes: 10, may_wait: 0, hands: true, bowl: true },
+      Step { dish: 0, title: "Bake: until hollow", minutes: 60, may_wait: none, oven: 220 },
+      Step { dish: 1, title: "Simmer", minutes: 30, may_wait: 65, hob: true },
+    ],
+  }
+}
+
+test "reads a file that was saved on Windows" {
+  expect read_menu("\u{feff}" + sunday.replace("\n", "\r\n")) == read_menu(sunday)
+}
+
+fn complaint(text: Str) -> Text {
+  _ = read_menu(text) catch mistake { return "{mistake.line else 0}: {mistake.message}" }
+  "accepted"
+}
+
+test "a mistake in a line is reported with its number" {
+  (line, words) = each(
+    ("Knead", "expected a setting"),
+    (": 5 min, no wait", "needs a title"),
+    ("Knead: 0 min, no wait", "from 1 min"),
+    ("Knead: hands, no wait", "found `hands`"),
+    ("Knead: 5 min, hands", "how long it may wait"),
+    ("Knead: 5 min, wait soon", "expected `wait 10 min`"),
+    ("Knead: 5 min, no wait, wait 1 h", "`wait` is given twice"),
+    ("Knead: 5 min, feet, no wait", "found `feet`"),
+    ("Knead: 5 min, bowl 2, no wait", "found `bowl 2`"),
+    ("Bake: 5 min, oven 400F, no wait", "oven's dial"),
+    ("Bake: 5 min, oven 200, hob, no wait", "at once"),
+    ("Kn\u{1b}ead: 5 min, no wait", "control character"),
+    ("recipe", "needs a name"),
+    ("recipe BREAD", "already a recipe"),
+    ("dinner 19:00", "given twice"),
+    ("start 6", "expected a time"),
+    ("bowls 0", "from 1 up"),
+  )
+  found = complaint("dinner 18:00\nrecipe Bread\n{line}")
+  expect found.starts_with("3: ") and found.contains(words)
+}
+
+test complaint {
+  ""                       => "0: say when dinner is, with a line such as `dinner 18:30`"
+  "dinner 6pm"             => "0: add a recipe, with a line such as `recipe Bread`"
+  "dinner 6pm\nrecipe Pie" => "0: Pie has no steps"
+  "dinner 6pm\nstart 6pm"  => "0: `start` has to be earlier in the day than `dinner`"
+  "Mix: 5 min, no wait"    => "1: a step needs a line such as `recipe Bread` above it"
+}
