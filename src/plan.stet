@@ -1,0 +1,148 @@
+// The only way to offer a schedule. The search may propose anything, and this check decides.
+import ./menu { Menu }
+import ./rules
+import ./timetable { Timetable }
+
+pub type Plan { pub readonly menu: Menu, pub readonly day: Timetable }
+  claim rules.all_hold(@menu, @day)
+
+pub type BrokenRule = step_count | order | too_early | wait | hands | oven | bowls | washing
+
+pub fn Plan.checked(menu: Menu, day: Timetable) -> Plan {
+  claim if succeeds { result.menu == menu and result.day == day }
+
+  if day.slots.size != menu.steps.size { fail BrokenRule.step_count }
+  if not is_in_order(menu, day) { fail BrokenRule.order }
+  if not starts_late_enough(menu, day) { fail BrokenRule.too_early }
+  if not keeps_waits(menu, day) { fail BrokenRule.wait }
+  if not keeps_hands_free(menu, day) { fail BrokenRule.hands }
+  if not heats_oven(menu, day) { fail BrokenRule.oven }
+  if not shares_bowls(menu, day) { fail BrokenRule.bowls }
+  if not washes_bowls(menu, day) { fail BrokenRule.washing }
+  Plan { menu, day }
+}
+
+fn is_in_order(menu: Menu, day: Timetable) -> Bool {
+  proved require day.slots.size == menu.steps.size
+  claim if result { rules.steps_are_in_order(menu, day) }
+
+  for i, step in menu.steps {
+    end = day.span(menu, i).end
+    if end > menu.dinner { return false }
+    for j in i + 1..menu.steps.size {
+      if menu.steps[j].dish == step.dish and day.slots[j].start < end { return false }
+    }
+  }
+
+  true
+}
+
+fn starts_late_enough(menu: Menu, day: Timetable) -> Bool {
+  claim if result { rules.starts_late_enough(menu, day) }
+
+  earliest = menu.earliest else return true
+  day.slots.all(slot => slot.start >= earliest)
+    and day.washes.all(wash => wash.start >= earliest)
+    and day.heats.all(heat => heat.start >= earliest)
+}
+
+fn keeps_waits(menu: Menu, day: Timetable) -> Bool {
+  proved require day.slots.size == menu.steps.size
+  claim if result { rules.no_dish_waits_too_long(menu, day) }
+
+  for i, step in menu.steps {
+    waited = day.stay(menu, i).end - day.span(menu, i).end
+    if step.may_wait is some(limit) and waited > limit { return false }
+  }
+
+  true
+}
+
+fn keeps_hands_free(menu: Menu, day: Timetable) -> Bool {
+  proved require day.slots.size == menu.steps.size
+  claim if result { rules.one_job_at_a_time(menu, day) }
+
+  for i, step in menu.steps {
+    if not step.hands { continue }
+    job = day.span(menu, i)
+    if day.washes.any(wash => wash.span(menu).overlaps(job)) { return false }
+    for j in 0..i {
+      if menu.steps[j].hands and day.span(menu, j).overlaps(job) { return false }
+    }
+  }
+
+  for i, wash in day.washes {
+    for j in 0..i {
+      if day.washes[j].span(menu).overlaps(wash.span(menu)) { return false }
+    }
+  }
+
+  true
+}
+
+fn heats_oven(menu: Menu, day: Timetable) -> Bool {
+  proved require day.slots.size == menu.steps.size
+  claim if result { rules.oven_is_preheated(menu, day) }
+
+  for i, step in menu.steps {
+    degrees = step.oven else continue
+    bake = day.span(menu, i)
+    is_hot = day.heats.any(heat => {
+      is_ready = heat.start + menu.kitchen.preheating <= bake.start
+      heat.degrees == degrees and is_ready and bake.end <= heat.end
+    })
+
+    if not is_hot { return false }
+  }
+
+  for i, heat in day.heats {
+    for j in 0..i {
+      if day.heats[j].span().overlaps(heat.span()) { return false }
+    }
+  }
+
+  true
+}
+
+fn shares_bowls(menu: Menu, day: Timetable) -> Bool {
+  proved require day.slots.size == menu.steps.size
+  claim if result { rules.bowls_go_around(menu, day) }
+
+  for i, step in menu.steps {
+    if step.bowl != (day.slots[i].bowl is not none) { return false }
+    bowl = day.slots[i].bowl else continue
+    if not 1 <= bowl <= menu.kitchen.bowls { return false }
+    stay = day.stay(menu, i)
+    if day.washes.any(wash => wash.bowl == bowl and wash.span(menu).overlaps(stay)) { return false }
+    for j in 0..i {
+      if day.slots[j].bowl == bowl and day.stay(menu, j).overlaps(stay) { return false }
+    }
+  }
+
+  true
+}
+
+fn washes_bowls(menu: Menu, day: Timetable) -> Bool {
+  proved require day.slots.size == menu.steps.size
+  claim if result { rules.bowls_are_washed(menu, day) }
+
+  for i, slot in day.slots {
+    bowl = slot.bowl else continue
+    if menu.next_step(i) is some(next) and menu.steps[next].bowl {
+      if day.slots[next].bowl != bowl { return false }
+      continue
+    }
+
+    emptied = day.stay(menu, i).end
+    for later in day.slots {
+      if later.bowl != bowl or later.start <= slot.start { continue }
+      is_washed = day.washes.any(wash => {
+        wash.bowl == bowl and emptied <= wash.start and wash.span(menu).end <= later.start
+      })
+
+      if not is_washed { return false }
+    }
+  }
+
+  true
+}

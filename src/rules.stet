@@ -1,0 +1,147 @@
+// The rules in NOTES.md, for the prover. They call none of the program's code, so that a slip there
+// can't change what they mean.
+import ./menu { Menu }
+import ./timetable { Timetable }
+
+pub spec fn all_hold(menu: Menu, day: Timetable) -> Bool {
+  day.slots.size == menu.steps.size
+    and steps_are_in_order(menu, day)
+    and starts_late_enough(menu, day)
+    and no_dish_waits_too_long(menu, day)
+    and one_job_at_a_time(menu, day)
+    and oven_is_preheated(menu, day)
+    and oven_is_shared_at_one_temperature(menu, day)
+    and bowls_go_around(menu, day)
+    and bowls_are_washed(menu, day)
+}
+
+pub spec fn steps_are_in_order(menu: Menu, day: Timetable) -> Bool {
+  every i, step in menu.steps {
+    end(menu, day, i) <= menu.dinner and every j in i + 1..menu.steps.size {
+      if menu.steps[j].dish == step.dish { end(menu, day, i) <= start(day, j) }
+    }
+  }
+}
+
+pub spec fn starts_late_enough(menu: Menu, day: Timetable) -> Bool {
+  if menu.earliest is some(earliest) {
+    (every slot in day.slots { earliest <= slot.start })
+      and (every wash in day.washes { earliest <= wash.start })
+      and (every heat in day.heats { earliest <= heat.start })
+  } else {
+    true
+  }
+}
+
+pub spec fn no_dish_waits_too_long(menu: Menu, day: Timetable) -> Bool {
+  every i, step in menu.steps {
+    if step.may_wait is some(limit) { moves_on(menu, day, i) - end(menu, day, i) <= limit }
+  }
+}
+
+pub spec fn one_job_at_a_time(menu: Menu, day: Timetable) -> Bool {
+  (every i, step in menu.steps {
+    if step.hands {
+      (every j in 0..i {
+        if menu.steps[j].hands { are_apart(menu, day, i, j) }
+      })
+        and every wash in day.washes {
+          wash.start + menu.kitchen.washing <= start(day, i) or end(menu, day, i) <= wash.start
+        }
+    }
+  })
+    and every i, wash in day.washes {
+      every j in 0..i {
+        (wash.start - day.washes[j].start).abs() >= menu.kitchen.washing
+      }
+    }
+}
+
+pub spec fn oven_is_preheated(menu: Menu, day: Timetable) -> Bool {
+  (every i, step in menu.steps {
+    if step.oven is some(degrees) {
+      any heat in day.heats {
+        heat.degrees == degrees
+          and heat.start + menu.kitchen.preheating <= start(day, i)
+          and end(menu, day, i) <= heat.end
+      }
+    }
+  })
+    and every i, heat in day.heats {
+      every j in 0..i {
+        heat.end <= day.heats[j].start or day.heats[j].end <= heat.start
+      }
+    }
+}
+
+// This is the harm that the rule above is there to prevent. The code never tests it directly.
+pub spec fn oven_is_shared_at_one_temperature(menu: Menu, day: Timetable) -> Bool {
+  every i, first in menu.steps {
+    every j, second in menu.steps {
+      if first.oven is some(a) and second.oven is some(b) and a != b { are_apart(menu, day, i, j) }
+    }
+  }
+}
+
+// A step that needs a bowl has one of the cook's, and has it to itself until its dish moves on.
+pub spec fn bowls_go_around(menu: Menu, day: Timetable) -> Bool {
+  every i, step in menu.steps {
+    if day.slots[i].bowl is some(bowl) {
+      step.bowl
+        and 1 <= bowl <= menu.kitchen.bowls
+        and (every j in 0..i {
+          if day.slots[j].bowl == bowl {
+            moves_on(menu, day, i) <= start(day, j) or moves_on(menu, day, j) <= start(day, i)
+          }
+        })
+        and every wash in day.washes {
+          if wash.bowl == bowl {
+            wash.start + menu.kitchen.washing <= start(day, i)
+              or moves_on(menu, day, i) <= wash.start
+          }
+        }
+    } else {
+      not step.bowl
+    }
+  }
+}
+
+// After a step in a bowl, its dish either stays in that bowl, or leaves it to be washed before any
+// later step uses it.
+pub spec fn bowls_are_washed(menu: Menu, day: Timetable) -> Bool {
+  every i, slot in day.slots {
+    if slot.bowl is some(bowl) {
+      if has_next(menu, i) and menu.steps[i + 1].bowl {
+        day.slots[i + 1].bowl == bowl
+      } else {
+        every later in day.slots {
+          if later.bowl == bowl and later.start > slot.start {
+            any wash in day.washes {
+              wash.bowl == bowl
+                and moves_on(menu, day, i) <= wash.start
+                and wash.start + menu.kitchen.washing <= later.start
+            }
+          }
+        }
+      }
+    }
+  }
+}
+
+spec fn start(day: Timetable, step: Int) -> Int { day.slots[step].start }
+
+spec fn end(menu: Menu, day: Timetable, step: Int) -> Int {
+  start(day, step) + menu.steps[step].minutes
+}
+
+spec fn are_apart(menu: Menu, day: Timetable, a: Int, b: Int) -> Bool {
+  end(menu, day, a) <= start(day, b) or end(menu, day, b) <= start(day, a)
+}
+
+spec fn has_next(menu: Menu, step: Int) -> Bool {
+  step + 1 < menu.steps.size and menu.steps[step + 1].dish == menu.steps[step].dish
+}
+
+spec fn moves_on(menu: Menu, day: Timetable, step: Int) -> Int {
+  if has_next(menu, step) { start(day, step + 1) } else { menu.dinner }
+}
