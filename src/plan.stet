@@ -22,6 +22,12 @@ pub fn Plan.checked(menu: Menu, day: Timetable) -> Plan {
   Plan { menu, day }
 }
 
+// Returns when the first step or the first preheating begins. A wash always follows a step.
+pub fn Plan.begins(self) -> Int {
+  starts = @day.slots.map(slot => slot.start) + @day.heats.map(heat => heat.start)
+  starts.min() else @menu.dinner
+}
+
 fn is_in_order(menu: Menu, day: Timetable) -> Bool {
   proved require day.slots.size == menu.steps.size
   claim if result { rules.steps_are_in_order(menu, day) }
