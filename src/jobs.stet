@@ -1,29 +1,31 @@
 // A menu as events in a network: what ties them together, where they clash, and the timetable that
 // they make once they don't. Step i's event is its start, and is number i.
+import ./bowls { Bowls }
 import ./menu { Degrees, Menu }
-import ./network { Contradiction, Network, Tie }
+import ./network { Clash, Contradiction, Network, Tie }
 import ./timetable { Heat, Slot, Timetable }
 
 // Something that takes up the cook or the oven. `degrees` is none for the cook.
 type Job { event: Size, minutes: Int, degrees: Degrees? = none }
 
-pub type Jobs { step_count: Size, preheating: Int, hands: List<Job> = [], bakes: List<Job> = [] }
-
-// At least one of `ways` holds in any schedule, and none of them does now.
-type Clash { time: Int, ways: List<Tie> }
+pub type Jobs {
+  step_count: Size,
+  preheating: Int,
+  hands: List<Job>,
+  bakes: List<Job>,
+  bowls: Bowls,
+}
 
 // Adds the menu's events to an empty network. Fails if a recipe is too long to begin by `earliest`.
 pub fn Jobs.lay_out(menu: Menu, earliest: Int?, edit network: Network) -> Jobs {
-  var jobs = Jobs { step_count: menu.steps.size, preheating: menu.kitchen.preheating }
+  var hands = List<Job>(), bakes = List<Job>()
   for step in menu.steps {
     lead = if step.oven is none { 0 } else { menu.kitchen.preheating }
     floor = earliest.map(time => time + lead)
     if floor is some(time) and time > menu.dinner { fail Contradiction { choices: [] } }
     event = network.add_event(menu.dinner, floor)
-    if step.hands { jobs.hands.push(Job { event, minutes: step.minutes }) }
-    if step.oven is some(degrees) {
-      jobs.bakes.push(Job { event, minutes: step.minutes, degrees })
-    }
+    if step.hands { hands.push(Job { event, minutes: step.minutes }) }
+    if step.oven is some(degrees) { bakes.push(Job { event, minutes: step.minutes, degrees }) }
   }
 
   dinner = network.add_event(menu.dinner, menu.dinner)
@@ -35,12 +37,19 @@ pub fn Jobs.lay_out(menu: Menu, earliest: Int?, edit network: Network) -> Jobs {
     }
   }
 
-  jobs
+  bowls = Bowls.lay_out(menu, dinner, edit network)
+  for event in bowls.wash_events() { hands.push(Job { event, minutes: menu.kitchen.washing }) }
+
+  Jobs { step_count: menu.steps.size, preheating: menu.kitchen.preheating, hands, bakes, bowls }
 }
 
 // Returns the ways of settling the clash that's nearest to dinner, or none if there's no clash.
 pub fn Jobs.last_clash(self, network: Network) -> List<Tie>? {
-  clashes = [last_overlap(@hands, 0, network), last_overlap(@bakes, @preheating, network)]
+  clashes = [
+    last_overlap(@hands, 0, network),
+    last_overlap(@bakes, @preheating, network),
+    @bowls.last_shortage(network),
+  ]
   clashes.filter_map(clash => clash).max_by(clash => clash.time)?.ways
 }
 
@@ -84,7 +93,9 @@ pub fn Jobs.lateness(self, network: Network) -> (Int, Int) {
 // Reads the timetable off a network that has no clashes.
 pub fn Jobs.timetable(self, menu: Menu, network: Network) -> Timetable {
   slots = List.filled_by(menu.steps.size, step => Slot { start: network.time(step) })
-  Timetable { slots, heats: @heats(network) }
+  var day = Timetable { slots, heats: @heats(network) }
+  @bowls.hand_out(network, edit day)
+  day
 }
 
 // The oven stays on between bakes at one temperature, unless it would stand empty for more than

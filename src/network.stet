@@ -6,6 +6,9 @@
 // that `earlier` is at most that long after `later`.
 pub data Tie { earlier: Size, later: Size, gap: Int }
 
+// Something that's wrong at `time`. One of `ways` has to hold to put it right, and none does now.
+pub data Clash { time: Int, ways: List<Tie> }
+
 // `choice` numbers the decision that added the tie, and is none if the menu itself requires it.
 type Link { tie: Tie, choice: Size? }
 

@@ -1,5 +1,5 @@
 import ./reader
-import ./timetable { Heat }
+import ./timetable { Heat, Wash }
 
 // Dinner is at 10:00, which is minute 600.
 fn outcome(recipes: Str) -> Outcome { shortest_day(reader.read_menu("dinner 10:00\n{recipes}")) }
@@ -53,4 +53,36 @@ test "a search that runs out of effort doesn't call the dinner impossible" {
     "dinner 6pm\nrecipe A\nA: 5m, hands, wait any\nrecipe B\nB: 5m, hands, wait any"
   )
   expect shortest_day(two, effort: 1) is :undecided
+}
+
+const two_mixes: Str = """
+  recipe A
+    Mix: 10 min, hands, bowl, wait any
+    Rest: 20 min, bowl, no wait
+    Chill: 5 min, wait any
+  recipe B
+    Soak: 15 min, bowl, no wait
+  """
+
+test "a bowl is washed between dishes, but not within one or after the last" {
+  day = planned(two_mixes).day
+  expect day.slots.map(slot => slot.start) == [550, 560, 580, 585]
+  expect day.slots.map(slot => slot.bowl) == [1, 1, none, 1]
+  expect day.washes == [Wash { start: 580, bowl: 1 }]
+}
+
+test "nothing is washed while there's a bowl to spare" {
+  expect planned("bowls 2\n{two_mixes}").day.washes.is_empty()
+}
+
+test "a dish that ends in a bowl keeps it until dinner" {
+  salads = "recipe A\nToss: 5 min, bowl, wait any\nrecipe B\nToss: 5 min, bowl, wait any"
+  expect outcome(salads) is :impossible
+  expect outcome("bowls 2\n{salads}") is :found(_)
+}
+
+test "a dish that comes back to its bowl has to wait for it to be washed" {
+  (wait, fits) = each((4, true), (3, false))
+  found = outcome("recipe A\nA: 5m, bowl, no wait\nB: 1m, wait {wait}m\nC: 5m, bowl, no wait")
+  expect (found is :found(_)) == fits
 }
