@@ -3,29 +3,25 @@
 import ./bowls { Bowls }
 import ./menu { Degrees, Menu }
 import ./network { Clash, Contradiction, Network, Tie }
-import ./timetable { Heat, Slot, Timetable }
+import ./timetable { Heat, Slot, Span, Timetable }
 
-// Something that takes up the cook or the oven. `degrees` is none for the cook.
-type Job { event: Size, minutes: Int, degrees: Degrees? = none }
+// Something that takes up the cook or the oven. The last two fields are only for the oven.
+type Job { event: Size, minutes: Int, degrees: Degrees? = none, preheating: Int = 0 }
 
-pub type Jobs {
-  step_count: Size,
-  preheating: Int,
-  hands: List<Job>,
-  bakes: List<Job>,
-  bowls: Bowls,
-}
+pub type Jobs { step_count: Size, hands: List<Job>, bakes: List<Job>, bowls: Bowls }
 
 // Adds the menu's events to an empty network. Fails if a recipe is too long to begin by `earliest`.
 pub fn Jobs.lay_out(menu: Menu, earliest: Int?, edit network: Network) -> Jobs {
   var hands = List<Job>(), bakes = List<Job>()
-  for step in menu.steps {
-    lead = if step.oven is none { 0 } else { menu.kitchen.preheating }
-    floor = earliest.map(time => time + lead)
+  for i, step in menu.steps {
+    preheating = menu.preheating_for(i)
+    floor = earliest.map(time => time + preheating)
     if floor is some(time) and time > menu.dinner { fail Contradiction { choices: [] } }
     event = network.add_event(menu.dinner, floor)
     if step.hands { hands.push(Job { event, minutes: step.minutes }) }
-    if step.oven is some(degrees) { bakes.push(Job { event, minutes: step.minutes, degrees }) }
+    if step.oven is some(degrees) {
+      bakes.push(Job { event, minutes: step.minutes, degrees, preheating })
+    }
   }
 
   dinner = network.add_event(menu.dinner, menu.dinner)
@@ -40,14 +36,14 @@ pub fn Jobs.lay_out(menu: Menu, earliest: Int?, edit network: Network) -> Jobs {
   bowls = Bowls.lay_out(menu, dinner, edit network)
   for event in bowls.wash_events() { hands.push(Job { event, minutes: menu.kitchen.washing }) }
 
-  Jobs { step_count: menu.steps.size, preheating: menu.kitchen.preheating, hands, bakes, bowls }
+  Jobs { step_count: menu.steps.size, hands, bakes, bowls }
 }
 
 // Returns the ways of settling the clash that's nearest to dinner, or none if there's no clash.
 pub fn Jobs.last_clash(self, network: Network) -> List<Tie>? {
   clashes = [
-    last_overlap(@hands, 0, network),
-    last_overlap(@bakes, @preheating, network),
+    last_overlap(@hands, network),
+    last_overlap(@bakes, network),
     @bowls.last_shortage(network),
   ]
   clashes.filter_map(clash => clash).max_by(clash => clash.time)?.ways
@@ -56,25 +52,31 @@ pub fn Jobs.last_clash(self, network: Network) -> List<Tie>? {
 // Roughly how much work one call of `last_clash` is.
 pub fn Jobs.comparisons(self) -> Int { (@step_count + @hands.size + @bakes.size).pow(2) / 4 + 200 }
 
-// Looks for two jobs that are less than `rest` apart, and aren't bakes at the same temperature.
-fn last_overlap(jobs: [Job], rest: Int, network: Network) -> Clash? {
+// Looks for two jobs that overlap, counting their preheating, and aren't bakes at the same
+// temperature.
+fn last_overlap(jobs: [Job], network: Network) -> Clash? {
   var last: Clash? = none
-  starts = jobs.map(job => network.time(job.event))
+  spans = jobs.map(job => job.span(network))
   for i, first in jobs {
     for j, second in jobs[..i] {
-      end = min(starts[i] + first.minutes, starts[j] + second.minutes)
-      if end + rest <= max(starts[i], starts[j]) { continue }
+      if not spans[i].overlaps(spans[j]) { continue }
       if first.degrees is not none and first.degrees == second.degrees { continue }
+      end = min(spans[i].end, spans[j].end)
       if last is some(clash) and clash.time >= end { continue }
-      last = Clash { time: end, ways: [first.before(second, rest), second.before(first, rest)] }
+      last = Clash { time: end, ways: [first.before(second), second.before(first)] }
     }
   }
 
   last
 }
 
-fn Job.before(self, other: Job, rest: Int) -> Tie {
-  Tie { earlier: @event, later: other.event, gap: @minutes + rest }
+fn Job.span(self, network: Network) -> Span {
+  start = network.time(@event)
+  Span { start: start - @preheating, end: start + @minutes }
+}
+
+fn Job.before(self, other: Job) -> Tie {
+  Tie { earlier: @event, later: other.event, gap: @minutes + other.preheating }
 }
 
 // Returns a score that's higher if the day begins later, or else if its steps do.
@@ -85,7 +87,7 @@ pub fn Jobs.lateness(self, network: Network) -> (Int, Int) {
     total += network.time(step)
   }
 
-  for bake in @bakes { begins = min(begins, network.time(bake.event) - @preheating) }
+  for bake in @bakes { begins = min(begins, bake.span(network).start) }
 
   (begins, total)
 }
@@ -93,25 +95,24 @@ pub fn Jobs.lateness(self, network: Network) -> (Int, Int) {
 // Reads the timetable off a network that has no clashes.
 pub fn Jobs.timetable(self, menu: Menu, network: Network) -> Timetable {
   slots = List.filled_by(menu.steps.size, step => Slot { start: network.time(step) })
-  var day = Timetable { slots, heats: @heats(network) }
+  var day = Timetable { slots, heats: @heats(menu.kitchen.preheating, network) }
   @bowls.hand_out(network, edit day)
   day
 }
 
-// The oven stays on between bakes at one temperature, unless it would stand empty for more than
-// twice its preheating time.
-fn Jobs.heats(self, network: Network) -> List<Heat> {
+// The oven stays on between bakes at one temperature, unless it could be off for more than
+// `longest_idle` before it has to preheat again.
+fn Jobs.heats(self, longest_idle: Int, network: Network) -> List<Heat> {
   var heats = List<Heat>()
-  for bake in @bakes.sorted_by(job => network.time(job.event)) {
+  for bake in @bakes.sorted_by(job => job.span(network).start) {
     degrees = bake.degrees else panic("every bake has a temperature")
-    start = network.time(bake.event)
-    end = start + bake.minutes
+    Span { start, end } = bake.span(network)
     if edit heats.last() is some(heat)
         and heat.degrees == degrees
-        and start - heat.end <= 2 * @preheating {
+        and start - heat.end <= longest_idle {
       heat.end = max(heat.end, end)
     } else {
-      heats.push(Heat { start: start - @preheating, end, degrees })
+      heats.push(Heat { start, end, degrees })
     }
   }
 

@@ -51,4 +51,17 @@ pub fn Menu.empties_bowl(self, step: Size) -> Bool {
   @steps[step].bowl and not (@next_step(step) is some(next) and @steps[next].bowl)
 }
 
+// Whether the dish is left in the oven from the step before, as in "bake at 220, then turn down to
+// 180".
+pub fn Menu.stays_in_oven(self, step: Size) -> Bool {
+  if step == 0 or @steps[step].oven is none { return false }
+  before = @steps[step - 1]
+  before.dish == @steps[step].dish and before.oven is not none and before.may_wait == 0
+}
+
+// Returns how long before a step the oven has to be set.
+pub fn Menu.preheating_for(self, step: Size) -> Minutes {
+  if @steps[step].oven is none or @stays_in_oven(step) { 0 } else { @kitchen.preheating }
+}
+
 pub fn Menu.dish_name(self, step: Size) -> Str { @dishes[@steps[step].dish] }

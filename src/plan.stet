@@ -94,7 +94,7 @@ fn heats_oven(menu: Menu, day: Timetable) -> Bool {
     degrees = step.oven else continue
     bake = day.span(menu, i)
     is_hot = day.heats.any(heat => {
-      is_ready = heat.start + menu.kitchen.preheating <= bake.start
+      is_ready = heat.start + menu.preheating_for(i) <= bake.start
       heat.degrees == degrees and is_ready and bake.end <= heat.end
     })
 

@@ -62,7 +62,8 @@ pub spec fn oven_is_preheated(menu: Menu, day: Timetable) -> Bool {
     if step.oven is some(degrees) {
       any heat in day.heats {
         heat.degrees == degrees
-          and heat.start + menu.kitchen.preheating <= start(day, i)
+          and heat.start + (if is_already_in(menu, i) { 0 } else { menu.kitchen.preheating })
+            <= start(day, i)
           and end(menu, day, i) <= heat.end
       }
     }
@@ -140,6 +141,13 @@ spec fn are_apart(menu: Menu, day: Timetable, a: Int, b: Int) -> Bool {
 
 spec fn has_next(menu: Menu, step: Int) -> Bool {
   step + 1 < menu.steps.size and menu.steps[step + 1].dish == menu.steps[step].dish
+}
+
+spec fn is_already_in(menu: Menu, step: Int) -> Bool {
+  step > 0
+    and has_next(menu, step - 1)
+    and menu.steps[step - 1].oven is not none
+    and menu.steps[step - 1].may_wait == 0
 }
 
 spec fn moves_on(menu: Menu, day: Timetable, step: Int) -> Int {

@@ -42,6 +42,14 @@ test "the oven is turned off for a long gap, but not for a short one" {
   expect planned("recipe A\n{bake}\nCool: {gap} min, no wait\n{bake}").day.heats.size == heats
 }
 
+test "a dish can stay in while the oven is turned down, but another has to wait for it to settle" {
+  pie = "recipe Pie\nA: 10 min, oven 220, no wait\nB: 40 min, oven 180, no wait"
+  expect planned(pie).day.heats
+    == [Heat { start: 535, end: 560, degrees: 220 }, Heat { start: 560, end: 600, degrees: 180 }]
+  expect outcome("{pie}\nrecipe Rolls\nA: 25 min, oven 180, no wait") is :found(_)
+  expect outcome("{pie}\nrecipe Rolls\nA: 26 min, oven 180, no wait") is :impossible
+}
+
 test "preheating counts against the earliest start" {
   expect starts("start 9:15\nrecipe A\nA: 30 min, oven 200, no wait") == [570]
   expect outcome("start {each("9:16", "9:59")}\nrecipe A\nA: 30 min, oven 200, no wait")
