@@ -1,4 +1,6 @@
+import ./model
 import ./reader
+import ./samples
 import ./timetable { Heat, Wash }
 
 // Dinner is at 10:00, which is minute 600.
@@ -93,4 +95,34 @@ test "a dish that comes back to its bowl has to wait for it to be washed" {
   (wait, fits) = each((4, true), (3, false))
   found = outcome("recipe A\nA: 5m, bowl, no wait\nB: 1m, wait {wait}m\nC: 5m, bowl, no wait")
   expect (found is :found(_)) == fits
+}
+
+// Returns whether the menu can be cooked.
+fn agrees_with_model(menu: Menu) -> Bool {
+  expected = model.latest_beginning(menu)
+  match shortest_day(menu) {
+    :found(found) => {
+      expect found.begins() == expected
+      uses = List.filled_by(menu.steps.size, step => menu.takes_bowl(step)).count(takes => takes)
+      expect found.day.washes.size == max(uses - menu.kitchen.bowls, 0)
+    }
+    :impossible => expect expected is none
+    :undecided => panic("a small menu was left undecided")
+  }
+
+  expected is not none
+}
+
+test "finds the shortest day whenever trying every timetable finds one" (seed: u64) {
+  _ = agrees_with_model(samples.small_menu(seed, most_steps: 7))
+}
+
+test "agrees with the model on a fixed set that has plenty of both answers" {
+  set_time_limit(120s)
+  var possible = 0
+  for seed in 0..2000 {
+    if agrees_with_model(samples.small_menu(u64(seed), most_steps: 7)) { possible += 1 }
+  }
+
+  expect 500 < possible < 1500
 }
