@@ -1,7 +1,7 @@
 // The only way to offer a schedule. The search may propose anything, and this check decides.
 import ./menu { Menu }
 import ./rules
-import ./timetable { Timetable }
+import ./timetable { Span, Timetable }
 
 pub type Plan { pub readonly menu: Menu, pub readonly day: Timetable }
   claim rules.all_hold(@menu, @day)
@@ -27,6 +27,12 @@ pub fn Plan.begins(self) -> Int {
   starts = @day.slots.map(slot => slot.start) + @day.heats.map(heat => heat.start)
   starts.min() else @menu.dinner
 }
+
+pub fn Plan.span(self, step: Size) -> Span { @day.span(@menu, step) }
+
+pub fn Plan.stay(self, step: Size) -> Span { @day.stay(@menu, step) }
+
+pub fn Plan.wait_after(self, step: Size) -> Int { @stay(step).end - @span(step).end }
 
 fn is_in_order(menu: Menu, day: Timetable) -> Bool {
   proved require day.slots.size == menu.steps.size
