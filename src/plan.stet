@@ -34,6 +34,16 @@ pub fn Plan.stay(self, step: Size) -> Span { @day.stay(@menu, step) }
 
 pub fn Plan.wait_after(self, step: Size) -> Int { @stay(step).end - @span(step).end }
 
+// Returns each stretch in which the cook's hands are busy.
+pub fn Plan.hands_on(self) -> List<Span> {
+  var jobs = @day.washes.map(wash => wash.span(@menu))
+  for i, step in @menu.steps {
+    if step.hands { jobs.push(@span(i)) }
+  }
+
+  jobs
+}
+
 fn is_in_order(menu: Menu, day: Timetable) -> Bool {
   proved require day.slots.size == menu.steps.size
   claim if result { rules.steps_are_in_order(menu, day) }

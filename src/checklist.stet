@@ -1,0 +1,45 @@
+// The timed checklist, as plain text to print and tick off.
+import ./agenda
+import ./clock { day_text, length_text, moment_text, time_text }
+import ./plan { Plan }
+import ./wording
+
+// A shorter pause isn't worth sitting down for.
+const shortest_rest = 10
+
+const indent = "           "
+
+pub fn checklist(plan: Plan) -> Text {
+  var text = summary(plan)
+  entries = agenda.agenda(plan)
+  for i, entry in entries {
+    is_new_day = i == 0 or day_text(entries[i - 1].time) != day_text(entry.time)
+    if plan.begins() < 0 and is_new_day { text.add("\n{day_text(entry.time).upper_ascii()}\n") }
+    if i == 0 or entries[i - 1].time != entry.time { text.add("\n") }
+
+    text.add("[ ] {time_text(entry.time)}  {wording.headline(plan, entry)}\n")
+    details = wording.details(plan, entry)
+    if not details.is_empty() { text.add("{indent}{details}\n") }
+    if entries.get(i + 1) is some(next) { text.add(rest_line(plan, entry.time, next.time)) }
+  }
+
+  text
+}
+
+fn summary(plan: Plan) -> Text {
+  whole = length_text(plan.menu.dinner - plan.begins())
+  busy = length_text(plan.hands_on().sum(job => job.end - job.start))
+  """
+    {wording.listed(plan.menu.dishes)}
+    Begin at {moment_text(plan.begins())} for dinner at {time_text(plan.menu.dinner)}.
+    That's {whole}, and your hands are busy for {busy} of it.
+
+    """
+}
+
+// Points out the time that the cook has to spare between two entries, if there's much.
+fn rest_line(plan: Plan, from: Int, until: Int) -> Text {
+  free_from = plan.hands_on().first_where(job => job.has(from))?.end else from
+  if until - free_from < shortest_rest { return "" }
+  "{indent}-- You're free from {time_text(free_from)} for {length_text(until - free_from)}. --\n"
+}

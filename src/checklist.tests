@@ -1,0 +1,79 @@
+import ./reader
+import ./samples
+import ./search
+
+fn checklist_for(text: Str) -> Text {
+  :found(plan) = search.shortest_day(reader.read_menu(text)) else panic("no schedule was found")
+  checklist(plan)
+}
+
+test "a day that begins the night before" {
+  expect checklist_for("""
+    dinner 9:00
+    bowls 2
+    recipe Rolls
+      Knead: 10 min, hands, bowl, no wait
+      Rise: 10 h, bowl, no wait
+      Bake: 20 min, oven 220, wait 1 h
+    recipe Custard
+      Bake: 10 min, oven 150, no wait
+    """)
+    == """
+      Rolls and Custard
+      Begin at 22:05 the day before for dinner at 09:00.
+      That's 10 h 55 min, and your hands are busy for 10 min of it.
+
+      THE DAY BEFORE
+
+      [ ] 22:05  Rolls: Knead
+                 10 min, hands on, in bowl 1, until 22:15 the day before.
+
+      [ ] 22:15  Rolls: Rise
+                 10 h, in bowl 1, until 08:15.
+                 -- You're free from 22:15 for 9 h 45 min. --
+
+      ON THE DAY
+
+      [ ] 08:00  Preheat the oven to 220°
+                 It's ready at 08:15.
+                 -- You're free from 08:00 for 15 min. --
+
+      [ ] 08:15  Rolls: Bake
+                 20 min, in the oven at 220°, until 08:35. Then it waits 25 min (1 h at most).
+                 -- You're free from 08:15 for 20 min. --
+
+      [ ] 08:35  Rolls: Take it out of the oven
+      [ ] 08:35  Preheat the oven to 150°
+                 It's ready at 08:50.
+                 -- You're free from 08:35 for 15 min. --
+
+      [ ] 08:50  Custard: Bake
+                 10 min, in the oven at 150°, until 09:00.
+                 -- You're free from 08:50 for 10 min. --
+
+      [ ] 09:00  Custard: Take it out of the oven
+      [ ] 09:00  Turn the oven off
+      [ ] 09:00  Dinner is ready. Sit down and enjoy it.
+
+      """
+}
+
+test "the cook isn't called free while a job that began earlier goes on" {
+  text =
+    checklist_for("dinner 9:00\nrecipe A\nStir: 50m, hands, no wait\nrecipe B\nSit: 30m, no wait")
+  expect not text.contains("free")
+}
+
+test "each step has one line, at its time, in recipe order" (seed: u64) {
+  menu = samples.small_menu(seed, most_steps: 7)
+  :found(plan) = search.shortest_day(menu) else return
+  lines = checklist(plan).lines().map(line => "{line}")
+  var previous = -1
+  for i, step in menu.steps {
+    expect lines.count(line => line.contains(step.title)) == 1
+    expected = "[ ] 00:{plan.day.slots[i].start.zero_pad(2)}  Dish {step.dish}: {step.title}"
+    at = lines.find(expected) else panic("no line says {expected}")
+    if i > 0 and menu.steps[i - 1].dish == step.dish { expect at > previous }
+    previous = at
+  }
+}

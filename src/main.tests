@@ -1,0 +1,47 @@
+// These tests run the real main on a simulated machine.
+import server/scenarios { CommandResult, read_file, run_command, write_file }
+
+const sunday: Str = embed "../examples/sunday.txt"
+
+fn with_tool(scene: fn()) {
+  scenarios.run(main, autostart: false, files: [("sunday.txt", sunday)], scene)
+}
+
+test "prints the checklist and saves it" with scenarios {
+  with_tool(() => {
+    result = run_command("sunday.txt day")
+    expect result.exit_code == 0 and result.stderr == ""
+    expect result.stdout.contains("Begin at 14:35 for dinner at 18:30.")
+    expect read_file("day/checklist.txt") == result.stdout
+  })
+}
+
+test "a menu that can't be read is reported" with scenarios {
+  with_tool(() => {
+    expect run_command("lost.txt day")
+      == CommandResult { exit_code: 2, stderr: "rehearse: lost.txt: no such file or folder\n" }
+    write_file("typo.txt", "dinner at six")
+    expect run_command("typo.txt day") == CommandResult {
+      exit_code: 2,
+      stderr: "rehearse: typo.txt, line 1: expected a time such as 18:30 or 6:30 pm\n",
+    }
+  })
+}
+
+test "an impossible dinner offers no schedule" with scenarios {
+  with_tool(() => {
+    write_file("late.txt", sunday.replace("start 12:00", "start 14:36"))
+    result = run_command("late.txt day")
+    expect result.exit_code == 1 and result.stdout == ""
+    expect read_file("day/checklist.txt") is none
+  })
+}
+
+test "the menu is never replaced" with scenarios {
+  with_tool(() => {
+    write_file("checklist.txt", sunday)
+    expect run_command("checklist.txt .").exit_code == 3
+    expect run_command("sunday.txt sunday.txt").exit_code == 3
+    expect read_file("checklist.txt") == sunday and read_file("sunday.txt") == sunday
+  })
+}
