@@ -28,16 +28,20 @@ pub fn Bowls.lay_out(menu: Menu, dinner: Size, edit network: Network) -> Bowls {
 
 pub fn Bowls.wash_events(self) -> List<Size> { @uses.map(use => use.wash) }
 
-// Looks for the last time that a bowl is wanted while all of them are full or dirty.
-pub fn Bowls.last_shortage(self, network: Network) -> Clash? {
+// Looks for a time at which a bowl is wanted while all of them are full or dirty.
+pub fn Bowls.worst_shortage(self, network: Network) -> Clash? {
+  var worst: Clash? = none
   latest_first = @uses.sorted_by(use => -network.time(use.first))
   for i, wanted in latest_first {
     time = network.time(wanted.first)
     holders = latest_first[i..].filter(use => network.time(use.wash) + @washing > time)
-    if holders.size > @count { return Clash { time, ways: @handovers(holders[..=@count]) } }
+    if holders.size <= @count { continue }
+    urgency = network.urgency(wanted.first, holders[1].wash, time)
+    if worst is some(clash) and clash.urgency >= urgency { continue }
+    worst = Clash { urgency, ways: @handovers(holders[..=@count]) }
   }
 
-  none
+  worst
 }
 
 // Of more uses than there are bowls, one has to be washed up before another begins.

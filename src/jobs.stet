@@ -39,35 +39,35 @@ pub fn Jobs.lay_out(menu: Menu, earliest: Int?, edit network: Network) -> Jobs {
   Jobs { step_count: menu.steps.size, hands, bakes, bowls }
 }
 
-// Returns the ways of settling the clash that's nearest to dinner, or none if there's no clash.
-pub fn Jobs.last_clash(self, network: Network) -> List<Tie>? {
+// Returns the ways of settling the clash that's most urgent, or none if there's no clash.
+pub fn Jobs.worst_clash(self, network: Network) -> List<Tie>? {
   clashes = [
-    last_overlap(@hands, network),
-    last_overlap(@bakes, network),
-    @bowls.last_shortage(network),
+    worst_overlap(@hands, network),
+    worst_overlap(@bakes, network),
+    @bowls.worst_shortage(network),
   ]
-  clashes.filter_map(clash => clash).max_by(clash => clash.time)?.ways
+  clashes.filter_map(clash => clash).max_by(clash => clash.urgency)?.ways
 }
 
-// Roughly how much work one call of `last_clash` is.
+// Roughly how much work one call of `worst_clash` is.
 pub fn Jobs.comparisons(self) -> Int { (@step_count + @hands.size + @bakes.size).pow(2) / 4 + 200 }
 
 // Looks for two jobs that overlap, counting their preheating, and aren't bakes at the same
 // temperature.
-fn last_overlap(jobs: [Job], network: Network) -> Clash? {
-  var last: Clash? = none
+fn worst_overlap(jobs: [Job], network: Network) -> Clash? {
+  var worst: Clash? = none
   spans = jobs.map(job => job.span(network))
   for i, first in jobs {
     for j, second in jobs[..i] {
       if not spans[i].overlaps(spans[j]) { continue }
       if first.degrees is not none and first.degrees == second.degrees { continue }
-      end = min(spans[i].end, spans[j].end)
-      if last is some(clash) and clash.time >= end { continue }
-      last = Clash { time: end, ways: [first.before(second), second.before(first)] }
+      urgency = network.urgency(first.event, second.event, min(spans[i].end, spans[j].end))
+      if worst is some(clash) and clash.urgency >= urgency { continue }
+      worst = Clash { urgency, ways: [first.before(second), second.before(first)] }
     }
   }
 
-  last
+  worst
 }
 
 fn Job.span(self, network: Network) -> Span {

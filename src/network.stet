@@ -6,8 +6,11 @@
 // that `earlier` is at most that long after `later`.
 pub data Tie { earlier: Size, later: Size, gap: Int }
 
-// Something that's wrong at `time`. One of `ways` has to hold to put it right, and none does now.
-pub data Clash { time: Int, ways: List<Tie> }
+// Something that's wrong. One of `ways` has to hold to put it right, and none does now.
+pub data Clash { urgency: Urgency, ways: List<Tie> }
+
+// How often a clash's events have been in a dead end, and then how late in the day it is.
+pub type Urgency = (Int, Int)
 
 // `choice` numbers the decision that added the tie, and is none if the menu itself requires it.
 type Link { tie: Tie, choice: Size? }
@@ -17,6 +20,7 @@ type Event {
   floor: Int?,             // The time can't go below this.
   cause: Size? = none,     // The link that last moved it.
   pulls: List<Size> = [],  // The links in which it's the later event.
+  dead_ends: Int = 0,      // Undoing leaves this alone.
 }
 
 // How an event was before it moved.
@@ -45,6 +49,15 @@ pub fn Network.add_event(edit self, latest: Int, floor: Int?) -> Size {
 }
 
 pub fn Network.time(self, event: Size) -> Int { @events[event].time }
+
+pub fn Network.urgency(self, a: Size, b: Size, time: Int) -> Urgency {
+  (@events[a].dead_ends + @events[b].dead_ends, time)
+}
+
+pub fn Network.note_dead_end(edit self, tie: Tie) {
+  @events[tie.earlier].dead_ends += 1
+  @events[tie.later].dead_ends += 1
+}
 
 pub fn Network.mark(self) -> Mark { Mark { links: @links.size, moves: @moves.size } }
 

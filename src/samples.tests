@@ -25,5 +25,5 @@ pub fn small_menu(seed: u64, most_steps: Int) -> Menu {
     preheating: 1 + rng.below(2),
   }
 
-  Menu { dinner: 12, earliest: rng.below(3), kitchen, dishes, steps }
+  Menu { dinner: 2 * most_steps - 2, earliest: rng.below(3), kitchen, dishes, steps }
 }

@@ -5,6 +5,9 @@
 // is left. At a dead end, the search goes back to the last choice that had a part in it. Every way
 // of settling a clash gets its turn, so running out of choices means that there's no schedule at
 // all.
+//
+// It also starts over, less and less often, and then settles first the clashes that have led to the
+// most dead ends. Otherwise it could rearrange the soup forever while the trouble is with the oven.
 import ./jobs { Jobs }
 import ./menu { Menu }
 import ./network { Mark, Network, Tie }
@@ -21,6 +24,9 @@ const shortening_share = 10
 
 // Following a link takes about as long as this many comparisons of two jobs.
 const link_cost = 10
+
+// How many dead ends the search puts up with before it first starts over.
+const first_patience = 8
 
 // Returns the schedule that begins latest, of those that it finds.
 pub fn shortest_day(menu: Menu, effort: Int = usual_effort) -> Outcome {
@@ -45,13 +51,25 @@ fn find(menu: Menu, earliest: Int?, edit effort_left: Int) -> Outcome {
   var network = Network.new()
   jobs = Jobs.lay_out(menu, earliest, edit network) catch _ { return :impossible }
 
-  var choices = List<Choice>()
+  outset = network.mark()
+  var choices = List<Choice>(), dead_ends = 0, patience = first_patience
   while effort_left > 0 {
     followed_before = network.links_followed
-    ways = jobs.last_clash(network) else return :found(offer(menu, jobs, network))
-    choices.push(weigh(ways, choices.size, jobs, edit network))
+    ways = jobs.worst_clash(network) else return :found(offer(menu, jobs, network))
+    choice = weigh(ways, choices.size, jobs, edit network)
+    if choice.untried.is_empty() {
+      dead_ends += 1
+      for way in ways { network.note_dead_end(way) }
+    }
+
+    choices.push(choice)
     if not take_next_way(edit choices, edit network) { return :impossible }
     effort_left -= jobs.comparisons() + link_cost * (network.links_followed - followed_before)
+    if dead_ends > patience {
+      network.undo(outset)
+      choices.clear()
+      patience *= 2
+    }
   }
 
   :undecided

@@ -1,3 +1,4 @@
+import ./menu { Step }
 import ./model
 import ./reader
 import ./samples
@@ -125,4 +126,27 @@ test "agrees with the model on a fixed set that has plenty of both answers" {
   }
 
   expect 500 < possible < 1500
+}
+
+fn beginning(menu: Menu) -> Int? {
+  match shortest_day(menu) {
+    :found(found) => found.begins()
+    :impossible => none
+    :undecided => panic("a small menu was left undecided")
+  }
+}
+
+// These menus are too large for the model, and large enough for the search to start over.
+test "the order in which the recipes are listed makes no difference" {
+  set_time_limit(120s)
+  var possible = 0
+  for seed in 0..300 {
+    menu = samples.small_menu(u64(seed), most_steps: 14)
+    steps = menu.steps.map(step => Step { ..step, dish: menu.dishes.size - 1 - step.dish })
+    expected = beginning(menu)
+    expect beginning(Menu { ..menu, steps: steps.sorted_by(step => step.dish) }) == expected
+    if expected is not none { possible += 1 }
+  }
+
+  expect 75 < possible < 225
 }
