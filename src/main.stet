@@ -1,6 +1,7 @@
 // rehearse MENU FOLDER
 import cli
 import io
+import ./advice
 import ./checklist
 import ./menu { Menu }
 import ./plan { Plan }
@@ -56,10 +57,7 @@ fn load(file: cli.File) -> Menu {
 fn schedule(menu: Menu) -> Plan {
   match search.shortest_day(menu) {
     :found(plan) => plan
-    :impossible => fail Failure {
-      trouble: :impossible,
-      message: "this dinner can't be cooked as it's written.",
-    }
+    :impossible => fail Failure { trouble: :impossible, message: advice.explain(menu) }
     :undecided => fail Failure {
       trouble: :undecided,
       message: "no schedule was found, though there may be one. Try fewer recipes or longer waits.",

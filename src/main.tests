@@ -33,6 +33,7 @@ test "an impossible dinner offers no schedule" with scenarios {
     write_file("late.txt", sunday.replace("start 12:00", "start 14:36"))
     result = run_command("late.txt day")
     expect result.exit_code == 1 and result.stdout == ""
+    expect result.stderr.contains("\n  - Start at 14:35.\n")
     expect read_file("day/checklist.txt") is none
   })
 }

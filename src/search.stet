@@ -47,7 +47,8 @@ type Choice {
   culprits: List<Size>,  // The choices that ruled out the other ways.
 }
 
-fn find(menu: Menu, earliest: Int?, edit effort_left: Int) -> Outcome {
+// Returns the first schedule that it finds in which nothing begins before `earliest`.
+pub fn find(menu: Menu, earliest: Int?, edit effort_left: Int) -> Outcome {
   var network = Network.new()
   jobs = Jobs.lay_out(menu, earliest, edit network) catch _ { return :impossible }
 

@@ -1,0 +1,113 @@
+// Explains a dinner that can't be cooked. A change is only suggested once a schedule has been found
+// with it.
+import ./clock { length_text, moment_text }
+import ./menu { Kitchen, Menu }
+import ./search { Outcome }
+import ./wording
+
+// The advice asks the search many questions, and each gets a small part of its usual effort.
+const effort_per_question = search.usual_effort / 40
+
+const most_waits_suggested = 3
+
+type Adviser { menu: Menu, effort_left: Int = search.usual_effort }
+
+pub fn explain(menu: Menu) -> Text {
+  var adviser = Adviser { menu }
+  culprits = adviser.culprits()
+  names = wording.listed(culprits.map(dish => menu.dishes[dish]))
+  trouble = if culprits.size == 1 {
+    "{names} can't be made"
+  } else {
+    "{names} can't be made together"
+  }
+
+  changes = [adviser.earlier_start(), adviser.another_bowl()].filter_map(change => change)
+    + adviser.longer_waits(culprits)
+    + adviser.omissions(culprits)
+  ending = if changes.is_empty() { "" } else { " Any one of these would do it:" }
+  "{trouble} in this kitchen and time.{ending}" + changes.map(change => "\n  - {change}").join("")
+}
+
+fn Adviser.ask(edit self, menu: Menu) -> Outcome {
+  if @effort_left <= 0 { return :undecided }
+  var effort = effort_per_question
+  outcome = search.find(menu, menu.earliest, edit effort)
+  @effort_left -= effort_per_question - effort
+  outcome
+}
+
+fn Adviser.works(edit self, menu: Menu) -> Bool { @ask(menu) is :found(_) }
+
+fn without(menu: Menu, dish: Size) -> Menu {
+  Menu { ..menu, steps: menu.steps.filter(step => step.dish != dish) }
+}
+
+// Drops each dish without which the rest are still impossible, and returns those that are left.
+fn Adviser.culprits(edit self) -> List<Size> {
+  var rest = @menu, kept = List<Size>()
+  for dish in 0..@menu.dishes.size {
+    fewer = without(rest, dish)
+    if @ask(fewer) is :impossible { rest = fewer } else { kept.push(dish) }
+  }
+
+  kept
+}
+
+fn Adviser.earlier_start(self) -> Text? {
+  if @menu.earliest is none { return none }
+  :found(plan) = search.shortest_day(Menu { ..@menu, earliest: none }) else return none
+  if plan.begins() >= 0 { return "Start at {moment_text(plan.begins())}." }
+  "Remove the `start` line, and begin at {moment_text(plan.begins())}."
+}
+
+fn Adviser.another_bowl(edit self) -> Text? {
+  // With a bowl for every step, one more can't help.
+  if @menu.kitchen.bowls >= @menu.steps.size { return none }
+  kitchen = Kitchen { ..@menu.kitchen, bowls: @menu.kitchen.bowls + 1 }
+  if @works(Menu { ..@menu, kitchen }) {
+    "Borrow another bowl, and write `bowls {kitchen.bowls}`."
+  } else {
+    none
+  }
+}
+
+// Suggests the waits that need the least added to them.
+fn Adviser.longer_waits(edit self, dishes: [Size]) -> List<Text> {
+  var found = List<(Int, Text)>()
+  for i, step in copy @menu.steps {
+    if dishes.has(step.dish)
+        and step.may_wait is some(allowed)
+        and @wait_needed(i, allowed) is some(needed) {
+      found.push(
+        (
+          needed - allowed,
+          "If it won't spoil, let {@menu.dish_name(i)} wait {length_text(needed)} after \"{step.title}\".",
+        )
+      )
+    }
+  }
+
+  found.sorted_by(((extra, _)) => extra).first_items(most_waits_suggested).map(((_, text)) => text)
+}
+
+// Finds by halving how long a wait after this step makes the dinner possible.
+fn Adviser.wait_needed(edit self, step: Size, allowed: Int) -> Int? {
+  var changed = copy @menu
+  changed.steps[step].may_wait = clock.max_minutes
+  :found(plan) = @ask(changed) else return none
+
+  var too_short = allowed, enough = plan.wait_after(step)
+  while enough - too_short > 1 {
+    middle = (too_short + enough) / 2
+    changed.steps[step].may_wait = middle
+    if @works(changed) { enough = middle } else { too_short = middle }
+  }
+
+  enough
+}
+
+fn Adviser.omissions(edit self, dishes: [Size]) -> List<Text> {
+  if @menu.dishes.size == 1 { return [] }
+  dishes.filter(dish => @works(without(@menu, dish))).map(dish => "Leave out {@menu.dishes[dish]}.")
+}
