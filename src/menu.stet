@@ -65,3 +65,9 @@ pub fn Menu.preheating_for(self, step: Size) -> Minutes {
 }
 
 pub fn Menu.dish_name(self, step: Size) -> Str { @dishes[@steps[step].dish] }
+
+pub fn Menu.steps_of(self, dish: Size) -> List<Size> {
+  first = @steps.partition_point(step => step.dish < dish)
+  end = @steps.partition_point(step => step.dish <= dish)
+  List.filled_by(end - first, i => first + i)
+}
