@@ -4,12 +4,13 @@ import io
 import ./advice
 import ./checklist
 import ./menu { Menu }
+import ./picture
 import ./plan { Plan }
 import ./reader
 import ./search
 
 // Fits the recipes in MENU around one cook and one oven. Prints a timed checklist, and saves it in
-// FOLDER.
+// FOLDER together with kitchen.svg, an animation of the day to open in a web browser.
 data Options { menu: cli.File, folder: cli.File }
 
 Options is cli.Cli { menu as "MENU", folder as "FOLDER" }
@@ -36,7 +37,7 @@ fn main() -> u8 {
 fn run(options: Options) {
   plan = schedule(load(options.menu))
   text = checklist.checklist(plan)
-  save(options, [("checklist.txt", text)]) catch io.Error(e) {
+  save(options, [("checklist.txt", text), ("kitchen.svg", picture.svg(plan))]) catch io.Error(e) {
     fail Failure { trouble: :not_saved, message: "{e.unquoted()}" }
   }
 

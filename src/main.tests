@@ -7,12 +7,13 @@ fn with_tool(scene: fn()) {
   scenarios.run(main, autostart: false, files: [("sunday.txt", sunday)], scene)
 }
 
-test "prints the checklist and saves it" with scenarios {
+test "prints the checklist, and saves it with the animation" with scenarios {
   with_tool(() => {
     result = run_command("sunday.txt day")
     expect result.exit_code == 0 and result.stderr == ""
     expect result.stdout.contains("Begin at 14:35 for dinner at 18:30.")
     expect read_file("day/checklist.txt") == result.stdout
+    expect read_file("day/kitchen.svg") is some(drawn) and drawn.starts_with("<svg ")
   })
 }
 

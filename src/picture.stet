@@ -1,0 +1,32 @@
+// Puts the animated SVG together.
+import markup
+import ./captions { Captions }
+import ./film { Film }
+import ./layout { Layout, room_height }
+import ./plan { Plan }
+import ./room
+import ./scene
+import ./wording
+
+pub fn svg(plan: Plan) -> Text {
+  layout = Layout.new(plan.menu)
+  times = scene.turning_points(plan)
+  captions = Captions.new(plan, opening: times[0], picture_width: layout.width())
+  film = Film.new(times.map(time => (time, captions.new_rows_at(time))))
+  height = captions.height() + room_height
+
+  picture: Html = """
+    <svg xmlns='http://www.w3.org/2000/svg' viewBox='0 0 {layout.width()} {height}' font-family='Helvetica, Arial, sans-serif' fill='#43342a'>
+    <title>Baking day: {wording.listed(plan.menu.dishes)}</title>
+    <rect width='{layout.width()}' height='{height}' fill='#fffaf0'/>
+    {captions.draw(film)}
+    <g transform='translate(0 {captions.height()})'>
+    {room.wall(film, layout)}
+    {room.furniture(plan, film, layout)}
+    {room.sink_front()}
+    </g>
+    </svg>
+
+    """
+  picture.xml()
+}

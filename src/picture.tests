@@ -1,0 +1,39 @@
+import ./agenda
+import ./reader
+import ./samples
+import ./search
+
+fn svg_for(text: Str) -> Text {
+  :found(plan) = search.shortest_day(reader.read_menu(text)) else panic("no schedule was found")
+  svg(plan)
+}
+
+test "names can't break the picture" {
+  drawn = svg_for("dinner 6pm\nrecipe Mac & <b>cheese\nStir </svg>: 5 min, hands, no wait")
+  expect drawn.contains("Mac &amp; &lt;b&gt;cheese: Stir &lt;/svg&gt;")
+  expect not drawn.contains("<b>") and drawn.count("</svg>") == 1
+}
+
+test "every line of the checklist is a caption, in the same order" (seed: u64) {
+  :found(plan) = search.shortest_day(samples.small_menu(seed, most_steps: 10)) else return
+  drawn = svg(plan)
+  var rest = drawn[..]
+  for entry in agenda.agenda(plan) {
+    headline = wording.headline(plan, entry)
+    rest = rest.cut_text(">{headline}</tspan>").1 else panic("no caption says {headline}")
+  }
+
+  expect rest.ends_with("</svg>\n")
+}
+
+// A browser silently ignores an animation that breaks these rules.
+test "each animation has a time for each value, rising from 0 to 1" (seed: u64) {
+  :found(plan) = search.shortest_day(samples.small_menu(seed, most_steps: 10)) else return
+  for tag in svg(plan).split('<') {
+    (_, some(rest)) = tag.cut_text("keyTimes='") else continue
+    times = rest.cut('\'').0.split(';').map(time => time.to_float() else panic("not a number"))
+    expect times[0] == 0.0 and times[times.size - 1] == 1.0
+    for i in 1..times.size { expect times[i - 1] <= times[i] }
+    expect tag.count(";") == 2 * (times.size - 1)
+  }
+}
