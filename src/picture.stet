@@ -1,6 +1,7 @@
 // Puts the animated SVG together.
 import markup
 import ./captions { Captions }
+import ./dishes
 import ./film { Film }
 import ./layout { Layout, room_height }
 import ./plan { Plan }
@@ -13,6 +14,7 @@ pub fn svg(plan: Plan) -> Text {
   times = scene.turning_points(plan)
   captions = Captions.new(plan, opening: times[0], picture_width: layout.width())
   film = Film.new(times.map(time => (time, captions.new_rows_at(time))))
+  dish_count = plan.menu.dishes.size
   height = captions.height() + room_height
 
   picture: Html = """
@@ -23,6 +25,9 @@ pub fn svg(plan: Plan) -> Text {
     <g transform='translate(0 {captions.height()})'>
     {room.wall(film, layout)}
     {room.furniture(plan, film, layout)}
+    {List.filled_by(dish_count, dish => dishes.card(plan, film, layout, dish))}
+    {List.filled_by(dish_count, dish => dishes.dish(plan, film, layout, dish))}
+    {dishes.bowls(plan, film, layout)}
     {room.sink_front()}
     </g>
     </svg>
