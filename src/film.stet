@@ -10,6 +10,9 @@ pub data Point { x: Int, y: Int }
 // `time` is on the kitchen's clock, and the rest are milliseconds into the film.
 pub data Beat { time: Int, starts: Int, ends: Int }
 
+// Returns when everything has been carried to its place, and the clock starts to run.
+pub fn Beat.settles(self) -> Int { @starts + carry_ms }
+
 pub type Film { pub readonly beats: List<Beat>, length: Int }
 
 const carry_ms = 900
@@ -100,7 +103,7 @@ fn Film.stepped(self, change_ms: Int, value_at: fn(Int) -> Text) -> List<Key> {
 fn Film.flowing(self, value_at: fn(Int) -> Text) -> List<Key> {
   var keys: List<Key> = [Key { at: 0, value: value_at(@beats[0].time) }]
   for i, next in @beats[1..] {
-    change(edit keys, @beats[i].starts + carry_ms, next.starts, value_at(next.time))
+    change(edit keys, @beats[i].settles(), next.starts, value_at(next.time))
   }
 
   keys

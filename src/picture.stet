@@ -1,13 +1,17 @@
 // Puts the animated SVG together.
 import markup
 import ./captions { Captions }
+import ./cook
 import ./dishes
 import ./film { Film }
 import ./layout { Layout, room_height }
 import ./plan { Plan }
 import ./room
 import ./scene
+import ./timeline { Timeline }
 import ./wording
+
+const controls: Html = embed "controls.html"
 
 pub fn svg(plan: Plan) -> Text {
   layout = Layout.new(plan.menu)
@@ -15,7 +19,8 @@ pub fn svg(plan: Plan) -> Text {
   captions = Captions.new(plan, opening: times[0], picture_width: layout.width())
   film = Film.new(times.map(time => (time, captions.new_rows_at(time))))
   dish_count = plan.menu.dishes.size
-  height = captions.height() + room_height
+  timeline = Timeline.new(plan, picture_width: layout.width())
+  height = captions.height() + room_height + timeline.height()
 
   picture: Html = """
     <svg xmlns='http://www.w3.org/2000/svg' viewBox='0 0 {layout.width()} {height}' font-family='Helvetica, Arial, sans-serif' fill='#43342a'>
@@ -24,12 +29,18 @@ pub fn svg(plan: Plan) -> Text {
     {captions.draw(film)}
     <g transform='translate(0 {captions.height()})'>
     {room.wall(film, layout)}
+    {cook.cook(plan, film, layout)}
     {room.furniture(plan, film, layout)}
     {List.filled_by(dish_count, dish => dishes.card(plan, film, layout, dish))}
     {List.filled_by(dish_count, dish => dishes.dish(plan, film, layout, dish))}
     {dishes.bowls(plan, film, layout)}
     {room.sink_front()}
     </g>
+    <g transform='translate(0 {captions.height() + room_height})'>
+    {timeline.draw(plan, film)}
+    {timeline.footer()}
+    </g>
+    {controls}
     </svg>
 
     """

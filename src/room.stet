@@ -19,7 +19,7 @@ pub fn wall(film: Film, layout: Layout) -> Html {
     <path d='M52 92v18l16-18M208 92v18l-16-18' fill='#8d5f30'/>
     <g transform='translate({layout.counter.middle()} 24)'>{window(film)}</g>
     <g transform='translate({layout.cooker.middle()} 72)'>{wall_clock(film)}</g>
-    <g transform='translate({layout.table.middle()} 84)'>
+    <g transform='translate({layout.table.middle()} 74)'>
       <path d='M-22-44 0-64 22-44' fill='none' stroke='#8d5f30' stroke-width='2'/>
       <rect x='-38' y='-44' width='76' height='84' rx='4' fill='#fffaf0' stroke='#a9763f' stroke-width='8'/>
       <path d='M0 20C-36-4-15-30 0-11C15-30 36-4 0 20' fill='#d9695f'/>

@@ -1,0 +1,122 @@
+// The chart below the kitchen, with a row for each dish, the cook's hands and the oven.
+import markup
+import unicode
+import ./captions
+import ./clock
+import ./dishes
+import ./film { Film, number }
+import ./plan { Plan }
+import ./timetable { Span }
+
+const left = 190
+const top = 36
+const row_height = 30
+const font_size = 14
+
+pub type Timeline { day: Span, width: Int, rows: Int }
+
+pub fn Timeline.new(plan: Plan, picture_width: Int) -> Timeline {
+  day = Span { start: plan.begins(), end: plan.menu.dinner }
+  Timeline { day, width: picture_width - left - 36, rows: plan.menu.dishes.size + 2 }
+}
+
+pub fn Timeline.height(self) -> Int { top + row_height * @rows + 36 }
+
+// The film opens a minute before the day does, and that's shown at the left edge too.
+fn Timeline.x(self, time: Int) -> F64 {
+  F64(left) + F64(@width * max(time - @day.start, 0)) / F64(@day.end - @day.start)
+}
+
+pub fn Timeline.draw(self, plan: Plan, film: Film) -> Html {
+  hands_row = @rows - 2
+  oven_row = @rows - 1
+  var html = @ticks()
+  for row, name in plan.menu.dishes + ["Your hands", "Oven"] {
+    html.add(
+      "<text x='{left - 12}' y='{row_top(row) + 18}' text-anchor='end' font-size='16'>{unicode.truncate(name, 20)}</text>"
+    )
+  }
+
+  for i, step in plan.menu.steps {
+    color = dishes.color(step.dish)
+    html.add(@wait(step.dish, Span { start: plan.span(i).end, end: plan.stay(i).end }))
+    html.add(@bar(step.dish, plan.span(i), color, step.title))
+    if step.hands { html.add(@bar(hands_row, plan.span(i), color, step.title)) }
+  }
+
+  for wash in plan.day.washes {
+    html.add(@bar(hands_row, wash.span(plan.menu), "#9fd6f0", "Wash"))
+  }
+
+  for heat in plan.day.heats {
+    ready = min(heat.start + plan.menu.kitchen.preheating, heat.end)
+    html.add(
+      @bar(oven_row, Span { start: heat.start, end: ready }, "#fbdfae", "to {heat.degrees}°")
+    )
+    html.add(@bar(oven_row, Span { start: ready, end: heat.end }, "#f59e5b", "{heat.degrees}°"))
+  }
+
+  marker: Html = "<path d='M0 {top - 4}V{row_top(@rows)}M-5 {top - 9}h10l-5 7z' stroke='#b5483c' stroke-width='3' fill='#b5483c'/>"
+  html.add(film.slide(marker, time => @x(time)))
+  html.add(@click_targets(film))
+  html
+}
+
+fn row_top(row: Int) -> Int { top + row_height * row }
+
+// Marks round times, as closely as their labels allow.
+fn Timeline.ticks(self) -> Html {
+  var interval = 5
+  while interval * @width < 70 * (@day.end - @day.start) {
+    interval = [15, 30, 60, 180, 360].first_where(longer => longer > interval) else (2 * interval)
+  }
+
+  var html: Html = "", time = -(-@day.start).floor_div(interval) * interval
+  while time <= @day.end {
+    x = number(@x(time))
+    html.add("""
+      <path d='M{x} {top - 6}V{row_top(@rows)}' stroke='#e3d7c2'/>
+      <text x='{x}' y='{top - 13}' text-anchor='middle' font-size='{font_size}' fill='#75655a'>{clock.time_text(time)}</text>
+      """)
+    time += interval
+  }
+
+  html
+}
+
+fn Timeline.bar(self, row: Int, span: Span, color: Str, label: Str) -> Html {
+  if span.end == span.start { return "" }
+  x = @x(span.start)
+  width = @x(span.end) - x
+  columns = ((width - 4.0) / captions.text_width("n", font_size)).to_int_clamped(0, 200)
+  shown = if columns < 4 { "" } else { unicode.truncate(label, columns) }
+  """
+    <rect x='{number(x)}' y='{row_top(row)}' width='{number(width)}' height='25' rx='5' fill='{color}' stroke='#fffaf0'/>
+    <text x='{number(x + width / 2.0)}' y='{row_top(row) + 17}' text-anchor='middle' font-size='{font_size}'>{shown}</text>
+
+    """
+}
+
+fn Timeline.wait(self, row: Int, span: Span) -> Html {
+  if span.end == span.start { return "" }
+  "<path d='M{number(@x(span.start))} {row_top(row) + 13}H{number(@x(span.end))}' stroke='#a08f7f' stroke-width='2' stroke-dasharray='2 5'/>"
+}
+
+// Invisible strips, one for each beat, which tell the script in controls.html where to jump to.
+fn Timeline.click_targets(self, film: Film) -> Html {
+  Html.join(List.filled_by(film.beats.size, i => {
+    beat = film.beats[i]
+    x = @x(beat.time)
+    width = if film.beats.get(i + 1) is some(next) { @x(next.time) - x } else { 36.0 }
+    "<rect id='jump-{beat.settles()}' x='{number(x)}' width='{number(width)}' height='{row_top(@rows)}' opacity='0' cursor='pointer'/>"
+  }))
+}
+
+pub fn Timeline.footer(self) -> Html {
+  """
+    <g transform='translate({left} {row_top(@rows) + 22})' font-size='15' fill='#75655a'>
+      <text>A dotted line is a dish waiting.</text>
+      <text id='help' x='{@width}' text-anchor='end'></text>
+    </g>
+    """
+}
