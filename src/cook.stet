@@ -30,8 +30,8 @@ fn body() -> Html {
     <path d='M-17 40v136M17 40v136' stroke='#5d5a66' stroke-width='28'/>
     <path d='M-38 180h28M10 180h28' stroke='#43342a' stroke-width='14' stroke-linecap='round'/>
     <path d='M-40 50v-140q0-26 26-28h28q26 2 26 28v140z' fill='#6d8fb8'/>
-    <path d='M-22-96h44v40q4 14 14 16v110h-72v-110q10-2 14-16z' fill='#fffaf0' stroke='#ddd0b8' stroke-width='2'/>
-    <path d='M-19-96l7-22M19-96l-7-22' stroke='#fffaf0' stroke-width='5'/>
+    <path d='M-22-96h44v40q4 14 14 16v110h-72v-110q10-2 14-16z' fill='#ead7ae' stroke='#c4aa74' stroke-width='2'/>
+    <path d='M-19-96l7-22M19-96l-7-22' stroke='#ead7ae' stroke-width='5'/>
     <g fill='#f0c6a2'><circle cy='-146' r='31'/><circle cx='-31' cy='-144' r='7'/><circle cx='31' cy='-144' r='7'/></g>
     <path d='M-30-152q-3-13 7-19M30-152q3-13-7-19' fill='none' stroke='#d8d8d8' stroke-width='10' stroke-linecap='round'/>
     <g fill='none' stroke='#43342a' stroke-width='2' stroke-linecap='round'>

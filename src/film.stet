@@ -17,6 +17,7 @@ pub type Film { pub readonly beats: List<Beat>, length: Int }
 
 const carry_ms = 900
 const fade_ms = 250
+const reading_ms = 2500  // For one line of a caption.
 
 // `cues` has each time at which something happens, in order, with how many lines there are to read.
 pub fn Film.new(cues: [(Int, Int)]) -> Film {
@@ -30,7 +31,7 @@ pub fn Film.new(cues: [(Int, Int)]) -> Film {
       4000
     }
 
-    ends = starts + carry_ms + max(run_ms, 1500 * lines)
+    ends = starts + carry_ms + max(run_ms, reading_ms * lines)
     beats.push(Beat { time, starts, ends })
     starts = ends
   }

@@ -1,4 +1,4 @@
-// The beats start at 0 s, 2.7 s and 5.1 s, and the film is 10 s long.
+// The beats start at 0 s, 2.7 s and 6.1 s, and the film is 11 s long.
 fn three_beats() -> Film { Film.new([(100, 0), (109, 1), (110, 0)]) }
 
 fn attribute(html: Html, name: Str) -> Text {
@@ -7,7 +7,7 @@ fn attribute(html: Html, name: Str) -> Text {
 }
 
 test "a beat is longer if more time passes or there's more to read, up to a point" {
-  expect three_beats().beats.map(beat => beat.ends) == [2700, 5100, 10_000]
+  expect three_beats().beats.map(beat => beat.ends) == [2700, 6100, 11_000]
   expect Film.new([(0, 0), (100_000, 0)]).beats[0].ends == 5500
 }
 
@@ -15,14 +15,14 @@ test "something appears as its beat starts" {
   html = three_beats().show("<circle/>", time => time == 109)
   expect attribute(html, "opacity") == "0"
   expect attribute(html, "values") == "0;0;1;1;0;0"
-  expect attribute(html, "keyTimes") == "0.000000;0.270000;0.295000;0.510000;0.535000;1.000000"
+  expect attribute(html, "keyTimes") == "0.000000;0.245455;0.268182;0.554545;0.577273;1.000000"
 }
 
 test "something grows only while the clock runs" {
   html = three_beats().grow("<circle/>", time => if time == 100 { 0.5 } else { 1.0 })
   expect attribute(html, "transform") == "scale(0.5)"
   expect attribute(html, "values") == "0.5;0.5;1;1"
-  expect attribute(html, "keyTimes") == "0.000000;0.090000;0.270000;1.000000"
+  expect attribute(html, "keyTimes") == "0.000000;0.081818;0.245455;1.000000"
 }
 
 test "something is carried in an arc" {

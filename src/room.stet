@@ -37,8 +37,11 @@ fn window(film: Film) -> Html {
     time => darkness(time, dawn: 6 * 60, dusk: 19 * 60),
   )
   sunset = film.fade(
-    "<rect x='-130' width='260' height='130' fill='#f7a766'/>",
-    time => 0.85 * darkness(time, dawn: 8 * 60, dusk: 17 * 60),
+    """
+      <linearGradient id='sunset' x2='0' y2='1'><stop stop-color='#c58fd6'/><stop offset='.75' stop-color='#ffa640'/></linearGradient>
+      <rect x='-130' width='260' height='130' fill='url(#sunset)'/>
+      """,
+    time => darkness(time, dawn: 8 * 60, dusk: 16 * 60 + 30),
   )
   """
     <rect x='-130' width='260' height='130' fill='#aadcf2'/>
@@ -115,7 +118,7 @@ fn cooker(plan: Plan, film: Film, layout: Layout) -> Html {
     <rect x='{left}' y='{worktop}' width='{width}' height='188' rx='6' fill='#f4eee0' stroke='#b9ae98' stroke-width='3'/>
     <rect x='{left}' y='{worktop - 2}' width='{width}' height='10' rx='3' fill='#4a4542'/>
     <rect x='{left + 14}' y='368' width='{width - 28}' height='100' rx='10' fill='#3a3230'/>
-    {glow}
+    {film.show(glow, time => scene.oven_state(plan, time) != :off)}
     <path d='M{left + 20} 458h{width - 40}M{left + 30} 482h{width - 60}' stroke='#8f8a84' stroke-width='5' stroke-linecap='round'/>
     <path d='M{left + 26} 339h0M{left + width - 26} 339h0' stroke='#4a4542' stroke-width='20' stroke-linecap='round'/>
     <g transform='translate({layout.cooker.middle()} 346)' text-anchor='middle' font-size='18' font-weight='bold'>

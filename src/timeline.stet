@@ -115,7 +115,7 @@ fn Timeline.click_targets(self, film: Film) -> Html {
 pub fn Timeline.footer(self) -> Html {
   """
     <g transform='translate({left} {row_top(@rows) + 22})' font-size='15' fill='#75655a'>
-      <text>A dotted line is a dish waiting.</text>
+      <text>A dotted line is a dish waiting, and pale blue is washing a bowl.</text>
       <text id='help' x='{@width}' text-anchor='end'></text>
     </g>
     """
