@@ -79,7 +79,8 @@ fn bowl(plan: Plan, film: Film, layout: Layout, number: Int, count: Int) -> Html
     {film.show(food.suds(), time => scene.bowl_state(plan, number, time) == :being_washed)}
     """
   sized = film.resize(drawn, time => match scene.bowl_state(plan, number, time) {
-    :clean | :dirty => min(0.85, 1.6 / F64(count))
+    :clean => min(0.85, 1.6 / F64(count))
+    :dirty => 0.85
     :being_washed => 1.0
     :holding(dish) => scale_at(scene.station(plan, dish, time))
   })
@@ -87,7 +88,7 @@ fn bowl(plan: Plan, film: Film, layout: Layout, number: Int, count: Int) -> Html
   film.place(sized, hop, time => match scene.bowl_state(plan, number, time) {
     :clean => Point { x: Bay { left: sink_x - 100, width: 200 }.spot(number - 1, count), y: 83 }
     :dirty => Point {
-      x: Bay { left: sink_x - 85, width: 170 }.spot(number - 1, count),
+      x: Bay { left: sink_x - 60, width: 120 }.spot(number - 1, count),
       y: worktop + 6,
     }
     :being_washed => Point { x: sink_x + 16, y: worktop + 2 }

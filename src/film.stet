@@ -104,7 +104,17 @@ fn Film.stepped(self, change_ms: Int, value_at: fn(Int) -> Text) -> List<Key> {
 fn Film.flowing(self, value_at: fn(Int) -> Text) -> List<Key> {
   var keys: List<Key> = [Key { at: 0, value: value_at(@beats[0].time) }]
   for i, next in @beats[1..] {
-    change(edit keys, @beats[i].settles(), next.starts, value_at(next.time))
+    // A long beat is sampled about hourly, so that night can fall and lift within it.
+    beat = @beats[i]
+    minutes = next.time - beat.time
+    parts = min(minutes.ceil_div(60), 48)
+    var from = beat.settles()
+    for part in 1..=parts {
+      passed = minutes * part / parts
+      until = beat.settles() + (beat.ends - beat.settles()) * passed / minutes
+      change(edit keys, from, until, value_at(beat.time + passed))
+      from = until
+    }
   }
 
   keys

@@ -25,6 +25,11 @@ test "something grows only while the clock runs" {
   expect attribute(html, "keyTimes") == "0.000000;0.081818;0.245455;1.000000"
 }
 
+test "what comes and goes within one long beat is seen" {
+  html = Film.new([(0, 0), (120, 0)]).fade("<circle/>", time => if time == 60 { 1.0 } else { 0.0 })
+  expect attribute(html, "values") == "0;0;1;1;0;0"
+}
+
 test "something is carried in an arc" {
   html = three_beats()
     .place("<circle/>", 30, time => Point { x: if time < 110 { 0 } else { 100 }, y: 50 })

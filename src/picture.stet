@@ -19,7 +19,7 @@ pub fn svg(plan: Plan) -> Text {
   captions = Captions.new(plan, opening: times[0], picture_width: layout.width())
   film = Film.new(times.map(time => (time, captions.new_rows_at(time))))
   dish_count = plan.menu.dishes.size
-  timeline = Timeline.new(plan, picture_width: layout.width())
+  timeline = Timeline.new(times[1..], dish_count, picture_width: layout.width())
   height = captions.height() + room_height + timeline.height()
 
   picture: Html = """

@@ -12,28 +12,51 @@ const left = 190
 const top = 36
 const row_height = 30
 const font_size = 14
+const tick_spacing = 70.0
 
-pub type Timeline { day: Span, width: Int, rows: Int }
+// A stretch in which nothing happens is drawn no longer than this many minutes, so that a rise
+// overnight doesn't crush the rest of the day.
+const longest_stretch = 120
 
-pub fn Timeline.new(plan: Plan, picture_width: Int) -> Timeline {
-  day = Span { start: plan.begins(), end: plan.menu.dinner }
-  Timeline { day, width: picture_width - left - 36, rows: plan.menu.dishes.size + 2 }
+// The time between two turning points, and where it's drawn.
+type Stretch { span: Span, x: F64, minute_width: F64 }
+
+pub type Timeline { stretches: List<Stretch>, width: Int, rows: Int }
+
+// `times` are the day's turning points, from its beginning to dinner.
+pub fn Timeline.new(times: [Int], dish_count: Int, picture_width: Int) -> Timeline {
+  require times.size >= 2
+
+  width = picture_width - left - 36
+  spans = List.filled_by(times.size - 1, i => Span { start: times[i], end: times[i + 1] })
+  total = spans.sum(span => drawn_minutes(span))
+  var stretches = List<Stretch>(), x = F64(left)
+  for span in spans {
+    drawn_width = F64(width * drawn_minutes(span)) / F64(total)
+    stretches.push(Stretch { span, x, minute_width: drawn_width / F64(span.end - span.start) })
+    x += drawn_width
+  }
+
+  Timeline { stretches, width, rows: dish_count + 2 }
 }
+
+fn drawn_minutes(span: Span) -> Int { min(span.end - span.start, longest_stretch) }
 
 pub fn Timeline.height(self) -> Int { top + row_height * @rows + 36 }
 
 // The film opens a minute before the day does, and that's shown at the left edge too.
 fn Timeline.x(self, time: Int) -> F64 {
-  F64(left) + F64(@width * max(time - @day.start, 0)) / F64(@day.end - @day.start)
+  within = @stretches.last_where(stretch => stretch.span.start <= time) else return F64(left)
+  within.x + within.minute_width * F64(time - within.span.start)
 }
 
 pub fn Timeline.draw(self, plan: Plan, film: Film) -> Html {
   hands_row = @rows - 2
   oven_row = @rows - 1
-  var html = @ticks()
+  var html = Html.join(@tick_times().map(time => @tick(time)))
   for row, name in plan.menu.dishes + ["Your hands", "Oven"] {
     html.add(
-      "<text x='{left - 12}' y='{row_top(row) + 18}' text-anchor='end' font-size='16'>{unicode.truncate(name, 20)}</text>"
+      "<text x='{left - 12}' y='{row_top(row) + 18}' text-anchor='end' font-size='16'>{unicode.truncate(name, 18)}</text>"
     )
   }
 
@@ -64,24 +87,31 @@ pub fn Timeline.draw(self, plan: Plan, film: Film) -> Html {
 
 fn row_top(row: Int) -> Int { top + row_height * row }
 
-// Marks round times, as closely as their labels allow.
-fn Timeline.ticks(self) -> Html {
-  var interval = 5
-  while interval * @width < 70 * (@day.end - @day.start) {
-    interval = [15, 30, 60, 180, 360].first_where(longer => longer > interval) else (2 * interval)
+// Returns round times, as close together as their labels allow.
+fn Timeline.tick_times(self) -> List<Int> {
+  var times = List<Int>()
+  for stretch in @stretches {
+    var interval = 5
+    while F64(interval) * stretch.minute_width < tick_spacing {
+      interval = [15, 30, 60, 180, 360].first_where(longer => longer > interval) else (2 * interval)
+    }
+
+    var time = -(-stretch.span.start).floor_div(interval) * interval
+    while time <= stretch.span.end {
+      if times.last() is not some(last) or @x(time) - @x(last) >= tick_spacing { times.push(time) }
+      time += interval
+    }
   }
 
-  var html: Html = "", time = -(-@day.start).floor_div(interval) * interval
-  while time <= @day.end {
-    x = number(@x(time))
-    html.add("""
-      <path d='M{x} {top - 6}V{row_top(@rows)}' stroke='#e3d7c2'/>
-      <text x='{x}' y='{top - 13}' text-anchor='middle' font-size='{font_size}' fill='#75655a'>{clock.time_text(time)}</text>
-      """)
-    time += interval
-  }
+  times
+}
 
-  html
+fn Timeline.tick(self, time: Int) -> Html {
+  x = number(@x(time))
+  """
+    <path d='M{x} {top - 6}V{row_top(@rows)}' stroke='#e3d7c2'/>
+    <text x='{x}' y='{top - 13}' text-anchor='middle' font-size='{font_size}' fill='#75655a'>{clock.time_text(time)}</text>
+    """
 }
 
 fn Timeline.bar(self, row: Int, span: Span, color: Str, label: Str) -> Html {
