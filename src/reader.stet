@@ -42,11 +42,9 @@ fn Reader.add_line(edit self, typed: Str) {
   }
 
   (word, rest) = split_word(line)
-  if word == "recipe" { return @add_recipe(rest) }
-
-  // A step's title may begin with a setting's word, as in "Start the dough: 5 min, no wait".
-  if not line.contains(",") and Setting.from_name(word) is some(setting) {
-    return @set(setting, rest.lower_ascii())
+  if not looks_like_step(line) {
+    if word == "recipe" { return @add_recipe(rest) }
+    if Setting.from_name(word) is some(setting) { return @set(setting, rest.lower_ascii()) }
   }
 
   (title, some(details)) = line.cut_last(':') else fail problem(
@@ -57,6 +55,13 @@ fn Reader.add_line(edit self, typed: Str) {
   }
 
   @steps.push(read_step(@dishes.size - 1, title.trim(), details.lower_ascii()))
+}
+
+// A step's title may begin with one of the format's own words, as in "Start the dough: 5 min, no
+// wait".
+fn looks_like_step(line: Str) -> Bool {
+  details = line.cut_last(':').1 else return false
+  details.contains(",") and details.trim().get(0) is some(first) and first.is_digit()
 }
 
 // Returns the first word, in lower case and without a colon after it, and the rest of the text.

@@ -29,6 +29,11 @@ test "reads every part of the format" {
   }
 }
 
+test "a step whose title begins with the word recipe isn't taken for a recipe" {
+  read = read_menu("dinner 6pm\nrecipe: Bread, brown\nRecipe check: 5 min, no wait")
+  expect read.dishes == ["Bread, brown"] and read.steps[0].title == "Recipe check"
+}
+
 test "reads a file that was saved on Windows" {
   expect read_menu("\u{feff}" + sunday.replace("\n", "\r\n")) == read_menu(sunday)
 }
