@@ -29,6 +29,12 @@ pub fn explain(menu: Menu) -> Text {
   "{trouble} in this kitchen and time.{ending}" + changes.map(change => "\n  - {change}").join("")
 }
 
+// For a dinner that the search could neither schedule nor rule out.
+pub fn explain_undecided(menu: Menu) -> Text {
+  change = Adviser { menu }.earlier_start() else "Try fewer recipes, or longer waits."
+  "no schedule was found, though there may be one. {change}"
+}
+
 fn Adviser.ask(edit self, menu: Menu) -> Outcome {
   if @effort_left <= 0 { return :undecided }
   var effort = effort_per_question

@@ -39,6 +39,13 @@ test "suggests nothing if no single change is enough" {
     == "B and C can't be made together in this kitchen and time."
 }
 
+test "an undecided dinner gets an earlier start, if there's one that works" {
+  stew = "recipe Stew\nSimmer: 2 h, no wait"
+  expect explain_undecided(reader.read_menu("dinner 10:00\nstart 9:00\n{stew}"))
+    == "no schedule was found, though there may be one. Start at 08:00."
+  expect explain_undecided(reader.read_menu("dinner 10:00\n{stew}")).ends_with("or longer waits.")
+}
+
 test "any impossible menu gets an explanation that names a dish" (seed: u64) {
   menu = samples.small_menu(seed, most_steps: 7)
   if search.shortest_day(menu) is :impossible { expect explain(menu).starts_with("Dish ") }

@@ -59,10 +59,7 @@ fn schedule(menu: Menu) -> Plan {
   match search.shortest_day(menu) {
     :found(plan) => plan
     :impossible => fail Failure { trouble: :impossible, message: advice.explain(menu) }
-    :undecided => fail Failure {
-      trouble: :undecided,
-      message: "no schedule was found, though there may be one. Try fewer recipes or longer waits.",
-    }
+    :undecided => fail Failure { trouble: :undecided, message: advice.explain_undecided(menu) }
   }
 }
 
