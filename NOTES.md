@@ -14,3 +14,16 @@
 5. I never need more bowls than I own, and a bowl is washed before anything new goes in it.
 6. I'm never told that a dinner is impossible when it could be cooked.
 7. The checklist and the animation show the same day.
+
+## Other rules
+- The schedule that's offered is the one that begins latest, and the same menu always gets the same one. It leaves no slack between jobs.
+- A dish keeps its bowl while it waits, and gives it up as its next step without a bowl begins. If its last step is in a bowl, it's served in it.
+- A bowl is only washed if it's needed again and no unused one is left. The rest stay in the sink until after dinner.
+- Reaching a temperature takes the same time from cold as from another temperature, up or down.
+- The oven is turned off between bakes at one temperature if it would stand empty for more than twice its preheating time.
+- A dish waits on the counter, never in the oven or on the hob.
+- A temperature is just the number on the dial, from 1 to 999, and is never converted. A length is whole minutes, up to a year. Clock changes are ignored.
+- The checklist points out free time of 10 minutes or more.
+- Advice is only given if a schedule was found with that one change.
+- A run that finds no schedule writes nothing, so files from an earlier run stay as they were. A run that finds one replaces them, but never the menu itself.
+- The drawing takes its cues from words: a recipe's name (bread, soup, pie and the like) chooses its picture, and a step whose title has a word such as "rise" or "prove" makes it rise. They don't affect the schedule.
