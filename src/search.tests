@@ -1,3 +1,4 @@
+import ./dinners
 import ./menu { Step }
 import ./model
 import ./reader
@@ -149,4 +150,41 @@ test "the order in which the recipes are listed makes no difference" {
   }
 
   expect 75 < possible < 225
+}
+
+// The model needs a `start`, so the search gets the same menu without one, moved to midnight.
+test "agrees with the model when the day may begin the night before" {
+  set_time_limit(120s)
+  for seed in 0..1000 {
+    menu = samples.small_menu(u64(seed), most_steps: 7)
+    moved =
+      beginning(Menu { ..menu, dinner: 1, earliest: none }).map(time => time + menu.dinner - 1)
+    is_in_time = moved is some(time) and menu.earliest is some(earliest) and time >= earliest
+    expect model.latest_beginning(menu) == if is_in_time { moved } else { none }
+  }
+}
+
+// Returns whether the search found a day at least as short as the one that's known.
+fn matches_known_day(known: Plan) -> Bool {
+  var effort = dinners.effort
+  expect find(known.menu, earliest: known.begins(), edit effort) is not :impossible
+
+  outcome = shortest_day(known.menu, dinners.effort)
+  expect outcome is not :impossible
+  outcome is :found(found) and found.begins() >= known.begins()
+}
+
+test "a real dinner that can be cooked is never called impossible" (seed: u64) {
+  _ = matches_known_day(dinners.real_dinner(seed))
+}
+
+// The few that don't are those on which the tests' small effort runs out.
+test "of a fixed set of real dinners, none is called impossible, and 98% get as short a day" {
+  set_time_limit(120s)
+  var matched = 0
+  for seed in 0..500 {
+    if matches_known_day(dinners.real_dinner(u64(seed))) { matched += 1 }
+  }
+
+  expect matched >= 490
 }
