@@ -1,3 +1,6 @@
+import ./dinners
+import ./typing
+
 const sunday: Str = embed "../examples/sunday.txt"
 
 test "reads every part of the format" {
@@ -36,6 +39,45 @@ test "a step whose title begins with the word recipe isn't taken for a recipe" {
 
 test "reads a file that was saved on Windows" {
   expect read_menu("\u{feff}" + sunday.replace("\n", "\r\n")) == read_menu(sunday)
+}
+
+test "every step of a real dinner arrives with its own length, wait and needs" {
+  for seed in 0..500 {
+    meant = dinners.real_dinner(u64(seed)).menu
+    expect read_menu(typing.typed(meant, u64(seed))) == meant
+  }
+}
+
+// Most of these begin with one of the format's own words.
+const odd_titles: List<Text> = [
+  "Dinner rolls", "start", "Bowls", "Washing", "Preheating", "recipe", "Recipe 2", "hands",
+  "10 min", "No wait, oven 200", "Mix: well", "焼く",
+]
+
+test "so does a step with any numbers and an odd title" (
+  drawn: List<Step>,
+  kitchen: Kitchen,
+  dinner: TimeOfDay,
+  start: TimeOfDay,
+  seed: u64,
+) {
+  if drawn.is_empty() { return }
+  var dishes = List<Text>(), steps = List<Step>()
+  for i, step in drawn {
+    if i == 0 or step.dish % 3 == 0 { dishes.push("Dish {dishes.size}") }
+    title = odd_titles[(step.dish + i) % odd_titles.size]
+    steps.push(Step { ..step, dish: dishes.size - 1, title, hob: step.hob and step.oven is none })
+  }
+
+  meant = Menu {
+    dinner,
+    earliest: if start < dinner { start } else { none },
+    kitchen,
+    dishes,
+    steps,
+  }
+
+  expect read_menu(typing.typed(meant, seed)) == meant
 }
 
 fn complaint(text: Str) -> Text {
