@@ -23,6 +23,7 @@
 - The oven is turned off between bakes at one temperature if it would stand empty for more than twice its preheating time.
 - A dish waits on the counter, never in the oven or on the hob.
 - A temperature is just the number on the dial, from 1 to 999, and is never converted. A length is whole minutes, up to a year. Clock changes are ignored.
+- A line that could be misread is refused: a length written as `1:30`, or a title or a recipe's name that has a length after a colon, as two steps on one line do.
 - The checklist points out free time of 10 minutes or more.
 - Advice is only given if a schedule was found with that one change.
 - A run that finds no schedule writes nothing, so files from an earlier run stay as they were. A run that finds one replaces them, but never the menu itself.

@@ -23,7 +23,8 @@ type Reader {
 
 pub fn read_menu(text: Str) -> Menu {
   var reader = Reader {}
-  for index, line in text.trim_prefix("\u{feff}").lines() {
+  tidied = text.trim_prefix("\u{feff}").replace("\r\n", "\n")
+  for index, line in unicode.split_where(tidied, ends_line) {
     reader.add_line(line) catch problem {
       fail Mistake { line: index + 1, message: problem.message }
     }
@@ -31,6 +32,9 @@ pub fn read_menu(text: Str) -> Menu {
 
   reader.finish() catch problem { fail Mistake { line: none, message: problem.message } }
 }
+
+// Text that's pasted from a word processor may have any of these.
+fn ends_line(c: Char) -> Bool { c is '\n'..='\r' | '\u{85}' | '\u{2028}' | '\u{2029}' }
 
 fn problem(message: Str) -> Problem { Problem { message } }
 
@@ -54,6 +58,12 @@ fn Reader.add_line(edit self, typed: Str) {
     fail problem("a step needs a line such as `recipe Bread` above it")
   }
 
+  // "Rise: 1:30 h" would otherwise be a step called "Rise: 1" that takes 30 hours.
+  if title.bytes.last()?.is_digit() == true and details.get(0)?.is_digit() == true {
+    fail problem("write a length as `1 h 30 min`, with a space between it and the title's colon")
+  }
+
+  refuse_hidden_step(title)
   @steps.push(read_step(@dishes.size - 1, title.trim(), details.lower_ascii()))
 }
 
@@ -64,6 +74,22 @@ fn looks_like_step(line: Str) -> Bool {
   details.contains(",") and details.trim().get(0) is some(first) and first.is_digit()
 }
 
+// A length after a colon belongs to a step, which would be lost if it were taken as part of a title
+// or of a recipe's name.
+fn refuse_hidden_step(name: Str) {
+  (_, some(rest)) = name.cut(':') else return
+  if rest.lower_ascii().split_in(ascii_set(":,")).any(part => begins_with_length(part)) {
+    fail problem(
+      "give each step a line of its own, such as `Knead: 10 min, hands, no wait`, and don't put a length after a colon in a name"
+    )
+  }
+}
+
+fn begins_with_length(text: Str) -> Bool {
+  words = text.words().list()
+  [1, 2].any(count => clock.parse_length(words.first_items(count).join(" ")) is not none)
+}
+
 // Returns the first word, in lower case and without a colon after it, and the rest of the text.
 fn split_word(text: Str) -> (Text, Str) {
   (word, rest) = text.cut(' ')
@@ -72,6 +98,7 @@ fn split_word(text: Str) -> (Text, Str) {
 
 fn Reader.add_recipe(edit self, name: Str) {
   if name.is_empty() { fail problem("a recipe needs a name, as in `recipe Bread`") }
+  refuse_hidden_step(name)
   if @dishes.any(other => unicode.equals_no_case(other, name)) {
     fail problem("there's already a recipe called {name}")
   }

@@ -50,8 +50,20 @@ test "every step of a real dinner arrives with its own length, wait and needs" {
 
 // Most of these begin with one of the format's own words.
 const odd_titles: List<Text> = [
-  "Dinner rolls", "start", "Bowls", "Washing", "Preheating", "recipe", "Recipe 2", "hands",
-  "10 min", "No wait, oven 200", "Mix: well", "焼く",
+  "Dinner rolls",
+  "start",
+  "Bowls",
+  "Washing",
+  "Preheating",
+  "recipe",
+  "Recipe 2",
+  "hands",
+  "10 min",
+  "No wait, oven 200",
+  "Mix: well",
+  "Add: 2 eggs, beaten",
+  "Rise 2",
+  "焼く",
 ]
 
 test "so does a step with any numbers and an odd title" (
@@ -80,6 +92,26 @@ test "so does a step with any numbers and an odd title" (
   expect read_menu(typing.typed(meant, seed)) == meant
 }
 
+// A word processor puts these in for a line break, and they come along with pasted text.
+test "whatever ends a line on the screen ends it here" {
+  ending = each("\r", "\u{b}", "\u{c}", "\u{85}", "\u{2028}", "\u{2029}")
+  expect read_menu(sunday.replace("\n", ending)) == read_menu(sunday)
+}
+
+fn is_step(line: Str) -> Bool {
+  line.lower_ascii().contains("wait") and not line.starts_with("#")
+}
+
+test "two steps that have run together on one line are refused" (seed: u64) {
+  text = typing.typed(dinners.real_dinner(seed).menu, seed)
+  lines = text.lines()
+  for i in 1..lines.size {
+    if not is_step(lines[i - 1]) or not is_step(lines[i]) { continue }
+    joined = "{lines[..i].join("\n")} {lines[i..].join("\n")}"
+    expect complaint(joined).starts_with("{i}: ")
+  }
+}
+
 fn complaint(text: Str) -> Text {
   _ = read_menu(text) catch mistake { return "{mistake.line else 0}: {mistake.message}" }
   "accepted"
@@ -99,6 +131,11 @@ test "a mistake in a line is reported with its number" {
     ("Bake: 5 min, oven 400F, no wait", "oven's dial"),
     ("Bake: 5 min, oven 200, hob, no wait", "at once"),
     ("Kn\u{1b}ead: 5 min, no wait", "control character"),
+    ("Rise: 1:30 h, no wait", "as `1 h 30 min`"),
+    ("Rise 1:30 min, no wait", "as `1 h 30 min`"),
+    ("Bake: 30 min, oven 200, no wait Cool: 10 min, no wait", "line of its own"),
+    ("Recipe check: 5 min no wait", "line of its own"),
+    ("Recipe check: hands, 5m, no wait", "line of its own"),
     ("recipe", "needs a name"),
     ("recipe BREAD", "already a recipe"),
     ("dinner 19:00", "given twice"),
