@@ -1,3 +1,5 @@
+import ./beginner
+import ./dinners
 import ./reader
 import ./samples
 import ./search
@@ -76,4 +78,26 @@ test "each step has one line, at its time, in recipe order" (seed: u64) {
     if i > 0 and menu.steps[i - 1].dish == step.dish { expect at > previous }
     previous = at
   }
+}
+
+test "a beginner who does just what it says gets dinner on the table" (seed: u64) {
+  for plan in dinners.offered(seed) { _ = beginner.follow(plan.menu, checklist(plan)) }
+}
+
+test "so he does with a fixed set that has plenty of every kind of line" {
+  set_time_limit(120s)
+  var printed = ""
+  for seed in 0..400 {
+    for plan in dinners.offered(u64(seed)) {
+      text = checklist(plan)
+      _ = beginner.follow(plan.menu, text)
+      printed.add(text)
+    }
+  }
+
+  kinds = [
+    "Wash the bowl", "Wash bowl 2", "Preheat", "Turn the oven to", "oven off", "out of the oven",
+    "off the hob", "at most", "You're free", "THE DAY BEFORE", "DAYS BEFORE",
+  ]
+  expect kinds.filter(kind => printed.count(kind) < 20) == []
 }

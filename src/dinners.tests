@@ -3,6 +3,7 @@
 import random { Rng }
 import ./menu { Degrees, Kitchen, Menu, Step }
 import ./plan { Plan }
+import ./samples
 import ./search
 import ./timetable { Heat, Slot, Timetable, Wash }
 
@@ -57,6 +58,14 @@ pub fn real_dinner(seed: u64) -> Plan {
   day.finish()
 }
 
+// Returns the schedules that the program offers for a real dinner and for a small, crowded one.
+// It leaves out a small one that's impossible, and a real one on which the effort runs out.
+pub fn offered(seed: u64) -> List<Plan> {
+  [real_dinner(seed).menu, samples.small_menu(seed, most_steps: 10)].filter_map(menu => {
+    if search.shortest_day(menu, effort) is :found(plan) { plan } else { none }
+  })
+}
+
 type Done { step: Step, slot: Slot }
 
 fn Done.end(self) -> Int { @slot.start + @step.minutes }
@@ -89,7 +98,7 @@ fn Day.add_step(edit self, dish: Size) {
   var step = Step {
     dish,
     title: titles[@rng.below(titles.size)],
-    minutes: if is_overnight { @rng.between(600, 2000) } else { @rng.between(1, 40) },
+    minutes: if is_overnight { @rng.between(600, 3600) } else { @rng.between(1, 40) },
     may_wait: none,
     hands: not is_overnight and @rng.chance(0.45),
   }
