@@ -9,7 +9,7 @@
 ## Rules that must always hold
 1. I never have two hands-on jobs at once, and washing a bowl is one.
 2. Dishes share the oven only at the same temperature, and the oven has reached it before they go in.
-3. Every step appears exactly once, in recipe order, and is over by dinner.
+3. Every step appears exactly once, in recipe order, and is over by dinner. So is the washing that I'm told to do, and the oven is off by then.
 4. No dish waits longer than I allowed, in any schedule that I'm offered.
 5. I never need more bowls than I own, and a bowl is washed before anything new goes in it.
 6. I'm never told that a dinner is impossible when it could be cooked.

@@ -6,14 +6,26 @@ import ./timetable { Span, Timetable }
 pub type Plan { pub readonly menu: Menu, pub readonly day: Timetable }
   claim rules.all_hold(@menu, @day)
 
-pub type BrokenRule = step_count | order | too_early | wait | hands | oven | bowls | washing
+pub type BrokenRule =
+  | step_count
+  | order
+  | too_early
+  | too_late
+  | wait
+  | hands
+  | oven
+  | bowls
+  | washing
 
 pub fn Plan.checked(menu: Menu, day: Timetable) -> Plan {
+  // A day that keeps the rules is never turned down.
+  claim succeeds == rules.all_hold(menu, day)
   claim if succeeds { result.menu == menu and result.day == day }
 
   if day.slots.size != menu.steps.size { fail BrokenRule.step_count }
   if not is_in_order(menu, day) { fail BrokenRule.order }
   if not starts_late_enough(menu, day) { fail BrokenRule.too_early }
+  if not ends_chores(menu, day) { fail BrokenRule.too_late }
   if not keeps_waits(menu, day) { fail BrokenRule.wait }
   if not keeps_hands_free(menu, day) { fail BrokenRule.hands }
   if not heats_oven(menu, day) { fail BrokenRule.oven }
@@ -46,7 +58,7 @@ pub fn Plan.hands_on(self) -> List<Span> {
 
 fn is_in_order(menu: Menu, day: Timetable) -> Bool {
   proved require day.slots.size == menu.steps.size
-  claim if result { rules.steps_are_in_order(menu, day) }
+  claim result == rules.steps_are_in_order(menu, day)
 
   for i, step in menu.steps {
     end = day.span(menu, i).end
@@ -60,7 +72,7 @@ fn is_in_order(menu: Menu, day: Timetable) -> Bool {
 }
 
 fn starts_late_enough(menu: Menu, day: Timetable) -> Bool {
-  claim if result { rules.starts_late_enough(menu, day) }
+  claim result == rules.starts_late_enough(menu, day)
 
   earliest = menu.earliest else return true
   day.slots.all(slot => slot.start >= earliest)
@@ -68,9 +80,16 @@ fn starts_late_enough(menu: Menu, day: Timetable) -> Bool {
     and day.heats.all(heat => heat.start >= earliest)
 }
 
+fn ends_chores(menu: Menu, day: Timetable) -> Bool {
+  claim result == rules.chores_end_by_dinner(menu, day)
+
+  day.washes.all(wash => wash.span(menu).end <= menu.dinner)
+    and day.heats.all(heat => heat.start < heat.end <= menu.dinner)
+}
+
 fn keeps_waits(menu: Menu, day: Timetable) -> Bool {
   proved require day.slots.size == menu.steps.size
-  claim if result { rules.no_dish_waits_too_long(menu, day) }
+  claim result == rules.no_dish_waits_too_long(menu, day)
 
   for i, step in menu.steps {
     waited = day.stay(menu, i).end - day.span(menu, i).end
@@ -82,7 +101,7 @@ fn keeps_waits(menu: Menu, day: Timetable) -> Bool {
 
 fn keeps_hands_free(menu: Menu, day: Timetable) -> Bool {
   proved require day.slots.size == menu.steps.size
-  claim if result { rules.one_job_at_a_time(menu, day) }
+  claim result == rules.one_job_at_a_time(menu, day)
 
   for i, step in menu.steps {
     if not step.hands { continue }
@@ -104,7 +123,7 @@ fn keeps_hands_free(menu: Menu, day: Timetable) -> Bool {
 
 fn heats_oven(menu: Menu, day: Timetable) -> Bool {
   proved require day.slots.size == menu.steps.size
-  claim if result { rules.oven_is_preheated(menu, day) }
+  claim result == rules.oven_is_preheated(menu, day)
 
   for i, step in menu.steps {
     degrees = step.oven else continue
@@ -128,7 +147,7 @@ fn heats_oven(menu: Menu, day: Timetable) -> Bool {
 
 fn shares_bowls(menu: Menu, day: Timetable) -> Bool {
   proved require day.slots.size == menu.steps.size
-  claim if result { rules.bowls_go_around(menu, day) }
+  claim result == rules.bowls_go_around(menu, day)
 
   for i, step in menu.steps {
     if step.bowl != (day.slots[i].bowl is not none) { return false }
@@ -146,7 +165,7 @@ fn shares_bowls(menu: Menu, day: Timetable) -> Bool {
 
 fn washes_bowls(menu: Menu, day: Timetable) -> Bool {
   proved require day.slots.size == menu.steps.size
-  claim if result { rules.bowls_are_washed(menu, day) }
+  claim result == rules.bowls_are_washed(menu, day)
 
   for i, slot in day.slots {
     bowl = slot.bowl else continue

@@ -51,6 +51,14 @@ test "steps can't be lost, early, late or left waiting" {
   expect verdict((edit day) => day.slots[0].start = 24) == :wait
 }
 
+test "the washing is done and the oven is off by dinner" {
+  expect verdict((edit day) => day.heats[1].end = 121) == :too_late
+  expect verdict((edit day) => day.heats.push(Heat { start: 20, end: 20, degrees: 90 }))
+    == :too_late
+  expect verdict((edit day) => day.washes.push(Wash { start: 116, bowl: 1 })) == :too_late
+  expect verdict((edit day) => day.washes.push(Wash { start: 115, bowl: 1 })) is none
+}
+
 test "washing takes hands" {
   expect verdict((edit day) => day.washes[0].start = 76) == :hands
   expect verdict((edit day) => day.washes.push(Wash { start: 71, bowl: 1 })) == :hands

@@ -7,6 +7,7 @@ pub spec fn all_hold(menu: Menu, day: Timetable) -> Bool {
   day.slots.size == menu.steps.size
     and steps_are_in_order(menu, day)
     and starts_late_enough(menu, day)
+    and chores_end_by_dinner(menu, day)
     and no_dish_waits_too_long(menu, day)
     and one_job_at_a_time(menu, day)
     and oven_is_preheated(menu, day)
@@ -31,6 +32,12 @@ pub spec fn starts_late_enough(menu: Menu, day: Timetable) -> Bool {
   } else {
     true
   }
+}
+
+// Nobody has to get up from the table to wash a bowl or to turn the oven off.
+pub spec fn chores_end_by_dinner(menu: Menu, day: Timetable) -> Bool {
+  (every wash in day.washes { wash.start + menu.kitchen.washing <= menu.dinner })
+    and (every heat in day.heats { heat.start < heat.end <= menu.dinner })
 }
 
 pub spec fn no_dish_waits_too_long(menu: Menu, day: Timetable) -> Bool {
