@@ -1,5 +1,6 @@
 // Everything that the cook does, in the order of doing it. The checklist and the animation both
 // come from this.
+import ./duties
 import ./menu { Degrees }
 import ./plan { Plan }
 
@@ -28,6 +29,30 @@ pub fn agenda(plan: Plan) -> List<Entry> {
 
   claim every i in 1..result.size { result[i - 1].time <= result[i].time }
 
+  // So is everything else that the timetable has, and nothing is made up.
+  claim duties.lists_every_wash(plan.day, result)
+  claim duties.lists_every_setting(plan.day, result)
+  claim duties.lists_every_turning_off(plan.day, result)
+  claim duties.lists_every_taking_off(plan.menu, plan.day, result)
+  claim every entry in result { duties.is_called_for(plan.menu, plan.day, entry) }
+
+  // What falls in one minute can be done in the order given.
+  claim every j, second in result {
+    every first in result[..j] {
+      if first.time == second.time { not duties.has_to_precede(second.action, first.action) }
+    }
+  }
+
+  claim duties.no_bake_is_spoiled(plan.menu, plan.day, result) by {
+    duties.heats_protect_bakes(plan.menu, plan.day, result)
+  }
+
+  claim duties.oven_is_never_left_on(plan.menu, result) by {
+    duties.last_heat_turns_it_off(plan.menu, plan.day, result)
+  }
+
+  claim result.last() == Entry { time: plan.menu.dinner, action: :serve }
+
   var entries = chores(plan)
   for step, slot in plan.day.slots {
     entries.push(Entry { time: slot.start, action: :begin(step) })
@@ -48,6 +73,12 @@ table turn(action: Action) -> Int {
 // Returns all that isn't a step of a recipe.
 fn chores(plan: Plan) -> List<Entry> {
   claim every entry in result { entry.action is not :begin(_) }
+  claim result.has(Entry { time: plan.menu.dinner, action: :serve })
+  claim duties.lists_every_wash(plan.day, result)
+  claim duties.lists_every_setting(plan.day, result)
+  claim duties.lists_every_turning_off(plan.day, result)
+  claim duties.lists_every_taking_off(plan.menu, plan.day, result)
+  claim every entry in result { duties.is_called_for(plan.menu, plan.day, entry) }
 
   var entries: List<Entry> = [Entry { time: plan.menu.dinner, action: :serve }]
   for step in 0..plan.menu.steps.size {
@@ -79,6 +110,9 @@ fn chores(plan: Plan) -> List<Entry> {
 // A dish never waits in the oven or on the hob. It only stays if its next step carries straight on
 // there.
 fn comes_off_heat(plan: Plan, step: Size) -> Bool {
+  require step < plan.menu.steps.size
+  claim result == duties.has_to_come_off(plan.menu, plan.day, step)
+
   this = plan.menu.steps[step]
   if not this.hob and this.oven is none { return false }
   next = plan.menu.next_step(step) else return true
@@ -87,6 +121,8 @@ fn comes_off_heat(plan: Plan, step: Size) -> Bool {
 }
 
 fn is_oven_in_use(plan: Plan, time: Int) -> Bool {
+  claim result == duties.is_baking(plan.menu, plan.day, time)
+
   for i, step in plan.menu.steps {
     if step.oven is not none and plan.span(i).has(time) { return true }
   }

@@ -136,9 +136,9 @@ pub spec fn bowls_are_washed(menu: Menu, day: Timetable) -> Bool {
   }
 }
 
-spec fn start(day: Timetable, step: Int) -> Int { day.slots[step].start }
+pub spec fn start(day: Timetable, step: Int) -> Int { day.slots[step].start }
 
-spec fn end(menu: Menu, day: Timetable, step: Int) -> Int {
+pub spec fn end(menu: Menu, day: Timetable, step: Int) -> Int {
   start(day, step) + menu.steps[step].minutes
 }
 
@@ -146,11 +146,11 @@ spec fn are_apart(menu: Menu, day: Timetable, a: Int, b: Int) -> Bool {
   end(menu, day, a) <= start(day, b) or end(menu, day, b) <= start(day, a)
 }
 
-spec fn has_next(menu: Menu, step: Int) -> Bool {
+pub spec fn has_next(menu: Menu, step: Int) -> Bool {
   step + 1 < menu.steps.size and menu.steps[step + 1].dish == menu.steps[step].dish
 }
 
-spec fn is_already_in(menu: Menu, step: Int) -> Bool {
+pub spec fn is_already_in(menu: Menu, step: Int) -> Bool {
   step > 0
     and has_next(menu, step - 1)
     and menu.steps[step - 1].oven is not none

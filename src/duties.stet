@@ -1,0 +1,159 @@
+// What the cook has to be told besides the steps, for the prover. Like rules, this calls none of
+// the program's code.
+import ./agenda { Action, Entry }
+import ./menu { Menu }
+import ./rules { end, has_next, is_already_in, start }
+import ./timetable { Timetable }
+
+pub spec fn lists_every_wash(day: Timetable, entries: [Entry]) -> Bool {
+  every wash in day.washes {
+    any entry in entries {
+      entry.time == wash.start and entry.action == :wash(wash.bowl)
+    }
+  }
+}
+
+pub spec fn lists_every_setting(day: Timetable, entries: [Entry]) -> Bool {
+  every heat in day.heats {
+    any entry in entries {
+      entry.time == heat.start and sets_oven_to(entry.action, heat.degrees)
+    }
+  }
+}
+
+pub spec fn lists_every_turning_off(day: Timetable, entries: [Entry]) -> Bool {
+  every heat in day.heats {
+    if not is_set_at(day, heat.end) {
+      any entry in entries { entry.time == heat.end and entry.action == :turn_oven_off }
+    }
+  }
+}
+
+pub spec fn lists_every_taking_off(menu: Menu, day: Timetable, entries: [Entry]) -> Bool {
+  every step in 0..menu.steps.size {
+    if has_to_come_off(menu, day, step) {
+      any entry in entries {
+        entry.time == end(menu, day, step) and entry.action == :take_off_heat(step)
+      }
+    }
+  }
+}
+
+// The entry is something that the timetable has at that time.
+pub spec fn is_called_for(menu: Menu, day: Timetable, entry: Entry) -> Bool {
+  time = entry.time
+  match entry.action {
+    :begin(step) => step < menu.steps.size and time == start(day, step)
+    :take_off_heat(step) =>
+      step < menu.steps.size and has_to_come_off(menu, day, step) and time == end(menu, day, step)
+    :wash(bowl) => any wash in day.washes { wash.start == time and wash.bowl == bowl }
+    :preheat(degrees) => is_set_to(day, time, degrees) and not is_baking(menu, day, time)
+    :turn_dial(degrees) => is_set_to(day, time, degrees) and is_baking(menu, day, time)
+    :turn_oven_off => (any heat in day.heats { heat.end == time }) and not is_set_at(day, time)
+    :serve => time == menu.dinner
+  }
+}
+
+// Within one minute, the first has to be done before the second.
+pub spec fn has_to_precede(first: Action, second: Action) -> Bool {
+  // A dish comes out before the dial is touched or its next step begins. The dial is set before a
+  // dish goes in, and a step empties its bowl before that's washed.
+  (first is :take_off_heat(_) and (touches_dial(second) or second is :begin(_)))
+    or (touches_dial(first) and second is :begin(_))
+    or (first is :begin(_) and second is :wash(_))
+    or (first is not :serve and second is :serve)
+}
+
+// The next two are the harms that the rules above are there to prevent.
+
+// The cook is told to set the oven in time for each bake, and never to change it or turn it off
+// between then and the end of that bake.
+pub spec fn no_bake_is_spoiled(menu: Menu, day: Timetable, entries: [Entry]) -> Bool {
+  every i, step in menu.steps {
+    if step.oven is some(degrees) {
+      any setting in entries {
+        sets_oven_to(setting.action, degrees)
+          and setting.time + (if is_already_in(menu, i) { 0 } else { menu.kitchen.preheating })
+            <= start(day, i)
+          and every other in entries {
+            if touches_dial(other.action) and setting.time <= other.time < end(menu, day, i) {
+              other.time == setting.time and sets_oven_to(other.action, degrees)
+            }
+          }
+      }
+    }
+  }
+}
+
+pub spec fn oven_is_never_left_on(menu: Menu, entries: [Entry]) -> Bool {
+  every setting in entries {
+    if setting.action is :preheat(_) | :turn_dial(_) {
+      any off in entries {
+        off.action == :turn_oven_off and setting.time < off.time <= menu.dinner
+      }
+    }
+  }
+}
+
+pub spec fn touches_dial(action: Action) -> Bool {
+  action is :preheat(_) | :turn_dial(_) | :turn_oven_off
+}
+
+pub spec fn sets_oven_to(action: Action, degrees: Int) -> Bool {
+  action is :preheat(set) | :turn_dial(set) and set == degrees
+}
+
+pub spec fn has_to_come_off(menu: Menu, day: Timetable, step: Int) -> Bool {
+  goes_straight_on = has_next(menu, step) and start(day, step + 1) == end(menu, day, step)
+  if menu.steps[step].hob {
+    not (goes_straight_on and menu.steps[step + 1].hob)
+  } else {
+    menu.steps[step].oven is not none
+      and not (goes_straight_on and menu.steps[step + 1].oven is not none)
+  }
+}
+
+pub spec fn is_baking(menu: Menu, day: Timetable, time: Int) -> Bool {
+  any i, step in menu.steps {
+    step.oven is not none and start(day, i) <= time < end(menu, day, i)
+  }
+}
+
+spec fn is_set_at(day: Timetable, time: Int) -> Bool {
+  any heat in day.heats { heat.start == time }
+}
+
+spec fn is_set_to(day: Timetable, time: Int, degrees: Int) -> Bool {
+  any heat in day.heats { heat.start == time and heat.degrees == degrees }
+}
+
+// Heats don't overlap, so nothing else touches the dial during the one that a bake is in.
+pub proof fn heats_protect_bakes(menu: Menu, day: Timetable, entries: [Entry]) {
+  require day.slots.size == menu.steps.size
+  require rules.chores_end_by_dinner(menu, day), rules.oven_is_preheated(menu, day)
+  require lists_every_setting(day, entries)
+  require every entry in entries { is_called_for(menu, day, entry) }
+  claim no_bake_is_spoiled(menu, day, entries)
+
+  prove every heat in day.heats {
+    every other in entries {
+      if touches_dial(other.action) and heat.start <= other.time < heat.end {
+        other.time == heat.start and sets_oven_to(other.action, heat.degrees)
+      }
+    }
+  }
+}
+
+// Whatever the oven was set to, it's turned off when the last heat of the day ends.
+pub proof fn last_heat_turns_it_off(menu: Menu, day: Timetable, entries: [Entry]) {
+  require day.slots.size == menu.steps.size
+  require rules.chores_end_by_dinner(menu, day), lists_every_turning_off(day, entries)
+  require every entry in entries { is_called_for(menu, day, entry) }
+  claim oven_is_never_left_on(menu, entries)
+
+  if day.heats.max_by(heat => heat.end) is some(last) {
+    prove every heat in day.heats { heat.start < last.end }
+    prove not is_set_at(day, last.end)
+    prove any off in entries { off.action == :turn_oven_off and off.time == last.end }
+  }
+}
