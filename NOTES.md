@@ -25,6 +25,6 @@
 - A temperature is just the number on the dial, from 1 to 999, and is never converted. A length is whole minutes, up to a year. Clock changes are ignored.
 - A line that could be misread is refused: a length written as `1:30`, or a title or a recipe's name that has a length after a colon, as two steps on one line do.
 - The checklist points out free time of 10 minutes or more.
-- Advice is only given if a schedule was found with that one change.
+- Advice is only given if a schedule was found with that one change. If it's about a step whose title comes twice in its recipe, it gives the step's number too.
 - A run that finds no schedule writes nothing, so files from an earlier run stay as they were. A run that finds one replaces them, but never the menu itself.
 - The drawing takes its cues from words: a recipe's name (bread, soup, pie and the like) chooses its picture, and a step whose title has a word such as "rise" or "prove" makes it rise. They don't affect the schedule.

@@ -88,13 +88,21 @@ fn Adviser.longer_waits(edit self, dishes: [Size]) -> List<Text> {
       found.push(
         (
           needed - allowed,
-          "If it won't spoil, let {@menu.dish_name(i)} wait {length_text(needed)} after \"{step.title}\".",
+          "If it won't spoil, let {@menu.dish_name(i)} wait {length_text(needed)} after {step_name(@menu, i)}.",
         )
       )
     }
   }
 
   found.sorted_by(((extra, _)) => extra).first_items(most_waits_suggested).map(((_, text)) => text)
+}
+
+// A recipe may have a title twice, and then only one of those waits will help.
+fn step_name(menu: Menu, step: Size) -> Text {
+  title = menu.steps[step].title
+  recipe = menu.steps_of(menu.steps[step].dish)
+  is_alone = recipe.count(other => menu.steps[other].title == title) == 1
+  if is_alone { "\"{title}\"" } else { "\"{title}\" (step {step - recipe[0] + 1})" }
 }
 
 // Finds by halving how long a wait after this step makes the dinner possible.

@@ -1,3 +1,7 @@
+import random
+import ./dinners
+import ./menu { Step }
+import ./model
 import ./reader
 import ./samples
 
@@ -49,4 +53,156 @@ test "an undecided dinner gets an earlier start, if there's one that works" {
 test "any impossible menu gets an explanation that names a dish" (seed: u64) {
   menu = samples.small_menu(seed, most_steps: 7)
   if search.shortest_day(menu) is :impossible { expect explain(menu).starts_with("Dish ") }
+}
+
+test "a step whose title comes twice in its recipe is told apart" {
+  expect advice_for("""
+    recipe Pie
+      Bake: 10 min, oven 200, no wait
+      Fill: 5 min, no wait
+      Bake: 30 min, oven 200, no wait
+    recipe Bread
+      Bake: 20 min, oven 180, no wait
+    """)
+    .contains("let Pie wait 35 min after \"Bake\" (step 3).")
+}
+
+fn between(text: Str, before: Str, after: Str) -> Str {
+  (text.cut_text(before).1 else panic("`{text}` has no `{before}`")).cut_text(after).0
+}
+
+fn with_only(menu: Menu, dishes: [Text]) -> Menu {
+  Menu { ..menu, steps: menu.steps.filter(step => dishes.has(menu.dishes[step.dish])) }
+}
+
+// Makes the change as the cook would, from the words alone.
+fn following(menu: Menu, suggestion: Str) -> Menu {
+  var changed = copy menu
+  match suggestion.cut(' ').0 {
+    "Start" =>
+      changed.earliest = clock.parse_time(between(suggestion, "at ", ".")) else panic("when?")
+    "Remove" => changed.earliest = none
+    "Borrow" => {
+      changed.kitchen.bowls += 1
+      expect suggestion.ends_with("`bowls {changed.kitchen.bowls}`.")
+    }
+    "If" => {
+      wait = clock.parse_length(between(suggestion, " wait ", " after")) else panic("how long?")
+      changed.steps[step_meant(menu, suggestion)].may_wait = wait
+    }
+    "Leave" => return with_only(menu, menu.dishes.filter(name => suggestion != "Leave out {name}."))
+    else => panic("what does `{suggestion}` mean?")
+  }
+
+  changed
+}
+
+fn step_meant(menu: Menu, suggestion: Str) -> Size {
+  dish = menu.dishes.find(between(suggestion, "let ", " wait ")) else panic("which dish?")
+  var meant = List<Size>()
+  for i, step in menu.steps_of(dish) {
+    named = "after \"{menu.steps[step].title}\""
+    if suggestion.ends_with("{named}.") or suggestion.ends_with("{named} (step {i + 1}).") {
+      meant.push(step)
+    }
+  }
+
+  expect meant.size == 1
+  meant[0]
+}
+
+// Judges the advice for an impossible menu by `can_cook`. Returns the dishes that it names, and its
+// suggestions.
+fn judge(menu: Menu, can_cook: fn(Menu) -> Bool) -> (List<Text>, List<Text>) {
+  lines = explain(menu).lines().map(line => "{line}")
+  named = menu.dishes.filter(name => lines[0].contains(name))
+  expect not can_cook(with_only(menu, named))
+  for spared in named {
+    expect can_cook(with_only(menu, named.filter(name => name != spared)))
+  }
+
+  suggestions = lines[1..].map(line => "{line.trim_prefix("  - ")}")
+  for suggestion in suggestions {
+    changed = following(menu, suggestion)
+    :found(plan) = search.shortest_day(changed, search.usual_effort / 40)
+      else panic("`{suggestion}` gives no schedule")
+    if changed.earliest != menu.earliest {
+      expect suggestion.ends_with(" at {moment_text(plan.begins())}.")
+    } else {
+      expect can_cook(changed)
+    }
+  }
+
+  (named, suggestions)
+}
+
+fn expect_every_kind(suggestions: [Text]) {
+  for kind in ["Start", "Remove", "Borrow", "If", "Leave"] {
+    expect suggestions.count(suggestion => suggestion.starts_with(kind)) >= 3
+  }
+}
+
+fn model_can_cook(menu: Menu) -> Bool {
+  menu.steps.is_empty() or model.latest_beginning(menu) is not none
+}
+
+test "by the model, the dishes named really clash, none is named needlessly, and each change works" {
+  set_time_limit(120s)
+  var given = List<Text>()
+  for seed in 0..600 {
+    menu = samples.small_menu(u64(seed), most_steps: 7)
+    if model_can_cook(menu) { continue }
+    (named, suggestions) = judge(menu, model_can_cook)
+    given += suggestions
+
+    // Nor is a simple way out overlooked.
+    for name in named {
+      rest = with_only(menu, menu.dishes.filter(other => other != name))
+      expect suggestions.has("Leave out {name}.")
+        == (not rest.steps.is_empty() and model_can_cook(rest))
+    }
+  }
+
+  expect_every_kind(given)
+}
+
+// Takes away something that a real dinner may well need. Returns the dish that it changed, if it
+// changed only one.
+fn spoil(edit menu: Menu, seed: u64) -> Size? {
+  var rng = random.new(seed)
+  match rng.below(3) {
+    0 => menu.earliest = max(menu.dinner - rng.between(120, 300), 0)
+    1 => menu.kitchen.bowls = 1
+    else => {
+      dish = rng.below(menu.dishes.size)
+      for step in menu.steps_of(dish) { menu.steps[step].may_wait = 0 }
+      return dish
+    }
+  }
+
+  none
+}
+
+fn search_can_cook(menu: Menu) -> Bool {
+  var effort = search.usual_effort
+  outcome = search.find(menu, menu.earliest, edit effort)
+  expect outcome is not :undecided
+  outcome is :found(_)
+}
+
+test "the same holds of real dinners that have been spoiled" {
+  set_time_limit(120s)
+  var given = List<Text>()
+  for seed in 0..100 {
+    var menu = dinners.real_dinner(u64(seed)).menu
+    spoiled = spoil(edit menu, u64(seed))
+    if search.shortest_day(menu, dinners.effort) is not :impossible { continue }
+    (named, suggestions) = judge(menu, search_can_cook)
+    given += suggestions
+
+    // The others are known to be possible together.
+    if spoiled is some(dish) { expect named.has(menu.dishes[dish]) }
+  }
+
+  expect_every_kind(given)
 }
