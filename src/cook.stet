@@ -7,7 +7,7 @@ import ./scene
 
 pub fn cook(plan: Plan, film: Film, layout: Layout) -> Html {
   figure: Html = """
-    {body()}
+    <g id='cook'>{body()}</g>
     {film.show(busy_arms(), time => scene.cook_state(plan, time) is :working(_) | :washing)}
     {film.show(tea_arms(), time => scene.cook_state(plan, time) == :resting)}
     {film.show(open_arms(), time => scene.cook_state(plan, time) == :dining)}

@@ -36,7 +36,8 @@ pub fn dish(plan: Plan, film: Film, layout: Layout, index: Size) -> Html {
     {film.show(food.steam(), time => is_hot(plan, index, time))}
     """
   sized = film.resize(forms, time => scale_at(scene.station(plan, index, time)))
-  film.place(sized, hop, time => layout.spot(index, scene.station(plan, index, time)))
+  named: Html = "<g id='dish-{index}'>{sized}</g>"
+  film.place(named, hop, time => layout.spot(index, scene.station(plan, index, time)))
 }
 
 type Form = ingredients | mixed | pastry | shaped
@@ -85,7 +86,8 @@ fn bowl(plan: Plan, film: Film, layout: Layout, number: Int, count: Int) -> Html
     :holding(dish) => scale_at(scene.station(plan, dish, time))
   })
 
-  film.place(sized, hop, time => match scene.bowl_state(plan, number, time) {
+  named: Html = "<g id='bowl-{number}'>{sized}</g>"
+  film.place(named, hop, time => match scene.bowl_state(plan, number, time) {
     :clean => Point { x: Bay { left: sink_x - 100, width: 200 }.spot(number - 1, count), y: 83 }
     :dirty => Point {
       x: Bay { left: sink_x - 60, width: 120 }.spot(number - 1, count),
@@ -104,7 +106,7 @@ pub fn card(plan: Plan, film: Film, layout: Layout, dish: Size) -> Html {
   )
   width = counter_spot_width - 14
   """
-    <g transform='translate({layout.spot(dish, :counter).x} 340)' text-anchor='middle' font-size='16'>
+    <g id='card-{dish}' transform='translate({layout.spot(dish, :counter).x} 340)' text-anchor='middle' font-size='16'>
       <rect x='{-width / 2}' width='{width}' height='132' rx='6' fill='#fffaf0'/>
       <path d='M{-width / 2 + 10} 52h{width - 20}' stroke='{color(dish)}' stroke-width='4'/>
       <g font-weight='bold'>{lines(plan.menu.dishes[dish], top: 22, most: 2)}</g>

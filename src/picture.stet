@@ -1,4 +1,4 @@
-// Puts the animated SVG together.
+// Puts the animated SVG together. Its main parts have ids, by which the tests find them.
 import markup
 import ./captions { Captions }
 import ./cook
@@ -26,7 +26,7 @@ pub fn svg(plan: Plan) -> Text {
     <svg xmlns='http://www.w3.org/2000/svg' viewBox='0 0 {layout.width()} {height}' font-family='Helvetica, Arial, sans-serif' fill='#43342a'>
     <title>Baking day: {wording.listed(plan.menu.dishes)}</title>
     <rect width='{layout.width()}' height='{height}' fill='#fffaf0'/>
-    {captions.draw(film)}
+    <g id='captions'>{captions.draw(film)}</g>
     <g transform='translate(0 {captions.height()})'>
     {room.wall(film, layout)}
     {cook.cook(plan, film, layout)}
@@ -36,7 +36,7 @@ pub fn svg(plan: Plan) -> Text {
     {dishes.bowls(plan, film, layout)}
     {room.sink_front()}
     </g>
-    <g transform='translate(0 {captions.height() + room_height})'>
+    <g id='chart' transform='translate(0 {captions.height() + room_height})'>
     {timeline.draw(plan, film)}
     {timeline.footer()}
     </g>

@@ -2,6 +2,7 @@ import ./agenda
 import ./reader
 import ./samples
 import ./search
+import ./viewer { Viewer }
 
 fn svg_for(text: Str) -> Text {
   :found(plan) = search.shortest_day(reader.read_menu(text)) else panic("no schedule was found")
@@ -35,5 +36,17 @@ test "each animation has a time for each value, rising from 0 to 1" (seed: u64) 
     expect times[0] == 0.0 and times[times.size - 1] == 1.0
     for i in 1..times.size { expect times[i - 1] <= times[i] }
     expect tag.count(";") == 2 * (times.size - 1)
+  }
+}
+
+test "the saved picture can be played, and has the parts that the tests look for" {
+  viewer = Viewer.new(svg_for("dinner 6pm\nrecipe Margaret's pie\nMix: 5 min, bowl, no wait"))
+  expect viewer.text("captions", 0)
+    == "Ready? Margaret's pie A rehearsal of the day, from 17:55 until dinner at 18:00."
+  expect viewer.text("card-0", 0) == "Margaret's pie not begun"
+  expect viewer.text("dial", 0) == "oven off"
+  for (ms, furniture) in [(0, "counter"), (viewer.length, "table")] {
+    dish = viewer.pose("dish-0", ms)
+    expect viewer.edge(furniture).spans(dish.x) and viewer.edge(furniture).top == dish.y
   }
 }

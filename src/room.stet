@@ -68,8 +68,8 @@ fn wall_clock(film: Film) -> Html {
     <circle r='54' fill='#fffdf7' stroke='#4f7f7a' stroke-width='7'/>
     <g stroke='#43342a' stroke-width='2' stroke-linecap='round'>
       {marks}
-      {film.turn("<path d='M0 0v-25' stroke-width='6'/>", time => F64(time) / 2.0)}
-      {film.turn("<path d='M0 0v-39' stroke-width='3.5'/>", time => F64(time) * 6.0)}
+      {film.turn("<path id='hour-hand' d='M0 0v-25' stroke-width='6'/>", time => F64(time) / 2.0)}
+      {film.turn("<path id='minute-hand' d='M0 0v-39' stroke-width='3.5'/>", time => F64(time) * 6.0)}
     </g>
     <circle r='5' fill='#d9695f'/>
     """
@@ -78,7 +78,7 @@ fn wall_clock(film: Film) -> Html {
 pub fn furniture(plan: Plan, film: Film, layout: Layout) -> Html {
   """
     <rect x='16' y='{worktop}' width='{layout.counter.right() - 16}' height='188' fill='#7fa8a0'/>
-    <rect x='10' y='{worktop}' width='{layout.counter.right() - 10}' height='16' rx='4' fill='#b98550'/>
+    <rect id='counter' x='10' y='{worktop}' width='{layout.counter.right() - 10}' height='16' rx='4' fill='#b98550'/>
     <rect x='16' y='484' width='{layout.counter.right() - 16}' height='14' fill='#587d77'/>
     <g fill='#90b7af' stroke='#6c958d' stroke-width='2'>
       <rect x='34' y='394' width='92' height='78' rx='5'/><rect x='134' y='394' width='92' height='78' rx='5'/>
@@ -98,7 +98,7 @@ pub fn furniture(plan: Plan, film: Film, layout: Layout) -> Html {
 // This goes over the bowls, so that they sit down in the sink.
 pub fn sink_front() -> Html {
   """
-    <rect x='{sink_x - 98}' y='{worktop - 2}' width='196' height='72' rx='10' fill='#fdfdfb' stroke='#c9d2d4' stroke-width='3'/>
+    <rect id='sink' x='{sink_x - 98}' y='{worktop - 2}' width='196' height='72' rx='10' fill='#fdfdfb' stroke='#c9d2d4' stroke-width='3'/>
     <text x='{sink_x}' y='{worktop + 42}' text-anchor='middle' font-size='17' fill='#75858a'>sink</text>
     """
 }
@@ -116,12 +116,12 @@ fn cooker(plan: Plan, film: Film, layout: Layout) -> Html {
   )
   """
     <rect x='{left}' y='{worktop}' width='{width}' height='188' rx='6' fill='#f4eee0' stroke='#b9ae98' stroke-width='3'/>
-    <rect x='{left}' y='{worktop - 2}' width='{width}' height='10' rx='3' fill='#4a4542'/>
-    <rect x='{left + 14}' y='368' width='{width - 28}' height='100' rx='10' fill='#3a3230'/>
+    <rect id='hob' x='{left}' y='{worktop - 2}' width='{width}' height='10' rx='3' fill='#4a4542'/>
+    <rect id='oven' x='{left + 14}' y='368' width='{width - 28}' height='100' rx='10' fill='#3a3230'/>
     {film.show(glow, time => scene.oven_state(plan, time) != :off)}
     <path d='M{left + 20} 458h{width - 40}M{left + 30} 482h{width - 60}' stroke='#8f8a84' stroke-width='5' stroke-linecap='round'/>
     <path d='M{left + 26} 339h0M{left + width - 26} 339h0' stroke='#4a4542' stroke-width='20' stroke-linecap='round'/>
-    <g transform='translate({layout.cooker.middle()} 346)' text-anchor='middle' font-size='18' font-weight='bold'>
+    <g id='dial' transform='translate({layout.cooker.middle()} 346)' text-anchor='middle' font-size='18' font-weight='bold'>
       <rect x='-84' y='-23' width='168' height='33' rx='6' fill='#2b2624'/>
       {oven_display(plan, film)}
     </g>
@@ -162,6 +162,6 @@ fn table(bay: Bay) -> Html {
       <path d='M0 7h28' stroke='#d9695f' stroke-width='14' opacity='.45'/>
     </pattern>
     <path d='M{bay.left + 24} 400v112M{bay.right() - 24} 400v112' stroke='#8d5f30' stroke-width='16'/>
-    <path d='M{bay.left} 352h{bay.width}l10 70h{-bay.width - 20}z' fill='url(#gingham)' stroke='#d9a69c' stroke-width='2' stroke-linejoin='round'/>
+    <path id='table' d='M{bay.left} 352h{bay.width}l10 70h{-bay.width - 20}z' fill='url(#gingham)' stroke='#d9a69c' stroke-width='2' stroke-linejoin='round'/>
     """
 }

@@ -79,7 +79,7 @@ pub fn Timeline.draw(self, plan: Plan, film: Film) -> Html {
     html.add(@bar(oven_row, Span { start: ready, end: heat.end }, "#f59e5b", "{heat.degrees}°"))
   }
 
-  marker: Html = "<path d='M0 {top - 4}V{row_top(@rows)}M-5 {top - 9}h10l-5 7z' stroke='#b5483c' stroke-width='3' fill='#b5483c'/>"
+  marker: Html = "<path id='now' d='M0 {top - 4}V{row_top(@rows)}M-5 {top - 9}h10l-5 7z' stroke='#b5483c' stroke-width='3' fill='#b5483c'/>"
   html.add(film.slide(marker, time => @x(time)))
   html.add(@click_targets(film))
   html
