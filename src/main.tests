@@ -1,5 +1,8 @@
 // These tests run the real main on a simulated machine.
 import server/scenarios { CommandResult, read_file, run_command, write_file }
+import ./audience
+import ./dinners
+import ./typing
 
 const sunday: Str = embed "../examples/sunday.txt"
 
@@ -14,6 +17,22 @@ test "prints the checklist, and saves it with the animation" with scenarios {
     expect result.stdout.contains("Begin at 14:35 for dinner at 18:30.")
     expect read_file("day/checklist.txt") == result.stdout
     expect read_file("day/kitchen.svg") is some(drawn) and drawn.starts_with("<svg ")
+  })
+}
+
+fn saved(name: Str) -> Text { read_file("day/{name}") else panic("{name} wasn't saved") }
+
+// Each run replaces the files of the one before.
+test "what's saved can be followed and watched, and is the dinner that was typed" with scenarios {
+  set_time_limit(120s)
+  with_tool(() => {
+    for seed in 4..12 {
+      meant = dinners.real_dinner(u64(seed)).menu
+      write_file("typed.txt", typing.typed(meant, u64(seed)))
+      result = run_command("typed.txt day")
+      expect result == CommandResult { exit_code: 0, stdout: saved("checklist.txt") }
+      audience.expect_same_day(meant, result.stdout, saved("kitchen.svg"))
+    }
   })
 }
 

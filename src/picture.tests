@@ -1,4 +1,7 @@
 import ./agenda
+import ./audience
+import ./checklist
+import ./dinners
 import ./reader
 import ./samples
 import ./search
@@ -49,4 +52,17 @@ test "the saved picture can be played, and has the parts that the tests look for
     dish = viewer.pose("dish-0", ms)
     expect viewer.edge(furniture).spans(dish.x) and viewer.edge(furniture).top == dish.y
   }
+}
+
+fn watch(seed: u64) {
+  for plan in dinners.offered(seed) {
+    audience.expect_same_day(plan.menu, checklist.checklist(plan), svg(plan))
+  }
+}
+
+test "the picture and the checklist show the same day" (seed: u64) { watch(seed) }
+
+test "so they do for a fixed set of dinners" {
+  set_time_limit(120s)
+  for seed in 0..60 { watch(u64(seed)) }
 }
