@@ -27,4 +27,5 @@
 - The checklist points out free time of 10 minutes or more.
 - Advice is only given if a schedule was found with that one change. If it's about a step whose title comes twice in its recipe, it gives the step's number too.
 - A run that finds no schedule writes nothing, so files from an earlier run stay as they were. A run that finds one replaces them, but never the menu itself.
+- If saving is cut short, kitchen.svg may just say so. It never shows another day than checklist.txt does. Runs that save in one folder take turns.
 - The drawing takes its cues from words: a recipe's name (bread, soup, pie and the like) chooses its picture, and a step whose title has a word such as "rise" or "prove" makes it rise. They don't affect the schedule.

@@ -35,9 +35,13 @@ fn main() -> u8 {
 }
 
 fn run(options: Options) {
+  // A run that finds no schedule writes nothing.
+  claim before save(_, _, _) { schedule returned _ }
+  claim never uses files except [io.read_text, save]
+
   plan = schedule(load(options.menu))
   text = checklist.checklist(plan)
-  save(options, [("checklist.txt", text), ("kitchen.svg", picture.svg(plan))]) catch io.Error(e) {
+  save(options, text, picture.svg(plan)) catch io.Error(e) {
     fail Failure { trouble: :not_saved, message: "{e.unquoted()}" }
   }
 
@@ -63,10 +67,10 @@ fn schedule(menu: Menu) -> Plan {
   }
 }
 
-fn save(options: Options, files: [(Str, Text)]) {
+fn save(options: Options, text: Str, svg: Str) {
   folder = options.folder.path()
   io.make_folders(folder)
-  for (name, _) in files {
+  for name in ["checklist.txt", "kitchen.svg"] {
     if io.is_same_file(options.menu.path(), "{folder}/{name}") {
       fail Failure {
         trouble: :not_saved,
@@ -75,5 +79,10 @@ fn save(options: Options, files: [(Str, Text)]) {
     }
   }
 
-  for (name, contents) in files { io.save("{folder}/{name}", contents) }
+  // The two files can't be replaced at once. So other runs are kept out, and the old picture goes
+  // first, or a failure could leave it beside the new checklist.
+  _lock = io.lock("{folder}/")
+  io.save("{folder}/kitchen.svg", picture.placeholder)
+  io.save("{folder}/checklist.txt", text)
+  io.save("{folder}/kitchen.svg", svg)
 }

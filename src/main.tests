@@ -1,5 +1,5 @@
 // These tests run the real main on a simulated machine.
-import server/scenarios { CommandResult, read_file, run_command, write_file }
+import server/scenarios { CommandResult, check_concurrent, read_file, run_command, write_file }
 import ./audience
 import ./dinners
 import ./typing
@@ -64,5 +64,36 @@ test "the menu is never replaced" with scenarios {
     expect run_command("checklist.txt .").exit_code == 3
     expect run_command("sunday.txt sunday.txt").exit_code == 3
     expect read_file("checklist.txt") == sunday and read_file("sunday.txt") == sunday
+  })
+}
+
+const toast: Str = "dinner 8:00\nrecipe Toast\nButter: 2 min, hands, no wait"
+
+test "a run that finds no schedule leaves the earlier files as they were" with scenarios {
+  with_tool(() => {
+    expect run_command("sunday.txt day").exit_code == 0
+    before = [saved("checklist.txt"), saved("kitchen.svg")]
+    write_file("late.txt", sunday.replace("start 12:00", "start 14:36"))
+    expect run_command("late.txt day").exit_code == 1
+    expect [saved("checklist.txt"), saved("kitchen.svg")] == before
+  })
+}
+
+test "whatever fails, a checklist is never left beside another day's picture" with scenarios {
+  with_tool(() => {
+    expect run_command("sunday.txt day").exit_code == 0
+    write_file("toast.txt", toast)
+    result = simulate(() => run_command("toast.txt day"))
+
+    is_toast = saved("checklist.txt").contains("Toast")
+    expect not saved("kitchen.svg").contains(if is_toast { "Leek soup" } else { "Toast" })
+    if result.exit_code == 0 { expect is_toast and saved("kitchen.svg").contains("Toast") }
+  })
+}
+
+test "two runs at once leave both files from one of them" with scenarios {
+  with_tool(() => {
+    write_file("toast.txt", toast)
+    check_concurrent("sunday.txt day", "toast.txt day")
   })
 }

@@ -13,6 +13,13 @@ import ./wording
 
 const controls: Html = embed "controls.html"
 
+pub const placeholder: Str = """
+  <svg xmlns='http://www.w3.org/2000/svg' viewBox='0 0 600 60'>
+  <text x='20' y='36'>Saving was cut short, so please run rehearse again.</text>
+  </svg>
+
+  """
+
 pub fn svg(plan: Plan) -> Text {
   layout = Layout.new(plan.menu)
   times = scene.turning_points(plan)
