@@ -57,6 +57,8 @@ done
 expect_exit 4 crowded.txt crowded
 grep -qF 'there may be one. Start at 17:55.' err
 test ! -e crowded
+sed 's/start 18:00/start 17:55/' crowded.txt > earlier.txt
+expect_exit 0 earlier.txt earlier
 
 expect_exit 0 --help
 grep -q usage out
