@@ -134,14 +134,6 @@ pub proof fn heats_protect_bakes(menu: Menu, day: Timetable, entries: [Entry]) {
   require lists_every_setting(day, entries)
   require every entry in entries { is_called_for(menu, day, entry) }
   claim no_bake_is_spoiled(menu, day, entries)
-
-  prove every heat in day.heats {
-    every other in entries {
-      if touches_dial(other.action) and heat.start <= other.time < heat.end {
-        other.time == heat.start and sets_oven_to(other.action, heat.degrees)
-      }
-    }
-  }
 }
 
 // Whatever the oven was set to, it's turned off when the last heat of the day ends.
