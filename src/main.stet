@@ -60,6 +60,9 @@ fn load(file: cli.File) -> Menu {
 }
 
 fn schedule(menu: Menu) -> Plan {
+  // A plan keeps the rules of its own menu, so that mustn't be a looser one than the cook's.
+  claim if succeeds { result.menu == menu }
+
   match search.shortest_day(menu) {
     :found(plan) => plan
     :impossible => fail Failure { trouble: :impossible, message: advice.explain(menu) }

@@ -30,6 +30,8 @@ const first_patience = 8
 
 // Returns the schedule that begins latest, of those that it finds.
 pub fn shortest_day(menu: Menu, effort: Int = usual_effort) -> Outcome {
+  claim if result is :found(plan) { plan.menu == menu }
+
   var effort_left = effort
   first = find(menu, menu.earliest, edit effort_left)
   :found(first_plan) = first else return first
@@ -49,6 +51,8 @@ type Choice {
 
 // Returns the first schedule that it finds in which nothing begins before `earliest`.
 pub fn find(menu: Menu, earliest: Int?, edit effort_left: Int) -> Outcome {
+  claim if result is :found(plan) { plan.menu == menu }
+
   var network = Network.new()
   jobs = Jobs.lay_out(menu, earliest, edit network) catch _ { return :impossible }
 
@@ -77,6 +81,8 @@ pub fn find(menu: Menu, earliest: Int?, edit effort_left: Int) -> Outcome {
 }
 
 fn offer(menu: Menu, jobs: Jobs, network: Network) -> Plan {
+  claim result.menu == menu
+
   Plan.checked(menu, jobs.timetable(menu, network)) catch rule {
     panic("the search made a schedule that breaks a rule: {rule.name}")
   }
