@@ -37,24 +37,39 @@ A step is a title, a colon and how long it takes, followed by these, with commas
 | `hob` | it's on the hob |
 | `wait 10 min`, `no wait` or `wait any` | the dish may stand that long afterward, until its next step or dinner. Every step needs one of these |
 
+Give each step a line of its own, and write an hour and a half as `1 h 30 min`, not `1:30`.
+
 If the dinner can't be cooked, you're told which dishes clash, and what would help, such as an earlier start, another bowl or a longer wait. A few recipes take less than a second. With dozens, or a very tight day, the search may give up after a few seconds, and says that it did.
 
 The exit code is 0 for a schedule, 1 for an impossible dinner, 2 for a mistake in the menu or the command, 3 if the files weren't saved, and 4 if the search gave up.
 
 ## How sure it is
 
-**Checked on every run.** The search itself isn't proved. Each schedule has to pass a check before it's offered, and it's proved that in any schedule that passes (src/rules.stet):
+**Checked on every run.** The search itself isn't proved. Each schedule has to pass a check against the menu as it was read, and it's proved that in any schedule that passes (src/rules.stet):
 
 - The cook never has two hands-on jobs at once, counting washing.
-- Dishes share the oven only at the same temperature, and it's preheated before a dish goes in.
+- Dishes share the oven only at the same temperature, and it's preheated before a dish goes in. A dish may stay in while the dial is turned for its next step.
 - Every step has exactly one time, in recipe order, between `start` and dinner.
 - No dish waits longer than allowed.
 - A step that needs a bowl has one of yours to itself, which was washed if it had been used and emptied.
+- The washing is over and the oven is off by dinner.
 
-**Proved.** The list of jobs behind the checklist and the captions has every step exactly once, at its scheduled time, and is in order of time.
+It's also proved that the check turns down no schedule that keeps the rules, and that a run which finds no schedule writes nothing.
 
-**Only tested.**
+**Proved** of the list of jobs behind the checklist and the captions (src/agenda.stet and src/duties.stet):
 
-- Reading the menu, wording the checklist, its lines about the oven and washing, the advice, and the animation.
-- That "impossible" is true, that the day is the shortest there is, and that nothing is washed needlessly. On small menus, these are compared with trying every timetable. On a large menu, the day is just the shortest that was found.
-- Pausing and jumping were only tried by hand, in Chromium.
+- It has every step exactly once, and every wash, preheating, turn of the dial, turning off and "take it out" that the schedule calls for. Each is at its scheduled time, and nothing is made up.
+- It's in order of time, and ends with dinner. Within a minute, dishes come off the heat, then the dial is set, then steps begin, and then a bowl is washed.
+- The oven is set in time for each bake, is left alone until that bake ends, and is never left on.
+
+These proofs begin after the menu has been read, and stop before the list is put into words or drawn.
+
+**Only tested,** mostly on generated menus. The "real dinners" among them have 15 to 40 steps, and many begin a day or more ahead.
+
+- **Reading the menu.** Menus are typed out in many ways, and have to read back the same.
+- **The printed checklist.** A pretend cook follows it line by line, with nothing else but his recipes. That also tests that no chore is listed twice, and that nothing is washed needlessly.
+- **That "impossible" is true.** Menus of up to 7 steps are compared with trying every timetable. Real dinners are built around a schedule, and must never be called impossible.
+- **That the day is the shortest there is,** on those small menus. On a large one, it's just the shortest that was found.
+- **The advice.** Each suggestion is followed, and has to give a schedule. The dishes that are named have to be impossible together. On small menus that's judged by trying every timetable, and on real dinners by the search itself.
+- **The animation.** The tests play the SVG, and compare its clock, captions, dishes, bowls, cook, oven dial and chart with the pretend cook's day. They use a small viewer of their own, so how it looks in a browser, and pausing and jumping there, were only tried by hand, in Chromium. Rising and browning have just a few examples.
+- **Saving.** After a simulated crash or disk failure, or two runs at once, the checklist is never left beside another day's picture.
