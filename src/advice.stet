@@ -5,15 +5,16 @@ import ./menu { Kitchen, Menu }
 import ./search { Outcome }
 import ./wording
 
-// The advice asks the search many questions, and each gets a small part of its usual effort.
-const effort_per_question = search.usual_effort / 40
+// The advice asks the search many questions, and each gets a small part of its effort.
+const question_share = 40
 
 const most_waits_suggested = 3
 
-type Adviser { menu: Menu, effort_left: Int = search.usual_effort }
+// `effort` is what the search will have when the cook runs it again.
+type Adviser { menu: Menu, effort: Int, spent: Int = 0 }
 
-pub fn explain(menu: Menu) -> Text {
-  var adviser = Adviser { menu }
+pub fn explain(menu: Menu, effort: Int = search.usual_effort) -> Text {
+  var adviser = Adviser { menu, effort }
   culprits = adviser.culprits()
   names = wording.listed(culprits.map(dish => menu.dishes[dish]))
   trouble = if culprits.size == 1 {
@@ -30,16 +31,17 @@ pub fn explain(menu: Menu) -> Text {
 }
 
 // For a dinner that the search could neither schedule nor rule out.
-pub fn explain_undecided(menu: Menu) -> Text {
-  change = Adviser { menu }.earlier_start() else "Try fewer recipes, or longer waits."
+pub fn explain_undecided(menu: Menu, effort: Int = search.usual_effort) -> Text {
+  change = Adviser { menu, effort }.earlier_start() else "Try fewer recipes, or longer waits."
   "no schedule was found, though there may be one. {change}"
 }
 
 fn Adviser.ask(edit self, menu: Menu) -> Outcome {
-  if @effort_left <= 0 { return :undecided }
-  var effort = effort_per_question
-  outcome = search.find(menu, menu.earliest, edit effort)
-  @effort_left -= effort_per_question - effort
+  if @spent >= @effort { return :undecided }
+  allowed = @effort / question_share
+  var effort_left = allowed
+  outcome = search.find(menu, menu.earliest, edit effort_left)
+  @spent += allowed - effort_left
   outcome
 }
 
@@ -62,7 +64,7 @@ fn Adviser.culprits(edit self) -> List<Size> {
 
 fn Adviser.earlier_start(self) -> Text? {
   if @menu.earliest is none { return none }
-  :found(plan) = search.shortest_day(Menu { ..@menu, earliest: none }) else return none
+  :found(plan) = search.shortest_day(Menu { ..@menu, earliest: none }, @effort) else return none
   if plan.begins() >= 0 { return "Start at {moment_text(plan.begins())}." }
   "Remove the `start` line, and begin at {moment_text(plan.begins())}."
 }

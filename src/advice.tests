@@ -206,3 +206,40 @@ test "the same holds of real dinners that have been spoiled" {
 
   expect_every_kind(given)
 }
+
+// With so little effort, the search often gives up on a dinner that's only a little different from
+// one that it can schedule. Returns the suggestions.
+fn follow_with_little_effort(seed: u64) -> List<Text> {
+  var menu = dinners.real_dinner(seed).menu, rng = random.new(seed)
+  if rng.chance(0.7) { _ = spoil(edit menu, seed) }
+  effort = 10_000 * 2.pow(rng.below(9))
+  advice = match search.shortest_day(menu, effort) {
+    :found(_) => return []
+    :impossible => explain(menu, effort).lines()[1..].map(line => "{line.trim_prefix("  - ")}")
+    :undecided => ["{between(explain_undecided(menu, effort), "may be one. ", "\n")}"]
+  }
+
+  suggestions = advice.filter(line => not line.starts_with("Try "))
+  for suggestion in suggestions {
+    changed = following(menu, suggestion)
+    expect changed != menu
+    if changed.earliest is some(start) and menu.earliest is some(before) { expect start <= before }
+
+    // Only a new start is worked out with the search's whole effort.
+    allowed = if changed.earliest == menu.earliest { effort / question_share } else { effort }
+    expect search.shortest_day(changed, allowed) is :found(_)
+  }
+
+  suggestions
+}
+
+test "however hard the dinner is for the search, a suggestion gives a schedule" (seed: u64) {
+  _ = follow_with_little_effort(seed)
+}
+
+test "so it does for a fixed set that has every kind of suggestion" {
+  set_time_limit(120s)
+  var given = List<Text>()
+  for seed in 0..5000 { given += follow_with_little_effort(u64(seed)) }
+  expect_every_kind(given)
+}
