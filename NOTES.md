@@ -17,6 +17,7 @@
 
 ## Other rules
 - The schedule that's offered is the one that begins latest, and the same menu always gets the same one. It leaves no slack between jobs.
+- If the schedule that's found without `start` begins late enough, then adding `start` never leaves the cook without one.
 - A dish keeps its bowl while it waits, and gives it up as its next step without a bowl begins. If its last step is in a bowl, it's served in it.
 - A bowl is only washed if it's needed again and no unused one is left. The rest stay in the sink until after dinner.
 - Reaching a temperature takes the same time from cold as from another temperature, up or down.

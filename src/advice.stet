@@ -62,6 +62,7 @@ fn Adviser.culprits(edit self) -> List<Size> {
   kept
 }
 
+// The search falls back on this same day if it gives up on the start that's suggested.
 fn Adviser.earlier_start(self) -> Text? {
   if @menu.earliest is none { return none }
   :found(plan) = search.shortest_day(Menu { ..@menu, earliest: none }, @effort) else return none

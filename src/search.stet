@@ -12,6 +12,7 @@ import ./jobs { Jobs }
 import ./menu { Menu }
 import ./network { Mark, Network, Tie }
 import ./plan { Plan }
+import ./timetable { Timetable }
 
 // `undecided` means that the effort ran out first.
 pub type Outcome = found(Plan) | impossible | undecided
@@ -30,6 +31,22 @@ const first_patience = 8
 
 // Returns the schedule that begins latest, of those that it finds.
 pub fn shortest_day(menu: Menu, effort: Int = usual_effort) -> Outcome {
+  claim if result is :found(plan) { plan.menu == menu }
+
+  outcome = find_and_shorten(menu, effort)
+  if outcome is not :undecided { return outcome }
+
+  // A tight start can hide a day that the search finds without one, by shortening a longer day.
+  earliest = menu.earliest else return :undecided
+  if find_and_shorten(Menu { ..menu, earliest: none }, effort) is :found(plan)
+      and plan.begins() >= earliest {
+    return :found(offer(menu, plan.day))
+  }
+
+  :undecided
+}
+
+fn find_and_shorten(menu: Menu, effort: Int) -> Outcome {
   claim if result is :found(plan) { plan.menu == menu }
 
   var effort_left = effort
@@ -60,7 +77,7 @@ pub fn find(menu: Menu, earliest: Int?, edit effort_left: Int) -> Outcome {
   var choices = List<Choice>(), dead_ends = 0, patience = first_patience
   while effort_left > 0 {
     followed_before = network.links_followed
-    ways = jobs.worst_clash(network) else return :found(offer(menu, jobs, network))
+    ways = jobs.worst_clash(network) else return :found(offer(menu, jobs.timetable(menu, network)))
     choice = weigh(ways, choices.size, jobs, edit network)
     if choice.untried.is_empty() {
       dead_ends += 1
@@ -80,10 +97,10 @@ pub fn find(menu: Menu, earliest: Int?, edit effort_left: Int) -> Outcome {
   :undecided
 }
 
-fn offer(menu: Menu, jobs: Jobs, network: Network) -> Plan {
+fn offer(menu: Menu, day: Timetable) -> Plan {
   claim result.menu == menu
 
-  Plan.checked(menu, jobs.timetable(menu, network)) catch rule {
+  Plan.checked(menu, day) catch rule {
     panic("the search made a schedule that breaks a rule: {rule.name}")
   }
 }
