@@ -114,14 +114,21 @@ fn Adviser.wait_needed(edit self, step: Size, allowed: Int) -> Int? {
   changed.steps[step].may_wait = clock.max_minutes
   :found(plan) = @ask(changed) else return none
 
-  var too_short = allowed, enough = plan.wait_after(step)
-  while enough - too_short > 1 {
-    middle = (too_short + enough) / 2
+  // That plan was found with no limit, and the search may not find it again with one. So its own
+  // wait has to be tried like any other.
+  var too_short = allowed, beyond = plan.wait_after(step) + 1, needed: Int? = none
+  while beyond - too_short > 1 {
+    middle = (too_short + beyond) / 2
     changed.steps[step].may_wait = middle
-    if @works(changed) { enough = middle } else { too_short = middle }
+    if @works(changed) {
+      needed = middle
+      beyond = middle
+    } else {
+      too_short = middle
+    }
   }
 
-  enough
+  needed
 }
 
 fn Adviser.omissions(edit self, dishes: [Size]) -> List<Text> {
