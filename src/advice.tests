@@ -67,6 +67,19 @@ test "a step whose title comes twice in its recipe is told apart" {
     .contains("let Pie wait 35 min after \"Bake\" (step 3).")
 }
 
+test "a pie that only needs the oven turned down isn't just told to stand on the counter" {
+  expect advice_for("""
+    recipe Pie
+      Bake hot: 15 min, oven 220, wait 5 min
+      Bake low: 30 min, oven 180, wait 1 h
+    """)
+    == """
+      Pie can't be made in this kitchen and time. Any one of these would do it:
+        - Write `no wait`, if you can let Pie stay in the oven after "Bake hot".
+        - If it won't spoil, let Pie wait 15 min after "Bake hot".
+      """
+}
+
 fn between(text: Str, before: Str, after: Str) -> Str {
   (text.cut_text(before).1 else panic("`{text}` has no `{before}`")).cut_text(after).0
 }
