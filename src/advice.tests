@@ -101,8 +101,9 @@ fn following(menu: Menu, suggestion: Str) -> Menu {
     }
     "If" => {
       wait = clock.parse_length(between(suggestion, " wait ", " after")) else panic("how long?")
-      changed.steps[step_meant(menu, suggestion)].may_wait = wait
+      changed.steps[step_meant(menu, suggestion, " wait ")].may_wait = wait
     }
+    "Write" => changed.steps[step_meant(menu, suggestion, " stay ")].may_wait = 0
     "Leave" => return with_only(menu, menu.dishes.filter(name => suggestion != "Leave out {name}."))
     else => panic("what does `{suggestion}` mean?")
   }
@@ -110,8 +111,8 @@ fn following(menu: Menu, suggestion: Str) -> Menu {
   changed
 }
 
-fn step_meant(menu: Menu, suggestion: Str) -> Size {
-  dish = menu.dishes.find(between(suggestion, "let ", " wait ")) else panic("which dish?")
+fn step_meant(menu: Menu, suggestion: Str, verb: Str) -> Size {
+  dish = menu.dishes.find(between(suggestion, "let ", verb)) else panic("which dish?")
   var meant = List<Size>()
   for i, step in menu.steps_of(dish) {
     named = "after \"{menu.steps[step].title}\""
@@ -177,6 +178,26 @@ test "by the model, the dishes named really clash, none is named needlessly, and
   }
 
   expect_every_kind(given)
+}
+
+// A cook wouldn't think of allowing less, so he has to be told.
+test "by the model, wherever a shorter wait makes a dinner possible, it's suggested" {
+  set_time_limit(120s)
+  var helped = 0
+  for seed in 0..3000 {
+    menu = samples.small_menu(u64(seed), most_steps: 7)
+    if model_can_cook(menu) { continue }
+    for i, step in menu.steps {
+      var stricter = copy menu
+      stricter.steps[i].may_wait = 0
+      if step.may_wait == 0 or not model_can_cook(stricter) { continue }
+      (_, suggestions) = judge(menu, model_can_cook)
+      expect suggestions.any(suggestion => following(menu, suggestion) == stricter)
+      helped += 1
+    }
+  }
+
+  expect helped >= 10
 }
 
 // Takes away something that a real dinner may well need. Returns the dish that it changed, if it
