@@ -37,6 +37,8 @@ A step is a title, a colon and how long it takes, followed by these, with commas
 | `hob` | it's on the hob |
 | `wait 10 min`, `no wait` or `wait any` | the dish may stand that long afterward, until its next step or dinner. Every step needs one of these |
 
+To turn the oven up or down with a dish still in it, write two oven steps, with `no wait` after the first. The second is timed from when you turn the dial. With any other wait, the dish comes out until the oven has reached the new temperature.
+
 Give each step a line of its own, and write an hour and a half as `1 h 30 min`, not `1:30`.
 
 If the dinner can't be cooked, you're told which dishes clash, and what would help, such as an earlier start, another bowl or a longer wait. A few recipes take less than a second. With dozens, or a very tight day, the search may give up after a few seconds, and says that it did.

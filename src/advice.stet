@@ -24,6 +24,7 @@ pub fn explain(menu: Menu, effort: Int = search.usual_effort) -> Text {
   }
 
   changes = [adviser.earlier_start(), adviser.another_bowl()].filter_map(change => change)
+    + adviser.stays_in_oven(culprits)
     + adviser.longer_waits(culprits)
     + adviser.omissions(culprits)
   ending = if changes.is_empty() { "" } else { " Any one of these would do it:" }
@@ -79,6 +80,24 @@ fn Adviser.another_bowl(edit self) -> Text? {
   } else {
     none
   }
+}
+
+// Only a dish with `no wait` stays in while the dial is turned, so allowing it less can help.
+fn Adviser.stays_in_oven(edit self, dishes: [Size]) -> List<Text> {
+  var found = List<Text>()
+  for i, step in copy @menu.steps {
+    next = @menu.next_step(i) else continue
+    if not dishes.has(step.dish) or step.may_wait == 0 { continue }
+    var changed = copy @menu
+    changed.steps[i].may_wait = 0
+    if changed.stays_in_oven(next) and @works(changed) {
+      found.push(
+        "Write `no wait`, if you can let {@menu.dish_name(i)} stay in the oven after {step_name(@menu, i)}."
+      )
+    }
+  }
+
+  found
 }
 
 // Suggests the waits that need the least added to them.
