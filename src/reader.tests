@@ -146,6 +146,16 @@ test "a mistake in a line is reported with its number" {
   expect found.starts_with("3: ") and found.contains(words)
 }
 
+test "a line that could be either a step or something else is refused" {
+  line = each(
+    "recipe Gravy: 10 min, hands, hob, no wait",
+    "recipe Soup Chop: 10 min, hands, no wait",
+    "Washing: 10 min",
+  )
+  expect complaint("dinner 18:00\nrecipe Pie\nBake: 15 min, oven 220, wait 5 min\n{line}")
+    .starts_with("4: ")
+}
+
 test complaint {
   ""                       => "0: say when dinner is, with a line such as `dinner 18:30`"
   "dinner 6pm"             => "0: add a recipe, with a line such as `recipe Bread`"
