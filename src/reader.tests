@@ -98,18 +98,18 @@ test "whatever ends a line on the screen ends it here" {
   expect read_menu(sunday.replace("\n", ending)) == read_menu(sunday)
 }
 
-fn is_step(line: Str) -> Bool {
-  line.lower_ascii().contains("wait") and not line.starts_with("#")
-}
-
-test "two steps that have run together on one line are refused" (seed: u64) {
+test "any two lines that have run together are refused" (seed: u64) {
   text = typing.typed(dinners.real_dinner(seed).menu, seed)
-  lines = text.lines()
+  lines = text.lines().filter(line => not line.is_blank() and not line.starts_with("#"))
   for i in 1..lines.size {
-    if not is_step(lines[i - 1]) or not is_step(lines[i]) { continue }
     joined = "{lines[..i].join("\n")} {lines[i..].join("\n")}"
     expect complaint(joined).starts_with("{i}: ")
   }
+}
+
+test "a step that has only its length is refused, whatever its title" {
+  line = "{odd_titles[each(0..odd_titles.size)]}{each(": ", " : ")}{each("10 min", "1h")}"
+  expect complaint("recipe Pie\nMix: 5 min, no wait\n{line}").starts_with("3: ")
 }
 
 fn complaint(text: Str) -> Text {
