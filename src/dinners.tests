@@ -28,7 +28,7 @@ const titles: List<Text> = [
   "Bake",
   "Stir: gently",
   "Start the sauce",
-  "Recipe check",
+  "Check the recipe",
   "Add 2 eggs, beaten",
   "Do just what it says on the back of the card with the torn corner, and don't hurry over it",
 ]

@@ -46,9 +46,22 @@ fn Reader.add_line(edit self, typed: Str) {
   }
 
   (word, rest) = split_word(line)
-  if not looks_like_step(line) {
-    if word == "recipe" { return @add_recipe(rest) }
-    if Setting.from_name(word) is some(setting) { return @set(setting, rest.lower_ascii()) }
+  if word == "recipe" {
+    if looks_like_step(line) or has_only_length(line) {
+      fail problem("give each step a line of its own, and don't begin its title with `recipe`")
+    }
+
+    return @add_recipe(rest)
+  }
+
+  if Setting.from_name(word) is some(setting) and not looks_like_step(line) {
+    if has_only_length(line) and not @dishes.is_empty() {
+      fail problem(
+        "put a setting above the recipes, or if this is a step, say how long it may wait"
+      )
+    }
+
+    return @set(setting, rest.lower_ascii())
   }
 
   (title, some(details)) = line.cut_last(':') else fail problem(
@@ -67,11 +80,16 @@ fn Reader.add_line(edit self, typed: Str) {
   @steps.push(read_step(@dishes.size - 1, title.trim(), details.lower_ascii()))
 }
 
-// A step's title may begin with one of the format's own words, as in "Start the dough: 5 min, no
-// wait".
+// A step's title may begin with a setting's name, as in "Start the dough: 5 min, no wait".
 fn looks_like_step(line: Str) -> Bool {
   details = line.cut_last(':').1 else return false
   details.contains(",") and details.trim().get(0) is some(first) and first.is_digit()
+}
+
+// "Washing: 10 min" could be a step whose wait was forgotten.
+fn has_only_length(line: Str) -> Bool {
+  details = line.cut_last(':').1 else return false
+  clock.parse_length(details.lower_ascii()) is not none
 }
 
 // A length after a colon belongs to a step, which would be lost if it were taken as part of a title

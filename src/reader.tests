@@ -33,8 +33,17 @@ test "reads every part of the format" {
 }
 
 test "a step whose title begins with the word recipe isn't taken for a recipe" {
-  read = read_menu("dinner 6pm\nrecipe: Bread, brown\nRecipe check: 5 min, no wait")
-  expect read.dishes == ["Bread, brown"] and read.steps[0].title == "Recipe check"
+  bread = "dinner 6pm\nrecipe: Bread, brown"
+  line = each("Recipe check", "recipe", "Recipe 2") + each(": 5 min, no wait", ": 5 min")
+  expect complaint("{bread}\n{line}\nMix: 5 min, no wait").starts_with("3: ")
+
+  read = read_menu("{bread}\nRecipes check: 5 min, no wait")
+  expect read.dishes == ["Bread, brown"] and read.steps[0].title == "Recipes check"
+}
+
+test "a setting may come below the recipes, if it can't be a step" {
+  read = read_menu("recipe Pie\nMix: 5 min, no wait\nwashing 3 min\nBowls: 2\nDinner: 18:00")
+  expect read.kitchen == Kitchen { bowls: 2, washing: 3 } and read.dinner == 1080
 }
 
 test "reads a file that was saved on Windows" {
@@ -55,8 +64,8 @@ const odd_titles: List<Text> = [
   "Bowls",
   "Washing",
   "Preheating",
-  "recipe",
-  "Recipe 2",
+  "recipes",
+  "Read recipe 2",
   "hands",
   "10 min",
   "No wait, oven 200",
