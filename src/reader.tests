@@ -165,6 +165,12 @@ test "a line that could be either a step or something else is refused" {
     .starts_with("4: ")
 }
 
+test "an afternoon time without its pm isn't taken for the small hours" {
+  stew = "recipe Stew\nSimmer: 6 h, hob, no wait"
+  expect complaint("dinner 6:30 pm\nstart 2:00\n{stew}").contains("`2:00 pm`")
+  expect complaint("dinner 6:30\n{stew}").contains("`6:30 pm`")
+}
+
 test complaint {
   ""                       => "0: say when dinner is, with a line such as `dinner 18:30`"
   "dinner 6pm"             => "0: add a recipe, with a line such as `recipe Bread`"
