@@ -171,6 +171,29 @@ test "an afternoon time without its pm isn't taken for the small hours" {
   expect complaint("dinner 6:30\n{stew}").contains("`6:30 pm`")
 }
 
+// From 10 on, an hour with no am or pm is on the 24-hour clock.
+test "whichever am or pm is left off, a day that ends before 10 pm is read as meant or refused" {
+  for dinner in 1..22 {
+    for start in 1..dinner {
+      for (start_has_half, dinner_has_half) in [(false, true), (true, false), (false, false)] {
+        settings = "start {on_the_dial(start, start_has_half)}\ndinner {on_the_dial(dinner, dinner_has_half)}"
+        read = read_menu("{settings}\nrecipe Stew\nSimmer: 1 h, no wait") catch _ {
+          // A morning start that can't be meant for the afternoon doesn't need its am.
+          expect not (dinner_has_half and dinner - 12 <= start <= 12)
+          continue
+        }
+
+        expect read.earliest == 60 * start + 30 and read.dinner == 60 * dinner + 30
+      }
+    }
+  }
+}
+
+fn on_the_dial(hour: Int, has_half: Bool) -> Text {
+  half = if not has_half { "" } else if hour < 12 { " am" } else { " pm" }
+  "{(hour + 11) % 12 + 1}:30{half}"
+}
+
 test complaint {
   ""                       => "0: say when dinner is, with a line such as `dinner 18:30`"
   "dinner 6pm"             => "0: add a recipe, with a line such as `recipe Bread`"
