@@ -25,6 +25,7 @@
 - A dish waits on the counter, never in the oven or on the hob.
 - A temperature is just the number on the dial, from 1 to 999, and is never converted. A length is whole minutes, up to a year. Clock changes are ignored.
 - A line that could be misread is refused: a length written as `1:30`; a title or a recipe's name that has a length after a colon, as two steps on one line do; a step whose title begins with the word "recipe"; and `Washing: 10 min` or the like inside a recipe, which could be a step or a setting.
+- A time from `1:00` to `9:59` with no am, pm or leading zero is refused, unless it's a `start` that would be too late for dinner if it were pm. Any other time without am or pm is on the 24-hour clock.
 - The checklist points out free time of 10 minutes or more.
 - Advice is only given if a schedule was found with that one change. If it's about a step whose title comes twice in its recipe, it gives the step's number too.
 - A run that finds no schedule writes nothing, so files from an earlier run stay as they were. A run that finds one replaces them, but never the menu itself.

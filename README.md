@@ -25,7 +25,7 @@ That prints the checklist, and saves `checklist.txt` and `kitchen.svg` in tmp/su
       Chop: 20 min, hands, wait any
       Simmer: 35 min, hob, no wait
 
-Of the settings, only `dinner` is required. `start` is the earliest that you're willing to begin, on the same day. Without it, the cooking may begin the day before. `bowls`, `washing` (for one bowl) and `preheating` are as above unless you change them.
+Of the settings, only `dinner` is required. Write a time with am or pm, or on the 24-hour clock, as `06:30` or `18:30`. `start` is the earliest that you're willing to begin, on the same day. Without it, the cooking may begin the day before. `bowls`, `washing` (for one bowl) and `preheating` are as above unless you change them.
 
 A step is a title, a colon and how long it takes, followed by these, with commas between:
 

@@ -11,7 +11,7 @@ fn checklist_for(text: Str) -> Text {
 
 test "a day that begins the night before" {
   expect checklist_for("""
-    dinner 9:00
+    dinner 09:00
     bowls 2
     recipe Rolls
       Knead: 10 min, hands, bowl, no wait
@@ -62,7 +62,7 @@ test "a day that begins the night before" {
 
 test "the cook isn't called free while a job that began earlier goes on" {
   text =
-    checklist_for("dinner 9:00\nrecipe A\nStir: 50m, hands, no wait\nrecipe B\nSit: 30m, no wait")
+    checklist_for("dinner 09:00\nrecipe A\nStir: 50m, hands, no wait\nrecipe B\nSit: 30m, no wait")
   expect not text.contains("free")
 }
 

@@ -52,6 +52,9 @@ pub fn parse_time(text: Str) -> TimeOfDay? {
   Int((hour % 12 + if is_pm { 12 } else { 0 }) * 60 + minute)
 }
 
+// Whether a time is written like "6:30", which may be on the 24-hour clock or may lack its pm.
+pub fn may_lack_pm(text: Str) -> Bool { text.bytes is ['1'..='9', ':', _, _] }
+
 pub fn length_text(minutes: Int) -> Text {
   if minutes < 60 { return "{minutes} min" }
   if minutes % 60 == 0 { "{minutes / 60} h" } else { "{minutes / 60} h {minutes % 60} min" }

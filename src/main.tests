@@ -67,7 +67,7 @@ test "the menu is never replaced" with scenarios {
   })
 }
 
-const toast: Str = "dinner 8:00\nrecipe Toast\nButter: 2 min, hands, no wait"
+const toast: Str = "dinner 08:00\nrecipe Toast\nButter: 2 min, hands, no wait"
 
 test "a run that finds no schedule leaves the earlier files as they were" with scenarios {
   with_tool(() => {

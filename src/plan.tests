@@ -3,7 +3,7 @@ import ./timetable { Heat, Slot, Wash }
 
 fn two_dishes() -> Menu {
   reader.read_menu("""
-    dinner 2:00
+    dinner 02:00
     start 0:10
     preheating 10 min
     recipe Bread

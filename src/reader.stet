@@ -16,6 +16,7 @@ type Reader {
   settings_seen: List<Setting> = [],
   dinner: TimeOfDay? = none,
   start: TimeOfDay? = none,
+  start_as_typed: Text = "",
   kitchen: Kitchen = Kitchen {},
   dishes: List<Text> = [],
   steps: List<Step> = [],
@@ -128,8 +129,14 @@ fn Reader.set(edit self, setting: Setting, value: Str) {
   if @settings_seen.has(setting) { fail problem("`{setting.name}` is given twice") }
   @settings_seen.push(setting)
   match setting {
-    :dinner => @dinner = read_time(value)
-    :start => @start = read_time(value)
+    :dinner => {
+      @dinner = read_time(value)
+      if clock.may_lack_pm(value) { fail unclear_time("dinner", value) }
+    }
+    :start => {
+      @start = read_time(value)
+      @start_as_typed = value
+    }
     :washing => @kitchen.washing = read_length(value)
     :preheating => @kitchen.preheating = read_length(value)
     :bowls => @kitchen.bowls = read_bowl_count(value)
@@ -140,6 +147,10 @@ fn Reader.finish(self) -> Menu {
   dinner = @dinner else fail problem("say when dinner is, with a line such as `dinner 18:30`")
   if @start is some(start) and start >= dinner {
     fail problem("`start` has to be earlier in the day than `dinner`")
+  }
+
+  if @start is some(start) and clock.may_lack_pm(@start_as_typed) and start + 12 * 60 < dinner {
+    fail unclear_time("start", @start_as_typed)
   }
 
   if @dishes.is_empty() {
@@ -188,6 +199,10 @@ fn read_step(dish: Size, title: Str, details: Str) -> Step {
 
 fn read_time(text: Str) -> TimeOfDay {
   clock.parse_time(text) else fail problem("expected a time such as 18:30 or 6:30 pm")
+}
+
+fn unclear_time(setting: Str, typed: Str) -> Problem {
+  problem("say whether `{setting}` is `{typed} am` or `{typed} pm`")
 }
 
 fn read_length(text: Str) -> Length {

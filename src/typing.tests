@@ -32,8 +32,11 @@ fn Typist.keyword(edit self, word: Str) -> Text { @any_case(word) + @one_of(["",
 
 // A setting that has its usual value may be left out.
 fn Typist.settings(edit self, menu: Menu) -> List<Text> {
-  var lines: List<Text> = ["{@keyword("dinner")} {@time(menu.dinner)}"]
-  if menu.earliest is some(start) { lines.push("{@keyword("start")} {@time(start)}") }
+  var lines: List<Text> = ["{@keyword("dinner")} {@time(menu.dinner, pm_is_possible: true)}"]
+  if menu.earliest is some(start) {
+    lines.push("{@keyword("start")} {@time(start, pm_is_possible: start + 720 < menu.dinner)}")
+  }
+
   kitchen = menu.kitchen
   if kitchen.bowls != 1 or @rng.chance(0.5) { lines.push("{@keyword("bowls")} {kitchen.bowls}") }
   if kitchen.washing != 5 or @rng.chance(0.5) {
@@ -85,10 +88,15 @@ fn Typist.length(edit self, total: Int) -> Text {
   parts.join(gap)
 }
 
-fn Typist.time(edit self, time: Int) -> Text {
+// "06:30" may only lose its zero if it couldn't then be meant for 6:30 pm.
+fn Typist.time(edit self, time: Int, pm_is_possible: Bool) -> Text {
   hour = time / 60
   minute = (time % 60).zero_pad(2)
-  if @rng.chance(0.5) { return "{hour.zero_pad(@rng.between(1, 2))}:{minute}" }
+  fewest_digits = if pm_is_possible and hour > 0 { 2 } else { 1 }
+  if @rng.chance(0.5) {
+    return "{hour.zero_pad(@rng.between(fewest_digits, 2))}:{minute}"
+  }
+
   half = @one_of(["", " "]) + @any_case(if hour < 12 { "am" } else { "pm" })
   on_the_dial = (hour + 11) % 12 + 1
   if minute == "00" { "{on_the_dial}{half}" } else { "{on_the_dial}:{minute}{half}" }
