@@ -1,9 +1,10 @@
 # Notes
 
 ## Open questions about the spec
-- **Does moving a dish count as a hands-on job?** We assume not. Turning the oven's dial, and putting a dish in or taking it out, take no time, and may fall in the middle of another job. A cook who wants time for them can enter a step with `hands`.
+- **Does moving a dish count as a hands-on job?** We assume not. Turning the oven's dial, and putting a dish in or taking it out, take no time, and may fall in the middle of another job. The checklist doesn't point that out, so a cook who finishes half an hour of stirring before he reads on may put the pie in late. A cook who wants time for them can enter a step with `hands`.
 - **Is "how long it may wait" before a step or after it?** We assume after: it's how long the dish may stand until its next step, or until dinner if that was the last.
 - **May a dish stay in while the temperature changes?** We assume so, since recipes often say "then turn the oven down". If an oven step has `no wait` and the next is an oven step too, the dial is just turned between them. Any other dish still waits for the preheating. That has two costs. A pie with `wait 5 min` between 220 and 180 is called impossible, though the advice suggests `no wait`. And a loaf that proves at 35 with `no wait`, and then bakes for 12 min at 240, comes out before the oven is hot. A word of its own, such as `stays in`, would end both, but would change what today's menus mean.
+- **May the cook be sent to work at night?** We assume so. `start` can only be on dinner day, so a loaf with a 14 h rise for a dinner at 18:00 is either mixed at about 03:00 or called impossible, even if it may wait long enough to be mixed the evening before. The alternative is a setting for the hours in which he sleeps.
 - **How many dishes fit in the oven or on the hob?** The spec gives no number, so there's no limit.
 
 ## Rules that must always hold

@@ -41,7 +41,7 @@ To turn the oven up or down with a dish still in it, write two oven steps, with 
 
 Give each step a line of its own, and write an hour and a half as `1 h 30 min`, not `1:30`.
 
-If the dinner can't be cooked, you're told which dishes clash, and what would help, such as an earlier start, another bowl or a longer wait. A few recipes take less than a second. With dozens, or a very tight day, the search may give up after a few seconds, and says that it did.
+If the dinner can't be cooked, you're told which dishes clash, and what would help, such as an earlier start, another bowl or a longer wait. A few recipes take less than a second. With ten or more, or a very tight day, the search may give up after several seconds, and says that it did.
 
 The exit code is 0 for a schedule, 1 for an impossible dinner, 2 for a mistake in the menu or the command, 3 if the files weren't saved, and 4 if the search gave up.
 
@@ -61,7 +61,7 @@ It's also proved that the check turns down no schedule that keeps the rules, and
 **Proved** of the list of jobs behind the checklist and the captions (src/agenda.stet and src/duties.stet):
 
 - It has every step exactly once, and every wash, preheating, turn of the dial, turning off and "take it out" that the schedule calls for. Each is at its scheduled time, and nothing is made up.
-- It's in order of time, and ends with dinner. Within a minute, dishes come off the heat, then the dial is set, then steps begin, and then a bowl is washed.
+- It's in order of time, and ends with dinner. Within a minute, dishes come off the heat, then the dial is set, then steps begin, and then a bowl is washed. A line may fall in the middle of a hands-on job that's listed above it, so go by the clock.
 - The oven is set in time for each bake, is left alone until that bake ends, and is never left on.
 
 These proofs begin after the menu has been read, and stop before the list is put into words or drawn.
@@ -72,6 +72,6 @@ These proofs begin after the menu has been read, and stop before the list is put
 - **The printed checklist.** A pretend cook follows it line by line, with nothing else but his recipes. That also tests that no chore is listed twice, and that nothing is washed needlessly.
 - **That "impossible" is true.** Menus of up to 7 steps are compared with trying every timetable. Real dinners are built around a schedule, and must never be called impossible.
 - **That the day is the shortest there is,** on those small menus. On a large one, it's just the shortest that was found.
-- **The advice.** Each suggestion is followed, and has to give a schedule. The dishes that are named have to be impossible together. On small menus that's judged by trying every timetable, and on real dinners by the search itself.
+- **The advice.** Each suggestion is followed, and has to give a schedule, even on dinners that the search can barely decide. The dishes that are named have to be impossible together. On small menus that's judged by trying every timetable, and on real dinners by the search itself.
 - **The animation.** The tests play the SVG, and compare its clock, captions, dishes, bowls, cook, oven dial and chart with the pretend cook's day. They use a small viewer of their own, so how it looks in a browser, and pausing and jumping there, were only tried by hand, in Chromium. Rising and browning have just a few examples.
 - **Saving.** After a simulated crash or disk failure, or two runs at once, the checklist is never left beside another day's picture.

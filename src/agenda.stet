@@ -36,7 +36,7 @@ pub fn agenda(plan: Plan) -> List<Entry> {
   claim duties.lists_every_taking_off(plan.menu, plan.day, result)
   claim every entry in result { duties.is_called_for(plan.menu, plan.day, entry) }
 
-  // What falls in one minute can be done in the order given.
+  // Within one minute, nothing is listed above what has to be done before it.
   claim every j, second in result {
     every first in result[..j] {
       if first.time == second.time { not duties.has_to_precede(second.action, first.action) }
