@@ -97,3 +97,21 @@ test "two runs at once leave both files from one of them" with scenarios {
     check_concurrent("sunday.txt day", "toast.txt day")
   })
 }
+
+fn run_menu(text: Str) -> CommandResult {
+  write_file("m.txt", text)
+  run_command("m.txt out")
+}
+
+test "a change of temperature with too short a wait is refused, with both remedies" with scenarios {
+  recipe = each(
+    "Rolls\nProve: 40 min, oven 35, no wait\nBake: 12 min, oven 240, wait 1 h",
+    "Pie\nBrown: 15 min, oven 220, wait 5 min\nBake: 30 min, oven 180, no wait",
+  )
+  with_tool(() => {
+    result = run_menu("dinner 18:00\nrecipe {recipe}")
+    expect result.exit_code == 2 and result.stdout == ""
+    expect result.stderr.starts_with("rehearse: m.txt, line 3: ")
+    expect result.stderr.contains("`stays in`") and result.stderr.contains("`wait 15 min`")
+  })
+}
