@@ -217,6 +217,7 @@ fn Beginner.take_off(edit self, index: Size, place: Place) {
 
 fn Beginner.set_oven(edit self, degrees: Int, has_dish: Bool) {
   expect @dishes.any(dish => dish.place == :oven) == has_dish
+  expect @dishes.all(dish => dish.place != :oven or dish.latest?.stays_in == true)
   if @oven is some(oven) {
     expect oven.degrees != degrees and (has_dish or oven.opened_at == @time)
   } else if @last_oven is some(last) and last.degrees == degrees {

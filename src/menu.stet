@@ -15,7 +15,8 @@ pub data Step {
   bowl: Bool = false,
   hob: Bool = false,
   oven: Degrees? = none,
-}
+  stays_in: Bool = false,  // The dish is left in the oven while the dial is set for its next step.
+} where not stays_in or may_wait == 0
 
 pub data Kitchen {
   bowls: BowlCount = 1,

@@ -201,3 +201,40 @@ test complaint {
   "dinner 6pm\nstart 6pm"  => "0: `start` has to be earlier in the day than `dinner`"
   "Mix: 5 min, no wait"    => "1: a step needs a line such as `recipe Bread` above it"
 }
+
+test "two bakes in a row are refused just if the oven couldn't be ready for the second" {
+  (wait, minutes) = each(
+    ("no wait", 0),
+    ("wait 0 min", 0),
+    ("wait 4 min", 4),
+    ("wait 5 min", 5),
+    ("wait 14 min", 14),
+    ("wait 15 min", 15),
+    ("wait 1 h", 60),
+    ("wait any", Int.max_value()),
+  )
+  (above, below, preheating) = each(
+    ("", "", 15),
+    ("preheating 5 min", "", 5),
+    ("", "preheating 5 min", 5),
+    ("", "preheating 61 min", 61),
+  )
+  degrees = each(35, 200, 240)
+  between = each("", "# A comment", "recipe Rolls", "Fill: 1 min, no wait")
+  found = complaint("""
+    dinner 18:00
+    {above}
+    recipe Pie
+    First: 20 min, oven 200, {wait}
+    {between}
+    Second: 20 min, oven {degrees}, no wait
+    {below}
+    """)
+
+  if between is "" | "# A comment" and degrees != 200 and minutes < preheating {
+    expect found.starts_with("4: ") and found.contains("`stays in`")
+    expect found.contains("`wait {clock.length_text(preheating)}`")
+  } else {
+    expect found == "accepted"
+  }
+}

@@ -12,6 +12,7 @@ pub spec fn all_hold(menu: Menu, day: Timetable) -> Bool {
     and one_job_at_a_time(menu, day)
     and oven_is_preheated(menu, day)
     and oven_is_shared_at_one_temperature(menu, day)
+    and no_bake_begins_cold(menu, day)
     and bowls_go_around(menu, day)
     and bowls_are_washed(menu, day)
 }
@@ -82,12 +83,41 @@ pub spec fn oven_is_preheated(menu: Menu, day: Timetable) -> Bool {
     }
 }
 
-// This is the harm that the rule above is there to prevent. The code never tests it directly.
+// The next two are the harms that the rule above is there to prevent. The code never tests them
+// directly.
+
 pub spec fn oven_is_shared_at_one_temperature(menu: Menu, day: Timetable) -> Bool {
   every i, first in menu.steps {
     every j, second in menu.steps {
       if first.oven is some(a) and second.oven is some(b) and a != b { are_apart(menu, day, i, j) }
     }
+  }
+}
+
+pub spec fn no_bake_begins_cold(menu: Menu, day: Timetable) -> Bool {
+  every i, step in menu.steps {
+    if step.oven is not none { is_hot_for(menu, day, i) or was_asked_to_stay(menu, i) }
+  }
+}
+
+// The dial is at the step's temperature from a whole preheating before it begins until it ends.
+spec fn is_hot_for(menu: Menu, day: Timetable, step: Int) -> Bool {
+  every minute in start(day, step) - menu.kitchen.preheating..end(menu, day, step) {
+    any heat in day.heats {
+      heat.degrees == menu.steps[step].oven and heat.start <= minute < heat.end
+    }
+  }
+}
+
+// The cook wrote `stays in` where the dial was turned to this step's temperature, and the dish
+// hasn't been out since.
+spec fn was_asked_to_stay(menu: Menu, step: Int) -> Bool {
+  if step <= 0 or not has_next(menu, step - 1) { return false }
+  before = menu.steps[step - 1]
+  if before.oven == menu.steps[step].oven {
+    before.may_wait == 0 and was_asked_to_stay(menu, step - 1)
+  } else {
+    before.oven is not none and before.stays_in
   }
 }
 
