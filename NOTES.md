@@ -3,13 +3,12 @@
 ## Open questions about the spec
 - **Does moving a dish count as a hands-on job?** We assume not. Turning the oven's dial, and putting a dish in or taking it out, take no time, and may fall in the middle of another job. The checklist doesn't point that out, so a cook who finishes half an hour of stirring before he reads on may put the pie in late. A cook who wants time for them can enter a step with `hands`.
 - **Is "how long it may wait" before a step or after it?** We assume after: it's how long the dish may stand until its next step, or until dinner if that was the last.
-- **May a dish stay in while the temperature changes?** We assume so, since recipes often say "then turn the oven down". If an oven step has `no wait` and the next is an oven step too, the dial is just turned between them. Any other dish still waits for the preheating. That has two costs. A pie with `wait 5 min` between 220 and 180 is called impossible, though the advice suggests `no wait`. And a loaf that proves at 35 with `no wait`, and then bakes for 12 min at 240, comes out before the oven is hot. A word of its own, such as `stays in`, would end both, but would change what today's menus mean.
 - **May the cook be sent to work at night?** We assume so. `start` can only be on dinner day, so a loaf with a 14 h rise for a dinner at 18:00 is either mixed at about 03:00 or called impossible, even if it may wait long enough to be mixed the evening before. The alternative is a setting for the hours in which he sleeps.
 - **How many dishes fit in the oven or on the hob?** The spec gives no number, so there's no limit.
 
 ## Rules that must always hold
 1. I never have two hands-on jobs at once, and washing a bowl is one.
-2. Dishes share the oven only at the same temperature, and the oven has reached it before they go in.
+2. Dishes share the oven only at the same temperature, and no bake begins before the oven has reached it, unless I wrote `stays in` to keep that dish there while the dial is turned.
 3. Every step appears exactly once, in recipe order, and is over by dinner. So is the washing that I'm told to do, and the oven is off by then.
 4. No dish waits longer than I allowed, in any schedule that I'm offered.
 5. I never need more bowls than I own, and a bowl is washed before anything new goes in it.
@@ -22,6 +21,8 @@
 - A dish keeps its bowl while it waits, and gives it up as its next step without a bowl begins. If its last step is in a bowl, it's served in it.
 - A bowl is only washed if it's needed again and no unused one is left. The rest stay in the sink until after dinner.
 - Reaching a temperature takes the same time from cold as from another temperature, up or down.
+- `stays in` allows no wait. It's refused beside a wait, or unless its step and the next of that recipe are both in the oven, though they may be at one temperature.
+- Once a dish has stayed in for a turn of the dial, its further steps at that temperature may follow with `no wait`, even if the oven is still on its way there.
 - The oven is turned off between bakes at one temperature if it would stand empty for more than twice its preheating time.
 - A dish waits on the counter, never in the oven or on the hob.
 - A temperature is just the number on the dial, from 1 to 999, and is never converted. A length is whole minutes, up to a year. Clock changes are ignored.

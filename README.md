@@ -35,9 +35,10 @@ A step is a title, a colon and how long it takes, followed by these, with commas
 | `bowl` | it's in a mixing bowl. Steps in a row share one |
 | `oven 220` | it's in the oven, with the dial at that number |
 | `hob` | it's on the hob |
-| `wait 10 min`, `no wait` or `wait any` | the dish may stand that long afterward, until its next step or dinner. Every step needs one of these |
+| `wait 10 min`, `no wait` or `wait any` | the dish may stand that long afterward, until its next step or dinner. Every step needs one of these, or `stays in` |
+| `stays in` | it's left in the oven for its next step. Write this in place of a wait |
 
-To turn the oven up or down with a dish still in it, write two oven steps, with `no wait` after the first. The second is timed from when you turn the dial. With any other wait, the dish comes out until the oven has reached the new temperature.
+To turn the oven up or down with a dish still in it, write two oven steps, with `stays in` on the first, as in `Brown: 15 min, oven 220, stays in`. The second is timed from when you turn the dial. Otherwise the dish comes out until the oven has reached the new temperature, so the menu is refused unless it may wait for at least the preheating time.
 
 Give each step a line of its own, and write an hour and a half as `1 h 30 min`, not `1:30`.
 
@@ -50,7 +51,7 @@ The exit code is 0 for a schedule, 1 for an impossible dinner, 2 for a mistake i
 **Checked on every run.** The search itself isn't proved. Each schedule has to pass a check against the menu as it was read, and it's proved that in any schedule that passes (src/rules.stet):
 
 - The cook never has two hands-on jobs at once, counting washing.
-- Dishes share the oven only at the same temperature, and it's preheated before a dish goes in. A dish may stay in while the dial is turned for its next step.
+- Dishes share the oven only at the same temperature, and no bake begins before the oven has reached it, unless that dish was kept in by `stays in` when the dial was turned.
 - Every step has exactly one time, in recipe order, between `start` and dinner.
 - No dish waits longer than allowed.
 - A step that needs a bowl has one of yours to itself, which was washed if it had been used and emptied.

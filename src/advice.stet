@@ -1,7 +1,7 @@
 // Explains a dinner that can't be cooked. A change is only suggested once a schedule has been found
 // with it.
 import ./clock { length_text, moment_text }
-import ./menu { Kitchen, Menu }
+import ./menu { Kitchen, Menu, Step }
 import ./search { Outcome }
 import ./wording
 
@@ -82,17 +82,19 @@ fn Adviser.another_bowl(edit self) -> Text? {
   }
 }
 
-// Only a dish with `no wait` stays in while the dial is turned, so allowing it less can help.
+// A dish that stays in needn't wait for the oven, so that can help where a longer wait wouldn't.
 fn Adviser.stays_in_oven(edit self, dishes: [Size]) -> List<Text> {
   var found = List<Text>()
   for i, step in copy @menu.steps {
-    next = @menu.next_step(i) else continue
-    if not dishes.has(step.dish) or step.may_wait == 0 { continue }
+    if not dishes.has(step.dish) or not @menu.can_stay_in(i) or @menu.stays_in_oven(i + 1) {
+      continue
+    }
+
     var changed = copy @menu
-    changed.steps[i].may_wait = 0
-    if changed.stays_in_oven(next) and @works(changed) {
+    changed.steps[i] = Step { ..step, may_wait: 0, stays_in: true }
+    if @works(changed) {
       found.push(
-        "Write `no wait`, if you can let {@menu.dish_name(i)} stay in the oven after {step_name(@menu, i)}."
+        "Write `stays in`, if you can let {@menu.dish_name(i)} stay in the oven after {step_name(@menu, i)}."
       )
     }
   }
@@ -130,7 +132,7 @@ fn step_name(menu: Menu, step: Size) -> Text {
 // Finds by halving how long a wait after this step makes the dinner possible.
 fn Adviser.wait_needed(edit self, step: Size, allowed: Int) -> Int? {
   var changed = copy @menu
-  changed.steps[step].may_wait = clock.max_minutes
+  changed.steps[step] = Step { ..@menu.steps[step], may_wait: clock.max_minutes, stays_in: false }
   :found(plan) = @ask(changed) else return none
 
   // That plan was found with no limit, and the search may not find it again with one. So its own

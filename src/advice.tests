@@ -4,6 +4,7 @@ import ./menu { Step }
 import ./model
 import ./reader
 import ./samples
+import ./typing
 
 fn advice_for(recipes: Str) -> Text { explain(reader.read_menu("dinner 10:00\n{recipes}")) }
 
@@ -69,15 +70,27 @@ test "a step whose title comes twice in its recipe is told apart" {
 
 test "a pie that only needs the oven turned down isn't just told to stand on the counter" {
   expect advice_for("""
+    start 9:00
     recipe Pie
-      Bake hot: 15 min, oven 220, wait 5 min
+      Bake hot: 15 min, oven 220, wait 15 min
       Bake low: 30 min, oven 180, wait 1 h
     """)
     == """
       Pie can't be made in this kitchen and time. Any one of these would do it:
-        - Write `no wait`, if you can let Pie stay in the oven after "Bake hot".
-        - If it won't spoil, let Pie wait 15 min after "Bake hot".
+        - Start at 08:45.
+        - Write `stays in`, if you can let Pie stay in the oven after "Bake hot".
       """
+}
+
+test "a dish that stays in can be told to wait instead" {
+  expect advice_for("""
+    recipe Pie
+      Brown: 15 min, hands, oven 220, stays in
+      Bake: 10 min, oven 180, no wait
+    recipe Sauce
+      Stir: 30 min, hands, no wait
+    """)
+    .contains("let Pie wait 20 min after \"Brown\".")
 }
 
 fn between(text: Str, before: Str, after: Str) -> Str {
@@ -101,14 +114,30 @@ fn following(menu: Menu, suggestion: Str) -> Menu {
     }
     "If" => {
       wait = clock.parse_length(between(suggestion, " wait ", " after")) else panic("how long?")
-      changed.steps[step_meant(menu, suggestion, " wait ")].may_wait = wait
+      step = step_meant(menu, suggestion, " wait ")
+      changed.steps[step] = Step { ..menu.steps[step], may_wait: wait, stays_in: false }
     }
-    "Write" => changed.steps[step_meant(menu, suggestion, " stay ")].may_wait = 0
+    "Write" => {
+      step = step_meant(menu, suggestion, " stay ")
+      expect suggestion.starts_with("Write `stays in`")
+      changed.steps[step] = Step { ..menu.steps[step], may_wait: 0, stays_in: true }
+    }
     "Leave" => return with_only(menu, menu.dishes.filter(name => suggestion != "Leave out {name}."))
     else => panic("what does `{suggestion}` mean?")
   }
 
+  expect is_accepted(changed) or not is_accepted(menu)
   changed
+}
+
+fn is_accepted(menu: Menu) -> Bool {
+  _ = reader.read_menu(typing.typed(menu, seed: 0)) catch _ { return false }
+  true
+}
+
+// Allows no wait after a step, and between two bakes, leaves the dish in.
+fn hurry(edit menu: Menu, step: Size) {
+  menu.steps[step] = Step { ..menu.steps[step], may_wait: 0, stays_in: menu.can_stay_in(step) }
 }
 
 fn step_meant(menu: Menu, suggestion: Str, verb: Str) -> Size {
@@ -189,8 +218,8 @@ test "by the model, wherever a shorter wait makes a dinner possible, it's sugges
     if model_can_cook(menu) { continue }
     for i, step in menu.steps {
       var stricter = copy menu
-      stricter.steps[i].may_wait = 0
-      if step.may_wait == 0 or not model_can_cook(stricter) { continue }
+      hurry(edit stricter, i)
+      if stricter.steps[i] == step or not model_can_cook(stricter) { continue }
       (_, suggestions) = judge(menu, model_can_cook)
       expect suggestions.any(suggestion => following(menu, suggestion) == stricter)
       helped += 1
@@ -209,7 +238,7 @@ fn spoil(edit menu: Menu, seed: u64) -> Size? {
     1 => menu.kitchen.bowls = 1
     else => {
       dish = rng.below(menu.dishes.size)
-      for step in menu.steps_of(dish) { menu.steps[step].may_wait = 0 }
+      for step in menu.steps_of(dish) { hurry(edit menu, step) }
       return dish
     }
   }

@@ -26,7 +26,7 @@ test "a dish stays on the heat between steps that follow straight on" {
     recipe Pie
       Fry: 5 min, hob, no wait
       Simmer: 5 min, hob, no wait
-      Brown: 10 min, oven 220, no wait
+      Brown: 10 min, oven 220, stays in
       Bake: 10 min, oven 180, no wait
     """)
     == [

@@ -60,6 +60,74 @@ test "a day that begins the night before" {
       """
 }
 
+test "a dish that stays in is left there while the dial is turned" {
+  expect checklist_for("""
+    dinner 18:00
+    recipe Pie
+      Brown: 15 min, oven 220, stays in
+      Bake: 30 min, oven 180, no wait
+    """)
+    == """
+      Pie
+      Begin at 17:00 for dinner at 18:00.
+      That's 1 h, and your hands are busy for 0 min of it.
+
+      [ ] 17:00  Preheat the oven to 220°
+                 It's ready at 17:15.
+                 -- You're free from 17:00 for 15 min. --
+
+      [ ] 17:15  Pie: Brown
+                 15 min, in the oven at 220°, until 17:30.
+                 -- You're free from 17:15 for 15 min. --
+
+      [ ] 17:30  Turn the oven to 180°
+      [ ] 17:30  Pie: Bake
+                 30 min, in the oven at 180°, until 18:00.
+                 -- You're free from 17:30 for 30 min. --
+
+      [ ] 18:00  Pie: Take it out of the oven
+      [ ] 18:00  Turn the oven off
+      [ ] 18:00  Dinner is ready. Sit down and enjoy it.
+
+      """
+}
+
+test "a dish that doesn't stay in comes out until the oven is ready" {
+  expect checklist_for("""
+    dinner 18:00
+    recipe Pie
+      #Glaze: 5 min, hands, no wait
+      Bake 1: 15 min, oven 220, wait 5 min
+      Bake 2: 30 min, oven 180, no wait
+    preheating 5 min
+    """)
+    == """
+      Pie
+      Begin at 17:05 for dinner at 18:00.
+      That's 55 min, and your hands are busy for 0 min of it.
+
+      [ ] 17:05  Preheat the oven to 220°
+                 It's ready at 17:10.
+
+      [ ] 17:10  Pie: Bake 1
+                 15 min, in the oven at 220°, until 17:25. Then it waits 5 min (5 min at most).
+                 -- You're free from 17:10 for 15 min. --
+
+      [ ] 17:25  Pie: Take it out of the oven
+      [ ] 17:25  Preheat the oven to 180°
+                 It's ready at 17:30.
+
+      [ ] 17:30  Pie: Bake 2
+                 30 min, in the oven at 180°, until 18:00.
+                 -- You're free from 17:30 for 30 min. --
+
+      [ ] 18:00  Pie: Take it out of the oven
+      [ ] 18:00  Turn the oven off
+      [ ] 18:00  Dinner is ready. Sit down and enjoy it.
+
+      """
+}
+
 test "the cook isn't called free while a job that began earlier goes on" {
   text =
     checklist_for("dinner 09:00\nrecipe A\nStir: 50m, hands, no wait\nrecipe B\nSit: 30m, no wait")

@@ -166,14 +166,16 @@ fn Day.finish(edit self) -> Plan {
   for i, done in all {
     next = if all.get(i + 1)?.step.dish == done.step.dish { all.get(i + 1) } else { none }
     waited = (next?.slot.start else length) - done.end()
-    stays_in = waited == 0 and done.step.oven is not none and next?.step.oven is not none
-    may_wait: Int? = match if stays_in { 0 } else { @rng.below(10) } {
+    carries_on = waited == 0 and done.step.oven is not none and next?.step.oven is not none
+    may_wait: Int? = match if carries_on { 0 } else { @rng.below(10) } {
       0..=5 => waited
       6..=8 => waited + @rng.below(15)
       else => none
     }
 
-    steps.push(Step { ..done.step, may_wait })
+    // At one temperature, `no wait` does as well.
+    stays_in = carries_on and (next?.step.oven != done.step.oven or i % 2 == 0)
+    steps.push(Step { ..done.step, may_wait, stays_in })
   }
 
   menu = Menu {

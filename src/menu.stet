@@ -52,12 +52,17 @@ pub fn Menu.empties_bowl(self, step: Size) -> Bool {
   @steps[step].bowl and not (@next_step(step) is some(next) and @steps[next].bowl)
 }
 
-// Whether the dish is left in the oven from the step before, as in "bake at 220, then turn down to
-// 180".
+// Whether this step and the next of its recipe are both in the oven.
+pub fn Menu.can_stay_in(self, step: Size) -> Bool {
+  @steps[step].oven is not none and @next_step(step) is some(next) and @steps[next].oven is not none
+}
+
+// Whether the dish is left in the oven from the step before, because the cook asked for that, or
+// because it carries straight on at one temperature.
 pub fn Menu.stays_in_oven(self, step: Size) -> Bool {
-  if step == 0 or @steps[step].oven is none { return false }
+  if step == 0 or not @can_stay_in(step - 1) { return false }
   before = @steps[step - 1]
-  before.dish == @steps[step].dish and before.oven is not none and before.may_wait == 0
+  before.stays_in or (before.may_wait == 0 and before.oven == @steps[step].oven)
 }
 
 // Returns how long before a step the oven has to be set.

@@ -41,7 +41,8 @@ fn moves_on(menu: Menu, starts: [Int], i: Int) -> Int {
 fn warm_up(menu: Menu, i: Int) -> Int {
   is_in = is_followed(menu, i - 1)
     and menu.steps[i - 1].oven is not none
-    and menu.steps[i - 1].may_wait == 0
+    and (menu.steps[i - 1].stays_in
+      or (menu.steps[i - 1].may_wait == 0 and menu.steps[i - 1].oven == menu.steps[i].oven))
   if menu.steps[i].oven is none or is_in { 0 } else { menu.kitchen.preheating }
 }
 

@@ -20,18 +20,26 @@ type Reader {
   kitchen: Kitchen = Kitchen {},
   dishes: List<Text> = [],
   steps: List<Step> = [],
+  step_lines: List<Int> = [],  // The line that each step is on.
 }
 
 pub fn read_menu(text: Str) -> Menu {
   var reader = Reader {}
   tidied = text.trim_prefix("\u{feff}").replace("\r\n", "\n")
   for index, line in unicode.split_where(tidied, ends_line) {
-    reader.add_line(line) catch problem {
+    reader.add_line(line, number: index + 1) catch problem {
       fail Mistake { line: index + 1, message: problem.message }
     }
   }
 
-  reader.finish() catch problem { fail Mistake { line: none, message: problem.message } }
+  menu = reader.finish() catch problem { fail Mistake { line: none, message: problem.message } }
+
+  // This needs the next step, and the preheating time, which may be set further down.
+  for step, line in reader.step_lines {
+    check_oven_wait(menu, step) catch problem { fail Mistake { line, message: problem.message } }
+  }
+
+  menu
 }
 
 // Text that's pasted from a word processor may have any of these.
@@ -39,7 +47,7 @@ fn ends_line(c: Char) -> Bool { c is '\n'..='\r' | '\u{85}' | '\u{2028}' | '\u{2
 
 fn problem(message: Str) -> Problem { Problem { message } }
 
-fn Reader.add_line(edit self, typed: Str) {
+fn Reader.add_line(edit self, typed: Str, number: Int) {
   line = unicode.words(typed).join(" ")
   if line.is_empty() or line.starts_with("#") { return }
   if line.chars.any(c => c.is_unsafe_to_print()) {
@@ -79,6 +87,7 @@ fn Reader.add_line(edit self, typed: Str) {
 
   refuse_hidden_step(title)
   @steps.push(read_step(@dishes.size - 1, title.trim(), details.lower_ascii()))
+  @step_lines.push(number)
 }
 
 // A step's title may begin with a setting's name, as in "Start the dough: 5 min, no wait".
@@ -164,6 +173,24 @@ fn Reader.finish(self) -> Menu {
   Menu { dinner, earliest: @start, kitchen: @kitchen, dishes: @dishes, steps: @steps }
 }
 
+// Between two temperatures, a dish either stays in, or may stand out until the oven is ready.
+fn check_oven_wait(menu: Menu, index: Size) {
+  step = menu.steps[index]
+  preheating = menu.kitchen.preheating
+  if not menu.can_stay_in(index) {
+    if step.stays_in {
+      fail problem("`stays in` needs both this step and the next of its recipe to be in the oven")
+    }
+  } else if not step.stays_in
+      and step.oven != menu.steps[index + 1].oven
+      and step.may_wait is some(wait)
+      and wait < preheating {
+    fail problem(
+      "the next step is at another temperature, so in place of this wait, write `stays in` to leave the dish in while the dial is turned, or at least `wait {clock.length_text(preheating)}` to take it out until the oven is ready"
+    )
+  }
+}
+
 // Reads details such as "35 min, oven 220, wait 2 h". The duration comes first.
 fn read_step(dish: Size, title: Str, details: Str) -> Step {
   if title.is_empty() { fail problem("a step needs a title before its colon") }
@@ -180,13 +207,24 @@ fn read_step(dish: Size, title: Str, details: Str) -> Step {
       "hob" if value.is_empty() => step.hob = true
       "oven" => step.oven = read_degrees(value)
       "wait" => step.may_wait = read_wait(value)
-      else => fail problem("expected `hands`, `bowl`, `hob`, `oven` or `wait`, but found `{part}`")
+      "stays" if value == "in" => {}
+      else => fail problem(
+        "expected `hands`, `bowl`, `hob`, `oven`, `wait` or `stays in`, but found `{part}`"
+      )
     }
+  }
+
+  if seen.has("stays") {
+    if seen.has("wait") {
+      fail problem("write `stays in` in place of a wait, and not beside one")
+    }
+
+    step = Step { ..step, may_wait: 0, stays_in: true }
   }
 
   // No default is safe: none at all makes most dinners impossible, and any other could spoil a
   // dish.
-  if not seen.has("wait") {
+  if not seen.has("wait") and not step.stays_in {
     fail problem("say how long it may wait afterward: `wait 10 min`, `no wait` or `wait any`")
   }
 

@@ -90,12 +90,22 @@ test "so does a step with any numbers and an odd title" (
     steps.push(Step { ..step, dish: dishes.size - 1, title, hob: step.hob and step.oven is none })
   }
 
-  meant = Menu {
+  var meant = Menu {
     dinner,
     earliest: if start < dinner { start } else { none },
     kitchen,
     dishes,
     steps,
+  }
+
+  // Where the reader asks for `stays in`, it's written, and where it refuses that, it's left out.
+  for i, step in steps {
+    is_rushed = step.may_wait is some(wait) and wait < kitchen.preheating
+    if not meant.can_stay_in(i) {
+      meant.steps[i].stays_in = false
+    } else if is_rushed and step.oven != steps[i + 1].oven {
+      meant.steps[i] = Step { ..step, may_wait: 0, stays_in: true }
+    }
   }
 
   expect read_menu(typing.typed(meant, seed)) == meant
@@ -139,6 +149,14 @@ test "a mistake in a line is reported with its number" {
     ("Knead: 5 min, bowl 2, no wait", "found `bowl 2`"),
     ("Bake: 5 min, oven 400F, no wait", "oven's dial"),
     ("Bake: 5 min, oven 200, hob, no wait", "at once"),
+    ("Bake: 5 min, oven 200, stays in, no wait", "in place of a wait"),
+    ("Bake: 5 min, oven 200, wait any, stays in", "in place of a wait"),
+    ("Bake: 5 min, oven 200, stays in, stays in", "given twice"),
+    ("Bake: 5 min, oven 200, stays out", "found `stays out`"),
+    ("Bake: 5 min, oven 200, stays in", "both this step and the next"),
+    ("Bake: 5 min, oven 200, stays in\nCool: 5 min, no wait", "both this step and the next"),
+    ("Fry: 5 min, hob, stays in\nBake: 5 min, oven 200, no wait", "both this step and the next"),
+    ("Bake: 5m, oven 200, stays in\nrecipe Pie\nBake: 5m, oven 200, no wait", "next of its recipe"),
     ("Kn\u{1b}ead: 5 min, no wait", "control character"),
     ("Rise: 1:30 h, no wait", "as `1 h 30 min`"),
     ("Rise 1:30 min, no wait", "as `1 h 30 min`"),

@@ -181,12 +181,25 @@ pub spec fn has_next(menu: Menu, step: Int) -> Bool {
 }
 
 pub spec fn is_already_in(menu: Menu, step: Int) -> Bool {
-  step > 0
-    and has_next(menu, step - 1)
-    and menu.steps[step - 1].oven is not none
-    and menu.steps[step - 1].may_wait == 0
+  if step <= 0 or not has_next(menu, step - 1) { return false }
+  before = menu.steps[step - 1]
+  before.oven is not none
+    and before.may_wait == 0
+    and (before.stays_in or before.oven == menu.steps[step].oven)
 }
 
 spec fn moves_on(menu: Menu, day: Timetable, step: Int) -> Int {
   if has_next(menu, step) { start(day, step + 1) } else { menu.dinner }
+}
+
+// A bake that gets no preheating of its own follows straight on from one that's covered.
+pub proof fn heats_warm_bakes(menu: Menu, day: Timetable, count: Int) {
+  require day.slots.size == menu.steps.size, 0 <= count <= menu.steps.size
+  require steps_are_in_order(menu, day), no_dish_waits_too_long(menu, day)
+  require oven_is_preheated(menu, day)
+  claim every i in 0..count {
+    if menu.steps[i].oven is not none { is_hot_for(menu, day, i) or was_asked_to_stay(menu, i) }
+  }
+
+  if count > 0 { heats_warm_bakes(menu, day, count - 1) }
 }

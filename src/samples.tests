@@ -25,5 +25,14 @@ pub fn small_menu(seed: u64, most_steps: Int) -> Menu {
     preheating: 1 + rng.below(2),
   }
 
-  Menu { dinner: 2 * most_steps - 2, earliest: rng.below(3), kitchen, dishes, steps }
+  var menu = Menu { dinner: 2 * most_steps - 2, earliest: rng.below(3), kitchen, dishes, steps }
+
+  // The reader would refuse some of those that don't stay in, but the search has to be safe too.
+  for i in 0..menu.steps.size {
+    if menu.can_stay_in(i) and menu.steps[i].may_wait == 0 {
+      menu.steps[i].stays_in = rng.chance(0.8)
+    }
+  }
+
+  menu
 }

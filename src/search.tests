@@ -47,7 +47,7 @@ test "the oven is turned off for a long gap, but not for a short one" {
 }
 
 test "a dish can stay in while the oven is turned down, but another has to wait for it to settle" {
-  pie = "recipe Pie\nA: 10 min, oven 220, no wait\nB: 40 min, oven 180, no wait"
+  pie = "recipe Pie\nA: 10 min, oven 220, stays in\nB: 40 min, oven 180, no wait"
   expect planned(pie).day.heats
     == [Heat { start: 535, end: 560, degrees: 220 }, Heat { start: 560, end: 600, degrees: 180 }]
   expect outcome("{pie}\nrecipe Rolls\nA: 25 min, oven 180, no wait") is :found(_)
@@ -187,4 +187,10 @@ test "of a fixed set of real dinners, none is called impossible, and 98% get as 
   }
 
   expect matched >= 490
+}
+
+test "at one temperature, a dish that stayed in for the dial carries straight on" {
+  pie =
+    "recipe Pie\nA: 10 min, oven 220, stays in\nB: 5 min, oven 180, {each("no wait", "stays in")}"
+  expect starts("{pie}\nC: 25 min, oven 180, no wait") == [560, 570, 575]
 }

@@ -52,7 +52,7 @@ fn Typist.settings(edit self, menu: Menu) -> List<Text> {
 }
 
 fn Typist.step(edit self, step: Step) -> Text {
-  var needs: List<Text> = [@wait(step.may_wait)]
+  var needs: List<Text> = [if step.stays_in { "stays in" } else { @wait(step.may_wait) }]
   if step.hands { needs.push("hands") }
   if step.bowl { needs.push("bowl") }
   if step.hob { needs.push("hob") }

@@ -29,6 +29,7 @@ recipe Dish 2
   Step 6: 20 min, oven 220, wait 180 min
 recipe Dish 3
   Step 0: 30 min, oven 220, wait 5 min
+  Cool: 2 min, no wait
   Step 1: 25 min, oven 200, wait 60 min
 recipe Dish 4
   Step 0: 30 min, bowl, wait 60 min
