@@ -128,6 +128,62 @@ test "a dish that doesn't stay in comes out until the oven is ready" {
       """
 }
 
+test "a hands-on job comes last in its minute, and says when to break off" {
+  expect checklist_for("""
+    dinner 18:00
+    washing 10 min
+    recipe Risotto
+      Grate: 10 min, hands, bowl, no wait
+      Stir: 40 min, hands, hob, no wait
+    recipe Pie
+      Mix: 10 min, hands, bowl, no wait
+      Rest: 20 min, no wait
+      Bake: 25 min, oven 200, no wait
+      Cool: 15 min, no wait
+    recipe Rolls
+      Warm: 10 min, oven 200, no wait
+    """)
+    == """
+      Risotto, Pie and Rolls
+      Begin at 16:50 for dinner at 18:00.
+      That's 1 h 10 min, and your hands are busy for 1 h 10 min of it.
+
+      [ ] 16:50  Pie: Mix
+                 10 min, hands on, in the bowl, until 17:00.
+
+      [ ] 17:00  Pie: Rest
+                 20 min, until 17:20.
+      [ ] 17:00  Wash the bowl
+                 10 min, hands on.
+                 -- Break off at 17:05. --
+
+      [ ] 17:05  Preheat the oven to 200°
+                 It's ready at 17:20.
+
+      [ ] 17:10  Risotto: Grate
+                 10 min, hands on, in the bowl, until 17:20.
+
+      [ ] 17:20  Pie: Bake
+                 25 min, in the oven at 200°, until 17:45.
+      [ ] 17:20  Risotto: Stir
+                 40 min, hands on, on the hob, until 18:00.
+                 -- Break off at 17:45 and 17:50. --
+
+      [ ] 17:45  Pie: Take it out of the oven
+      [ ] 17:45  Pie: Cool
+                 15 min, until 18:00.
+
+      [ ] 17:50  Rolls: Warm
+                 10 min, in the oven at 200°, until 18:00.
+
+      [ ] 18:00  Risotto: Take it off the hob
+      [ ] 18:00  Rolls: Take it out of the oven
+      [ ] 18:00  Turn the oven off
+      [ ] 18:00  Dinner is ready. Sit down and enjoy it.
+
+      """
+}
+
 test "the cook isn't called free while a job that began earlier goes on" {
   text =
     checklist_for("dinner 09:00\nrecipe A\nStir: 50m, hands, no wait\nrecipe B\nSit: 30m, no wait")
