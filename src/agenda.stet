@@ -43,6 +43,8 @@ pub fn agenda(plan: Plan) -> List<Entry> {
     }
   }
 
+  claim duties.no_job_buries_a_line(plan.menu, result)
+
   claim duties.no_bake_is_spoiled(plan.menu, plan.day, result) by {
     duties.heats_protect_bakes(plan.menu, plan.day, result)
   }

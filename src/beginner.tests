@@ -5,7 +5,7 @@ import ./clock { length_text, moment_text, time_text }
 import ./menu { Menu, Step }
 
 // A box to tick, and what's printed under it.
-data Item { time: Int, headline: Text, details: Text = "", rest: Text = "" }
+data Item { time: Int, headline: Text, details: Text = "", warning: Text = "", rest: Text = "" }
 
 pub type Place = counter | hob | oven | table
 
@@ -53,7 +53,14 @@ pub fn follow(menu: Menu, checklist: Str) -> List<Beginner> {
 
   var day = List<Beginner>()
   for i, item in items {
+    job_before = cook.job
     cook.obey(item)
+    if cook.job != job_before and cook.job is some(job) {
+      expect_nothing_buried(item, job, items[i + 1..])
+    } else {
+      expect item.warning == ""
+    }
+
     until = items.get(i + 1)?.time else item.time
     expect item.rest == cook.rest_before(until)
     if until != item.time or cook.has_served { day.push(cook) }
@@ -70,6 +77,22 @@ pub fn follow(menu: Menu, checklist: Str) -> List<Beginner> {
   day
 }
 
+// Once his hands are busy, he only reads on at the times that he was warned of.
+fn expect_nothing_buried(item: Item, job: Job, below: [Item]) {
+  var minutes = List<Int>()
+  for other in below {
+    expect other.time > item.time
+    if other.time < job.until { minutes.push_unique(other.time) }
+  }
+
+  times = minutes.map(minute => time_text(minute))
+  expect item.warning == match times {
+    [] => ""
+    [only] => "-- Break off at {only}. --"
+    else => "-- Break off at {times[..times.size - 1].join(", ")} and {times[times.size - 1]}. --"
+  }
+}
+
 fn number(text: Str) -> Int { text.to_int() else panic("`{text}` isn't a number") }
 
 // Every line below the summary has to mean something.
@@ -81,8 +104,13 @@ fn read_items(checklist: Str) -> List<Item> {
       items.push(Item { time, headline: box[7..] })
     } else if line.starts_with(" ") {
       edit item = items.last() else panic("there's no box above `{line}`")
-      edit note = if line.trim().starts_with("--") { item.rest } else { item.details }
-      note.add(line.trim())
+      if line.starts_with("           -- Break off ") {
+        expect item.details != "" and item.rest == ""
+        item.warning.add(line.trim())
+      } else {
+        edit note = if line.trim().starts_with("--") { item.rest } else { item.details }
+        note.add(line.trim())
+      }
     } else if not line.is_empty() {
       days_before = match line {
         "ON THE DAY" => 0

@@ -221,7 +221,7 @@ test "so he does with a fixed set that has plenty of every kind of line" {
 
   kinds = [
     "Wash the bowl", "Wash bowl 2", "Preheat", "Turn the oven to", "oven off", "out of the oven",
-    "off the hob", "at most", "You're free", "THE DAY BEFORE", "DAYS BEFORE",
+    "off the hob", "at most", "You're free", "THE DAY BEFORE", "DAYS BEFORE", "Break off",
   ]
   expect kinds.filter(kind => printed.count(kind) < 20) == []
 }

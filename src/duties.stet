@@ -64,7 +64,16 @@ pub spec fn has_to_precede(first: Action, second: Action) -> Bool {
     or (first is not :serve and second is :serve)
 }
 
-// The next two are the harms that the rules above are there to prevent.
+// The next three are the harms that the rules above are there to prevent.
+
+// Whatever else is listed below a hands-on job is for a later minute.
+pub spec fn no_job_buries_a_line(menu: Menu, entries: [Entry]) -> Bool {
+  every j, below in entries {
+    every job in entries[..j] {
+      if hands_on_minutes(menu, job.action) > 0 and below != job { job.time < below.time }
+    }
+  }
+}
 
 // The cook is told to set the oven in time for each bake, and never to change it or turn it off
 // between then and the end of that bake.
@@ -92,6 +101,14 @@ pub spec fn oven_is_never_left_on(menu: Menu, entries: [Entry]) -> Bool {
         off.action == :turn_oven_off and setting.time < off.time <= menu.dinner
       }
     }
+  }
+}
+
+pub spec fn hands_on_minutes(menu: Menu, action: Action) -> Int {
+  match action {
+    :begin(step) if step < menu.steps.size and menu.steps[step].hands => menu.steps[step].minutes
+    :wash(_) => menu.kitchen.washing
+    else => 0
   }
 }
 
