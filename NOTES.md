@@ -1,7 +1,7 @@
 # Notes
 
 ## Open questions about the spec
-- **Does moving a dish count as a hands-on job?** We assume not. Turning the oven's dial, and putting a dish in or taking it out, take no time, and may fall in the middle of another job. The checklist doesn't point that out, so a cook who finishes half an hour of stirring before he reads on may put the pie in late. A cook who wants time for them can enter a step with `hands`.
+- **Does moving a dish count as a hands-on job?** We assume not. Turning the oven's dial, and putting a dish in or taking it out, take no time, and may fall in the middle of another job. A cook who wants time for them can enter a step with `hands`.
 - **Is "how long it may wait" before a step or after it?** We assume after: it's how long the dish may stand until its next step, or until dinner if that was the last.
 - **May the cook be sent to work at night?** We assume so. `start` can only be on dinner day, so a loaf with a 14 h rise for a dinner at 18:00 is either mixed at about 03:00 or called impossible, even if it may wait long enough to be mixed the evening before. The alternative is a setting for the hours in which he sleeps.
 - **How many dishes fit in the oven or on the hob?** The spec gives no number, so there's no limit.
@@ -14,6 +14,7 @@
 5. I never need more bowls than I own, and a bowl is washed before anything new goes in it.
 6. I'm never told that a dinner is impossible when it could be cooked.
 7. The checklist and the animation show the same day.
+8. Before I begin a hands-on job, the checklist has shown me everything else for that minute, and it warns me of every minute at which I must break off.
 
 ## Other rules
 - The schedule that's offered is the one that begins latest, and the same menu always gets the same one. It leaves no slack between jobs.
@@ -28,6 +29,7 @@
 - A temperature is just the number on the dial, from 1 to 999, and is never converted. A length is whole minutes, up to a year. Clock changes are ignored.
 - A line that could be misread is refused: a length written as `1:30`; a title or a recipe's name that has a length after a colon, as two steps on one line do; a step whose title begins with the word "recipe"; and `Washing: 10 min` or the like inside a recipe, which could be a step or a setting.
 - A time from `1:00` to `9:59` with no am, pm or leading zero is refused, unless it's a `start` that would be too late for dinner if it were pm. Any other time without am or pm is on the 24-hour clock.
+- A warning to break off gives bare clock times, so a job of more than a day can have one time twice. The captions have the checklist's order, but not its warnings.
 - The checklist points out free time of 10 minutes or more.
 - Advice is only given if a schedule was found with that one change. If it's about a step whose title comes twice in its recipe, it gives the step's number too.
 - A run that finds no schedule writes nothing, so files from an earlier run stay as they were. A run that finds one replaces them, but never the menu itself.

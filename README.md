@@ -7,6 +7,8 @@ Fits several recipes around one cook and one oven. It works backward from dinner
 
 That prints the checklist, and saves `checklist.txt` and `kitchen.svg` in tmp/sunday. Open `kitchen.svg` in a web browser. Click the kitchen to pause it, or the chart below to jump to a time.
 
+Follow the checklist from the top. If something has to be done in the middle of a hands-on job, you're warned under that job: `-- Break off at 17:40. --`.
+
 ## Writing a menu
 
     # Lines like this one are ignored.
@@ -62,7 +64,8 @@ It's also proved that the check turns down no schedule that keeps the rules, and
 **Proved** of the list of jobs behind the checklist and the captions (src/agenda.stet and src/duties.stet):
 
 - It has every step exactly once, and every wash, preheating, turn of the dial, turning off and "take it out" that the schedule calls for. Each is at its scheduled time, and nothing is made up.
-- It's in order of time, and ends with dinner. Within a minute, dishes come off the heat, then the dial is set, then steps begin, and then a bowl is washed. A line may fall in the middle of a hands-on job that's listed above it, so go by the clock.
+- It's in order of time, and ends with dinner. Within a minute, dishes come off the heat, then the dial is set, and then steps begin. A hands-on job, counting washing, comes after everything else in its minute.
+- The minutes at which to break off from a hands-on job are just those of the lines that fall after it begins and before it ends, each once and in order.
 - The oven is set in time for each bake, is left alone until that bake ends, and is never left on.
 
 These proofs begin after the menu has been read, and stop before the list is put into words or drawn.
@@ -70,7 +73,7 @@ These proofs begin after the menu has been read, and stop before the list is put
 **Only tested,** mostly on generated menus. The "real dinners" among them have 15 to 40 steps, and many begin a day or more ahead.
 
 - **Reading the menu.** Menus are typed out in many ways, and have to read back the same.
-- **The printed checklist.** A pretend cook follows it line by line, with nothing else but his recipes. That also tests that no chore is listed twice, and that nothing is washed needlessly.
+- **The printed checklist.** A pretend cook follows it line by line, with nothing else but his recipes. That also tests that no chore is listed twice, that each warning to break off is printed under its job, and that nothing is washed needlessly.
 - **That "impossible" is true.** Menus of up to 7 steps are compared with trying every timetable. Real dinners are built around a schedule, and must never be called impossible.
 - **That the day is the shortest there is,** on those small menus. On a large one, it's just the shortest that was found.
 - **The advice.** Each suggestion is followed, and has to give a schedule, even on dinners that the search can barely decide. The dishes that are named have to be impossible together. On small menus that's judged by trying every timetable, and on real dinners by the search itself.

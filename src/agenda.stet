@@ -1,7 +1,7 @@
 // Everything that the cook does, in the order of doing it. The checklist and the animation both
 // come from this.
 import ./duties
-import ./menu { Degrees }
+import ./menu { Degrees, Menu }
 import ./plan { Plan }
 
 pub type Action =
@@ -43,7 +43,9 @@ pub fn agenda(plan: Plan) -> List<Entry> {
     }
   }
 
-  claim duties.no_job_buries_a_line(plan.menu, result)
+  claim duties.no_job_buries_a_line(plan.menu, result) by {
+    duties.jobs_begin_apart(plan.menu, plan.day, result)
+  }
 
   claim duties.no_bake_is_spoiled(plan.menu, plan.day, result) by {
     duties.heats_protect_bakes(plan.menu, plan.day, result)
@@ -60,16 +62,51 @@ pub fn agenda(plan: Plan) -> List<Entry> {
     entries.push(Entry { time: slot.start, action: :begin(step) })
   }
 
-  entries.sorted_by(entry => (entry.time, turn(entry.action)))
+  entries.sorted_by(
+    entry => (
+      entry.time,
+      turn(entry.action, is_hands_on: hands_on_minutes(plan.menu, entry.action) > 0),
+    )
+  )
 }
 
-// The order of what falls in one minute. A step comes before a wash, since it may empty the bowl.
-table turn(action: Action) -> Int {
-  :take_off_heat(_)                              => 0
-  :turn_oven_off or :preheat(_) or :turn_dial(_) => 1
-  :begin(_)                                      => 2
-  :wash(_)                                       => 3
-  :serve                                         => 4
+// The order of what falls in one minute. A hands-on job comes after the rest, since the cook stops
+// reading once he has begun it.
+table turn(action: Action, is_hands_on: Bool) -> Int {
+  :take_off_heat(_)                              | _     => 0
+  :turn_oven_off or :preheat(_) or :turn_dial(_) | _     => 1
+  :begin(_)                                      | false => 2
+  :begin(_)                                      | true  => 3
+  :wash(_)                                       | _     => 4
+  :serve                                         | _     => 5
+}
+
+// Returns the minutes at which the cook has to break off from an entry, if it's a hands-on job.
+pub fn break_offs(menu: Menu, entries: [Entry], job: Entry) -> List<Int> {
+  // Each minute in which something interrupts the job is given once, in order, and no other is.
+  claim every entry in entries {
+    if duties.interrupts(menu, job, entry) { result.has(entry.time) }
+  }
+
+  claim every time in result {
+    any entry in entries { entry.time == time and duties.interrupts(menu, job, entry) }
+  }
+
+  claim every i in 1..result.size { result[i - 1] < result[i] }
+
+  end = job.time + hands_on_minutes(menu, job.action)
+  var times = entries.filter(entry => job.time < entry.time < end).map(entry => entry.time)
+  times.sort()
+  times.dedup()
+  times
+}
+
+fn hands_on_minutes(menu: Menu, action: Action) -> Int {
+  match action {
+    :begin(step) if menu.steps[step].hands => menu.steps[step].minutes
+    :wash(_) => menu.kitchen.washing
+    else => 0
+  }
 }
 
 // Returns all that isn't a step of a recipe.

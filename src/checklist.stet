@@ -20,6 +20,7 @@ pub fn checklist(plan: Plan) -> Text {
     text.add("[ ] {time_text(entry.time)}  {wording.headline(plan, entry)}\n")
     details = wording.details(plan, entry)
     if not details.is_empty() { text.add("{indent}{details}\n") }
+    text.add(break_off_line(agenda.break_offs(plan.menu, entries, entry)))
     if entries.get(i + 1) is some(next) { text.add(rest_line(plan, entry.time, next.time)) }
   }
 
@@ -35,6 +36,11 @@ fn summary(plan: Plan) -> Text {
     That's {whole}, and your hands are busy for {busy} of it.
 
     """
+}
+
+fn break_off_line(times: [Int]) -> Text {
+  if times.is_empty() { return "" }
+  "{indent}-- Break off at {wording.listed(times.map(time => time_text(time)))}. --\n"
 }
 
 // Points out the time that the cook has to spare between two entries, if there's much.

@@ -184,6 +184,32 @@ test "a hands-on job comes last in its minute, and says when to break off" {
       """
 }
 
+test "each minute to break off is given once, as a bare time, and the job's own ends aren't" {
+  expect checklist_for("""
+    dinner 00:10
+    recipe Risotto
+      Stir: 30 min, hands, no wait
+    recipe Soup
+      Boil: 5 min, hob, no wait
+      Rest: 15 min, no wait
+      Warm: 5 min, hob, no wait
+      Settle: 5 min, no wait
+    """)
+    .contains("until 00:10.\n           -- Break off at 23:45, 00:00 and 00:05. --\n\n[ ] 23:45")
+}
+
+test "a job that lasts for days is broken off at one clock time on each" {
+  expect checklist_for("""
+    dinner 18:00
+    recipe Ox
+      Turn the spit: 3 days, hands, no wait
+    recipe Pickle
+      Salt: 1 day, no wait
+      Press: 1 day, no wait
+    """)
+    .contains("-- Break off at 18:00 and 18:00. --")
+}
+
 test "the cook isn't called free while a job that began earlier goes on" {
   text =
     checklist_for("dinner 09:00\nrecipe A\nStir: 50m, hands, no wait\nrecipe B\nSit: 30m, no wait")

@@ -104,7 +104,12 @@ pub spec fn oven_is_never_left_on(menu: Menu, entries: [Entry]) -> Bool {
   }
 }
 
-pub spec fn hands_on_minutes(menu: Menu, action: Action) -> Int {
+// The entry falls after a hands-on job begins, and before it ends.
+pub spec fn interrupts(menu: Menu, job: Entry, entry: Entry) -> Bool {
+  job.time < entry.time < job.time + hands_on_minutes(menu, job.action)
+}
+
+spec fn hands_on_minutes(menu: Menu, action: Action) -> Int {
   match action {
     :begin(step) if step < menu.steps.size and menu.steps[step].hands => menu.steps[step].minutes
     :wash(_) => menu.kitchen.washing
@@ -164,5 +169,19 @@ pub proof fn last_heat_turns_it_off(menu: Menu, day: Timetable, entries: [Entry]
     prove every heat in day.heats { heat.start < last.end }
     prove not is_set_at(day, last.end)
     prove any off in entries { off.action == :turn_oven_off and off.time == last.end }
+  }
+}
+
+// No two hands-on jobs begin in one minute, and none begins at dinner.
+pub proof fn jobs_begin_apart(menu: Menu, day: Timetable, entries: [Entry]) {
+  require day.slots.size == menu.steps.size, rules.one_job_at_a_time(menu, day)
+  require rules.steps_are_in_order(menu, day), rules.chores_end_by_dinner(menu, day)
+  require every entry in entries { is_called_for(menu, day, entry) }
+  claim every job in entries {
+    every other in entries {
+      if hands_on_minutes(menu, job.action) > 0 and other.time == job.time and other != job {
+        hands_on_minutes(menu, other.action) == 0 and other.action is not :serve
+      }
+    }
   }
 }
