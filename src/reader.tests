@@ -256,3 +256,8 @@ test "two bakes in a row are refused just if the oven couldn't be ready for the 
     expect found == "accepted"
   }
 }
+
+test "a numbered step doesn't vanish as a comment" {
+  soup = "recipe Soup\n  #1 Chop: 15 min, hands, wait any\n  Simmer: 30 min, hob, no wait"
+  expect complaint("dinner 18:00\n{soup}").starts_with("3: ")
+}
