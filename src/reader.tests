@@ -261,3 +261,20 @@ test "a numbered step doesn't vanish as a comment" {
   soup = "recipe Soup\n  #1 Chop: 15 min, hands, wait any\n  Simmer: 30 min, hob, no wait"
   expect complaint("dinner 18:00\n{soup}").starts_with("3: ")
 }
+
+test "wherever it is, a line that begins with # is a comment unless a digit comes straight after" {
+  lines = ["dinner 18:00", "recipe Soup", "Boil #2: 30 min, hob, no wait"]
+  at = each(0..=lines.size)
+  indent = each("", "  ", "\t")
+  rest = each("", " Chop: 15 min, no wait", "2. recipe Pie")
+  for byte in u8(' ')..=u8('~') {
+    line = "{indent}#{Char(byte)}{rest}"
+    text =
+      "{lines[..at].join("\n")}{if at > 0 { "\n" } else { "" }}{line}\n{lines[at..].join("\n")}"
+    if byte is '0'..='9' {
+      expect complaint(text).starts_with("{at + 1}: ")
+    } else {
+      expect read_menu(text) == read_menu(lines.join("\n"))
+    }
+  }
+}
