@@ -42,7 +42,7 @@ A step is a title, a colon and how long it takes, followed by these, with commas
 
 To turn the oven up or down with a dish still in it, write two oven steps, with `stays in` on the first, as in `Brown: 15 min, oven 220, stays in`. The second is timed from when you turn the dial. Otherwise the dish comes out until the oven has reached the new temperature, so the menu is refused unless it may wait for at least the preheating time.
 
-Give each step a line of its own, and write an hour and a half as `1 h 30 min`, not `1:30`.
+Give each step a line of its own, and write an hour and a half as `1 h 30 min`, not `1:30`. A line can't begin with `#` and a digit, as `#1 Chop` does, since that could be a step or a comment.
 
 If the dinner can't be cooked, you're told which dishes clash, and what would help, such as an earlier start, another bowl or a longer wait. A few recipes take less than a second. With ten or more, or a very tight day, the search may give up after several seconds, and says that it did.
 

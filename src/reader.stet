@@ -49,6 +49,12 @@ fn problem(message: Str) -> Problem { Problem { message } }
 
 fn Reader.add_line(edit self, typed: Str, number: Int) {
   line = unicode.words(typed).join(" ")
+  if line.strip_prefix("#") is some(comment)
+      and comment.char_list().first() is some(c)
+      and unicode.is_digit(c) {
+    fail problem("take the `#` off if this is a step, or put a space after it if it's a comment")
+  }
+
   if line.is_empty() or line.starts_with("#") { return }
   if line.chars.any(c => c.is_unsafe_to_print()) {
     fail problem("this line has a hidden control character, so please type it again")
