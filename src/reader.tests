@@ -278,3 +278,8 @@ test "wherever it is, a line that begins with # is a comment unless a digit come
     }
   }
 }
+
+test "two lengths in a row aren't added up" {
+  expect complaint("dinner 18:00\nrecipe Soup\n  Simmer: 30 min 40 min, hob, no wait")
+    .starts_with("3: ")
+}
