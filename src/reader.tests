@@ -283,3 +283,40 @@ test "two lengths in a row aren't added up" {
   expect complaint("dinner 18:00\nrecipe Soup\n  Simmer: 30 min 40 min, hob, no wait")
     .starts_with("3: ")
 }
+
+// Returns every length of two or three parts, with its minutes, or none if it gives a unit twice.
+fn compound_lengths() -> List<(Text, Int?)> {
+  parts: List<(Text, Int, Int)> = [
+    ("0 min", 0, 1),
+    ("40m", 40, 1),
+    ("1 h", 1, 60),
+    ("2hours", 2, 60),
+    ("1 day", 1, 1440),
+  ]
+  pairs = parts.flat_map(first => parts.map(second => [first, second].list()))
+  triples = pairs.flat_map(pair => parts.map(third => pair + [third]))
+  (pairs + triples).flat_map(chosen => {
+    is_clear = Set.of(chosen.map(part => part.2)).size == chosen.size
+    minutes: Int? = if is_clear { chosen.sum(part => part.1 * part.2) } else { none }
+    ["", " "].map(gap => (chosen.map(part => part.0).join(gap), minutes))
+  })
+}
+
+test "wherever a length is written, it's refused just if it gives a unit twice" {
+  line = each("Mix: _, no wait", "Mix: 5 min, wait _", "washing _", "preheating _")
+  around = "dinner 18:00\nrecipe Soup\n{line}\nBoil: 5 min, no wait"
+  for (length, meant) in compound_lengths() {
+    if meant is some(minutes) {
+      expect read_menu(around.replace("_", length)) == read_menu(around.replace("_", "{minutes}m"))
+    } else {
+      expect complaint(around.replace("_", length)).starts_with("3: ")
+    }
+  }
+}
+
+test "even a length that gives a unit twice can't be taken for part of a name" {
+  line = each("recipe: _", "recipe Gravy: _", "Mix: _, no wait Boil: 5 min, no wait")
+  for (length, _) in compound_lengths() {
+    expect complaint("dinner 18:00\nrecipe Soup\n{line.replace("_", length)}").starts_with("3: ")
+  }
+}
