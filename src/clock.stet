@@ -21,17 +21,30 @@ table minutes_in(unit: Str) -> Int? {
 const digits = ascii_set_where(c => c is '0'..='9')
 const letters = ascii_set_where(c => c is 'a'..='z')
 
-// Reads lower-case text such as "20 min", "2h" or "1 hour 30 minutes".
+// Reads lower-case text such as "20 min", "2h" or "1 hour 30 minutes". No unit may come twice.
 pub fn parse_length(text: Str) -> Minutes? {
-  var rest = text.trim(), total: Minutes = 0
+  sum = try add_up(text)
+  if sum.repeats_unit { none } else { sum.total }
+}
+
+// Also true of "30 min 40 min", which is meant as a length, though it's unclear which.
+pub fn looks_like_length(text: Str) -> Bool { add_up(text) is not none }
+
+type Sum { total: Minutes, repeats_unit: Bool }
+
+fn add_up(text: Str) -> Sum? {
+  var rest = text.trim(), total: Minutes = 0, units = Set<Int>(), repeats_unit = false
   loop {
     number_end = rest.skip(0, digits)
     count = try Minutes.of(try rest[..number_end].to_int())
     rest = rest[number_end..].trim()
     unit_end = rest.skip(0, letters)
-    total = try Minutes.of(total + count * (try minutes_in(rest[..unit_end])))
+    unit = try minutes_in(rest[..unit_end])
+    if units.has(unit) { repeats_unit = true }
+    units.add(unit)
+    total = try Minutes.of(total + count * unit)
     rest = rest[unit_end..].trim()
-    if rest.is_empty() { return total }
+    if rest.is_empty() { return Sum { total, repeats_unit } }
   }
 }
 

@@ -105,7 +105,7 @@ fn looks_like_step(line: Str) -> Bool {
 // "Washing: 10 min" could be a step whose wait was forgotten.
 fn has_only_length(line: Str) -> Bool {
   details = line.cut_last(':').1 else return false
-  clock.parse_length(details.lower_ascii()) is not none
+  clock.looks_like_length(details.lower_ascii())
 }
 
 // A length after a colon belongs to a step, which would be lost if it were taken as part of a title
@@ -121,7 +121,7 @@ fn refuse_hidden_step(name: Str) {
 
 fn begins_with_length(text: Str) -> Bool {
   words = text.words().list()
-  [1, 2].any(count => clock.parse_length(words.first_items(count).join(" ")) is not none)
+  [1, 2, words.size].any(count => clock.looks_like_length(words.first_items(count).join(" ")))
 }
 
 // Returns the first word, in lower case and without a colon after it, and the rest of the text.
@@ -250,13 +250,21 @@ fn unclear_time(setting: Str, typed: Str) -> Problem {
 }
 
 fn read_length(text: Str) -> Length {
+  refuse_repeated_unit(text)
   if clock.parse_length(text) is some(minutes) and minutes >= 1 { return minutes }
   fail problem("expected a length from 1 min to a year, such as `1 h 30 min`, but found `{text}`")
 }
 
 fn read_wait(text: Str) -> Minutes? {
   if text == "any" { return none }
+  refuse_repeated_unit(text)
   clock.parse_length(text) else fail problem("expected `wait 10 min`, `no wait` or `wait any`")
+}
+
+fn refuse_repeated_unit(text: Str) {
+  if clock.looks_like_length(text) and clock.parse_length(text) is none {
+    fail problem("give each unit of a length only once, as in `1 h 30 min`, and not `{text}`")
+  }
 }
 
 fn read_bowl_count(text: Str) -> BowlCount {

@@ -141,6 +141,8 @@ test "a mistake in a line is reported with its number" {
     ("Knead", "expected a setting"),
     (": 5 min, no wait", "needs a title"),
     ("Knead: 0 min, no wait", "from 1 min"),
+    ("Knead: 5 min 10 min, no wait", "only once"),
+    ("Knead: 5 min, wait 1 h 2 hours", "only once"),
     ("Knead: hands, no wait", "found `hands`"),
     ("Knead: 5 min, hands", "how long it may wait"),
     ("Knead: 5 min, wait soon", "expected `wait 10 min`"),
