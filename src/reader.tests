@@ -322,3 +322,7 @@ test "even a length that gives a unit twice can't be taken for part of a name" {
     expect complaint("dinner 18:00\nrecipe Soup\n{line.replace("_", length)}").starts_with("3: ")
   }
 }
+
+test "an hour and a half with a space after its colon isn't 30 hours" {
+  expect complaint("dinner 18:00\nrecipe Bread\n  Rise: 1: 30 h, no wait").starts_with("3: ")
+}
