@@ -326,3 +326,22 @@ test "even a length that gives a unit twice can't be taken for part of a name" {
 test "an hour and a half with a space after its colon isn't 30 hours" {
   expect complaint("dinner 18:00\nrecipe Bread\n  Rise: 1: 30 h, no wait").starts_with("3: ")
 }
+
+test "however its colons are spaced, half of a length is never taken for the end of a title" {
+  title = odd_titles[each(0..odd_titles.size)]
+  colons: List<Text> = [":", ": ", " :", " :\t"]
+  for hours in ["0", "1", "01", "12", "1.5", "9".repeat(30)].list() {
+    for first in colons {
+      for second in colons {
+        line = "{title}{first}{hours}{second}30 h, no wait"
+        expect complaint("dinner 18:00\nrecipe Bread\n{line}").starts_with("3: ")
+      }
+    }
+  }
+}
+
+test "a title may have a number anywhere else" {
+  title = each("Fold 1", "1", "Fold: turn 1", "Fold: 2nd", "Stage 1: fold", "Add: 2 eggs", "Fold:")
+  read = read_menu("dinner 18:00\nrecipe Bread\n{title}: 30 min, no wait")
+  expect read.steps == [Step { dish: 0, title, minutes: 30, may_wait: 0 }]
+}
