@@ -27,7 +27,7 @@
 - The oven is turned off between bakes at one temperature if it would stand empty for more than twice its preheating time.
 - A dish waits on the counter, never in the oven or on the hob.
 - A temperature is just the number on the dial, from 1 to 999, and is never converted. A length is whole minutes, up to a year, and may give days, hours and minutes once each, in any order. Clock changes are ignored.
-- A line that could be misread is refused: a length written as `1:30`; a title or a recipe's name that has a length after a colon, as two steps on one line do; a step whose title begins with the word "recipe"; and `Washing: 10 min` or the like inside a recipe, which could be a step or a setting.
+- A line that could be misread is refused: a length written as `1:30`; a title that ends in a colon and a bare number, such as `Rise: 1` or `Rise: 1.5`; a title or a recipe's name that has a length after a colon, as two steps on one line do; a step whose title begins with the word "recipe"; and `Washing: 10 min` or the like inside a recipe, which could be a step or a setting.
 - A time from `1:00` to `9:59` with no am, pm or leading zero is refused, unless it's a `start` that would be too late for dinner if it were pm. Any other time without am or pm is on the 24-hour clock.
 - A warning to break off gives bare clock times, so a job of more than a day can have one time twice. The captions have the checklist's order, but not its warnings.
 - The checklist points out free time of 10 minutes or more.

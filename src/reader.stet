@@ -91,9 +91,21 @@ fn Reader.add_line(edit self, typed: Str, number: Int) {
     fail problem("write a length as `1 h 30 min`, with a space between it and the title's colon")
   }
 
+  // So would "Rise: 1: 30 h".
+  if title.cut_last(':').1 is some(ending) and is_bare_number(ending.trim()) {
+    fail problem("write a length as `1 h 30 min`, and don't end a title in a colon and a number")
+  }
+
   refuse_hidden_step(title)
   @steps.push(read_step(@dishes.size - 1, title.trim(), details.lower_ascii()))
   @step_lines.push(number)
+}
+
+fn is_bare_number(text: Str) -> Bool {
+  (whole, fraction) = text.cut('.')
+  [whole, fraction else "0"].all(
+    part => not part.is_empty() and part.chars.all(c => unicode.is_digit(c))
+  )
 }
 
 // A step's title may begin with a setting's name, as in "Start the dough: 5 min, no wait".
