@@ -1,10 +1,7 @@
 # Notes
 
 ## Open questions about the spec
-- **Does moving a dish count as a hands-on job?** We assume not. Turning the oven's dial, and putting a dish in or taking it out, take no time, and may fall in the middle of another job. A cook who wants time for them can enter a step with `hands`.
-- **Is "how long it may wait" before a step or after it?** We assume after: it's how long the dish may stand until its next step, or until dinner if that was the last.
-- **May the cook be sent to work at night?** We assume so. `start` can only be on dinner day, so a loaf with a 14 h rise for a dinner at 18:00 is either mixed at about 03:00 or called impossible, even if it may wait long enough to be mixed the evening before. The alternative is a setting for the hours in which he sleeps.
-- **How many dishes fit in the oven or on the hob?** The spec gives no number, so there's no limit.
+None.
 
 ## Rules that must always hold
 1. I never have two hands-on jobs at once, and washing a bowl is one.
@@ -17,6 +14,10 @@
 8. Before I begin a hands-on job, the checklist has shown me everything else for that minute, and it warns me of every minute at which I must break off.
 
 ## Other rules
+- A wait comes after its step: it's how long the dish may stand until its next step, or until dinner.
+- Moving a dish or the dial takes no time or hands, so it may fall in the middle of another job.
+- The oven and the hob hold any number of dishes.
+- Work may fall at night.
 - The schedule that's offered is the one that begins latest, and the same menu always gets the same one. It leaves no slack between jobs.
 - If the schedule that's found without `start` begins late enough, then adding `start` never leaves the cook without one.
 - A dish keeps its bowl while it waits, and gives it up as its next step without a bowl begins. If its last step is in a bowl, it's served in it.

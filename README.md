@@ -48,6 +48,12 @@ If the dinner can't be cooked, you're told which dishes clash, and what would he
 
 The exit code is 0 for a schedule, 1 for an impossible dinner, 2 for a mistake in the menu or the command, 3 if the files weren't saved, and 4 if the search gave up.
 
+## Limits
+
+- Moving a dish or turning the dial is taken to need no time or hands. If you want time for it, add a step with `hands`.
+- The oven and the hob are taken to hold any number of dishes, so check that yours will fit.
+- Work may fall at night. A loaf with a 14 h rise for a dinner at 18:00 is mixed at about 03:00.
+
 ## How sure it is
 
 **Checked on every run.** The search itself isn't proved. Each schedule has to pass a check against the menu as it was read, and it's proved that in any schedule that passes (src/rules.stet):
