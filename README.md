@@ -78,10 +78,10 @@ These proofs begin after the menu has been read, and stop before the list is put
 
 **Only tested,** mostly on generated menus. The "real dinners" among them have 15 to 40 steps, and many begin a day or more ahead.
 
-- **Reading the menu.** Menus are typed out in many ways, and have to read back the same.
+- **Reading the menu.** Menus are typed out in many ways, and have to read back the same. The refusals are tested too, including those about `stays in` and too short a wait between two temperatures.
 - **The printed checklist.** A pretend cook follows it line by line, with nothing else but his recipes. That also tests that no chore is listed twice, that each warning to break off is printed under its job, and that nothing is washed needlessly.
 - **That "impossible" is true.** Menus of up to 7 steps are compared with trying every timetable. Real dinners are built around a schedule, and must never be called impossible.
 - **That the day is the shortest there is,** on those small menus. On a large one, it's just the shortest that was found.
-- **The advice.** Each suggestion is followed, and has to give a schedule, even on dinners that the search can barely decide. The dishes that are named have to be impossible together. On small menus that's judged by trying every timetable, and on real dinners by the search itself.
+- **The advice.** Each suggestion is followed, and has to give a menu that's accepted and a schedule, even on dinners that the search can barely decide. The dishes that are named have to be impossible together. On small menus that's judged by trying every timetable, and on real dinners by the search itself.
 - **The animation.** The tests play the SVG, and compare its clock, captions, dishes, bowls, cook, oven dial and chart with the pretend cook's day. They use a small viewer of their own, so how it looks in a browser, and pausing and jumping there, were only tried by hand, in Chromium. Rising and browning have just a few examples.
 - **Saving.** After a simulated crash or disk failure, or two runs at once, the checklist is never left beside another day's picture.

@@ -31,6 +31,8 @@ pub fn Plan.checked(menu: Menu, day: Timetable) -> Plan {
   if not heats_oven(menu, day) { fail BrokenRule.oven }
   if not shares_bowls(menu, day) { fail BrokenRule.bowls }
   if not washes_bowls(menu, day) { fail BrokenRule.washing }
+
+  // `heats_oven` only looks one step back, so this follows a run of bakes to where it began.
   prove rules.no_bake_begins_cold(menu, day) by {
     rules.heats_warm_bakes(menu, day, menu.steps.size)
   }
