@@ -3,7 +3,7 @@
 // A time is a count of minutes from the midnight that begins dinner day, so it's negative on the
 // days before.
 
-const minutes_per_day = 24 * 60
+pub const minutes_per_day = 24 * 60
 
 // No recipe takes a year over one step, and the bound keeps sums of these far from overflowing.
 pub const max_minutes = 365 * minutes_per_day

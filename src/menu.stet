@@ -1,4 +1,5 @@
 // What the cook wants to make, and the kitchen that it's made in.
+import ./absence { Absence }
 import ./clock { Minutes, TimeOfDay }
 
 pub type Length = Int where 1 <= it <= clock.max_minutes
@@ -27,10 +28,13 @@ pub data Kitchen {
 pub data Menu {
   dinner: TimeOfDay,
   earliest: Int? = none,  // Nothing may begin before this time.
+  absences: List<Absence> = [],
   kitchen: Kitchen = Kitchen {},
   dishes: List<Text>,
   steps: List<Step>,  // Each dish's steps are together, in recipe order.
-} where every i in 1..steps.size { steps[i - 1].dish <= steps[i].dish }
+}
+  where (every i in 1..steps.size { steps[i - 1].dish <= steps[i].dish })
+    and every absence in absences { absence.allows(dinner) }
 
 // Returns the step that follows this one in its recipe.
 pub fn Menu.next_step(self, step: Size) -> Size? {

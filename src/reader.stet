@@ -1,6 +1,7 @@
 // Reads a menu from the text that the cook typed. README.md describes the format.
 import unicode
-import ./clock { Minutes, TimeOfDay }
+import ./absence { Absence, Reason }
+import ./clock { Minutes, TimeOfDay, minutes_per_day }
 import ./menu { BowlCount, Degrees, Kitchen, Length, Menu, Step }
 
 // `line` is none if the mistake is in the file as a whole.
@@ -17,6 +18,7 @@ type Reader {
   dinner: TimeOfDay? = none,
   start: TimeOfDay? = none,
   start_as_typed: Text = "",
+  absences: List<(Absence, Int)> = [],  // Each with the line that it's on.
   kitchen: Kitchen = Kitchen {},
   dishes: List<Text> = [],
   steps: List<Step> = [],
@@ -29,6 +31,14 @@ pub fn read_menu(text: Str) -> Menu {
   for index, line in unicode.split_where(tidied, ends_line) {
     reader.add_line(line, number: index + 1) catch problem {
       fail Mistake { line: index + 1, message: problem.message }
+    }
+  }
+
+  if reader.dinner is some(dinner) {
+    for (absence, line) in reader.absences {
+      if not absence.allows(dinner) {
+        fail Mistake { line, message: misses_dinner(absence.reason) }
+      }
     }
   }
 
@@ -79,6 +89,10 @@ fn Reader.add_line(edit self, typed: Str, number: Int) {
     return @set(setting, rest.lower_ascii())
   }
 
+  if Reason.from_name(word) is some(reason) and not @may_be_step(line, rest) {
+    return @absences.push((read_absence(reason, rest.lower_ascii()), number))
+  }
+
   (title, some(details)) = line.cut_last(':') else fail problem(
     "expected a setting, a recipe, or a step such as `Knead: 10 min, hands, no wait`"
   )
@@ -112,6 +126,17 @@ fn is_bare_number(text: Str) -> Bool {
 fn looks_like_step(line: Str) -> Bool {
   details = line.cut_last(':').1 else return false
   details.contains(",") and details.trim().get(0) is some(first) and first.is_digit()
+}
+
+// Tells "Out of the tin: 5 min, no wait" from "out 10:00 to 11:30", even if the step has a mistake
+// in it. `rest` is what follows the first word.
+fn Reader.may_be_step(self, line: Str, rest: Str) -> Bool {
+  if looks_like_step(line) { return true }
+  if line.cut_last(':').1 is some(details) and begins_with_length(details.lower_ascii()) {
+    return true
+  }
+
+  not @dishes.is_empty() and rest.get(0)?.is_digit() != true
 }
 
 // "Washing: 10 min" could be a step whose wait was forgotten.
@@ -156,10 +181,7 @@ fn Reader.set(edit self, setting: Setting, value: Str) {
   if @settings_seen.has(setting) { fail problem("`{setting.name}` is given twice") }
   @settings_seen.push(setting)
   match setting {
-    :dinner => {
-      @dinner = read_time(value)
-      if clock.may_lack_pm(value) { fail unclear_time("dinner", value) }
-    }
+    :dinner => @dinner = read_clear_time("dinner", value)
     :start => {
       @start = read_time(value)
       @start_as_typed = value
@@ -188,7 +210,8 @@ fn Reader.finish(self) -> Menu {
     if not @steps.any(step => step.dish == dish) { fail problem("{name} has no steps") }
   }
 
-  Menu { dinner, earliest: @start, kitchen: @kitchen, dishes: @dishes, steps: @steps }
+  absences = @absences.map(((absence, _)) => absence)
+  Menu { dinner, earliest: @start, absences, kitchen: @kitchen, dishes: @dishes, steps: @steps }
 }
 
 // Between two temperatures, a dish either stays in, or may stand out until the oven is ready.
@@ -251,6 +274,35 @@ fn read_step(dish: Size, title: Str, details: Str) -> Step {
   }
 
   step
+}
+
+// Reads times such as "22:00 to 07:00" or "7 pm to 11 pm the day before".
+fn read_absence(reason: Reason, text: Str) -> Absence {
+  times = text.trim_suffix(" the day before")
+  is_day_before = times != text
+  if is_day_before and reason == :asleep {
+    fail problem("`asleep` holds every day, so leave off `the day before`")
+  }
+
+  (from, some(until)) = times.cut_text(" to ") else fail problem(
+    "expected two times, as in `asleep 22:00 to 07:00` or `out 19:00 to 23:00 the day before`"
+  )
+  leaves = read_clear_time(reason.name, from)
+  returns = read_clear_time(reason.name, until)
+  if leaves == returns { fail problem("`{reason.name}` needs two different times") }
+  start = if is_day_before { leaves - minutes_per_day } else { leaves }
+  Absence { reason, start, end: start + (returns - leaves).floor_mod(minutes_per_day) }
+}
+
+table misses_dinner(reason: Reason) -> Str {
+  :asleep => "`asleep` can't have dinner in it, or begin at dinner"
+  :out    => "`out` has to be over by dinner, so add `the day before` if that's when it begins"
+}
+
+fn read_clear_time(setting: Str, text: Str) -> TimeOfDay {
+  time = read_time(text)
+  if clock.may_lack_pm(text) { fail unclear_time(setting, text) }
+  time
 }
 
 fn read_time(text: Str) -> TimeOfDay {

@@ -1,3 +1,4 @@
+import random
 import ./dinners
 import ./typing
 
@@ -64,6 +65,10 @@ const odd_titles: List<Text> = [
   "Bowls",
   "Washing",
   "Preheating",
+  "Out",
+  "Out of the freezer",
+  "out 10:00 to 11:30 or so",
+  "Asleep",
   "recipes",
   "Read recipe 2",
   "hands",
@@ -344,4 +349,84 @@ test "a title may have a number anywhere else" {
   title = each("Fold 1", "1", "Fold: turn 1", "Fold: 2nd", "Stage 1: fold", "Add: 2 eggs", "Fold:")
   read = read_menu("dinner 18:00\nrecipe Bread\n{title}: 30 min, no wait")
   expect read.steps == [Step { dish: 0, title, minutes: 30, may_wait: 0 }]
+}
+
+test "reads any number of absences, wherever they are" {
+  read = read_menu("""
+    asleep 10 pm to 7 am
+    Out: 19:00 TO 01:00 The Day Before
+    recipe Soup
+      Out of the freezer: 5 min, hands, no wait
+    out 10:00 to 11:30
+    asleep 12:30 to 13:00
+    dinner 13:00
+    """)
+  expect read.steps.size == 1
+  expect read.absences == [
+    Absence { reason: :asleep, start: 1320, end: 1860 },
+    Absence { reason: :out, start: -300, end: 60 },
+    Absence { reason: :out, start: 600, end: 690 },
+    Absence { reason: :asleep, start: 750, end: 780 },
+  ]
+}
+
+test "a mistake in an absence is reported with its line, above or below the rest" {
+  (line, words) = each(
+    ("asleep 22:00 to 7:00", "`7:00 am` or `7:00 pm`"),
+    ("out 9:00 to 11:00", "`9:00 am` or `9:00 pm`"),
+    ("asleep 22 to 7", "expected a time"),
+    ("asleep 22:00-07:00", "expected two times"),
+    ("out 10:00", "expected two times"),
+    ("out 10:00 to 11:00 to 12:00", "expected a time"),
+    ("out 10:00 to 11:00 yesterday", "expected a time"),
+    ("asleep 22:00 to 07:00 the day before", "every day"),
+    ("asleep 22:00 to 10 pm", "two different times"),
+    ("out 10:00 to 10:00 the day before", "two different times"),
+    ("out 17:00 to 18:01", "over by dinner"),
+    ("out 18:00 to 19:00", "over by dinner"),
+    ("out 22:00 to 07:00", "over by dinner"),
+    ("out 19:00 to 18:01 the day before", "over by dinner"),
+    ("asleep 18:00 to 19:00", "dinner in it"),
+    ("asleep 19:00 to 18:01", "dinner in it"),
+  )
+  soup = "dinner 18:00\nrecipe Soup\nSimmer: 40 min, hob, no wait"
+  for (text, number) in [("{line}\n{soup}", 1), ("{soup}\n{line}", 4)] {
+    expect complaint(text).starts_with("{number}: ") and complaint(text).contains(words)
+  }
+}
+
+test "however it's typed, an absence is refused just if it would make me miss dinner" (seed: u64) {
+  var rng = random.new(seed)
+  soup = read_menu("dinner {rng.below(24).zero_pad(2)}:00\nrecipe Soup\nBoil: 5 min, no wait")
+  reason: Reason = if rng.chance(0.5) { :asleep } else { :out }
+  start = 60 * rng.between(if reason == :out { -24 } else { 0 }, 23)
+  absence = Absence { reason, start, end: start + 60 * rng.between(1, 23) }
+  is_missed = match reason {
+    :out => absence.end > soup.dinner
+    :asleep => [soup.dinner, soup.dinner + 1440].any(time => start <= time < absence.end)
+  }
+
+  if is_missed {
+    day = if start < 0 { " the day before" } else { "" }
+    line = "{reason.name} {clock.time_text(start)} to {clock.time_text(absence.end)}{day}"
+    expect complaint("{line}\n{typing.typed(soup, seed)}").starts_with("1: ")
+  } else {
+    meant = Menu { ..soup, absences: [absence] }
+    expect read_menu(typing.typed(meant, seed)) == meant
+  }
+}
+
+test "a step with a mistake gets the same words, whether or not it begins with Out or Asleep" {
+  rest = each(
+    " of the tin",
+    " of the tin: hands, 5 min, no wait",
+    " to cool: 5 min no wait",
+    " 2 tins: 5 min",
+    ": 5 min",
+    ": 5 mns, no wait",
+    ": 1:30 h, no wait",
+    ": soon",
+  )
+  above = "dinner 18:00\nrecipe Bread"
+  expect complaint("{above}\n{each("Out", "Asleep")}{rest}") == complaint("{above}\nMix{rest}")
 }

@@ -1,5 +1,6 @@
 // Types a menu out, in any of the ways that README.md allows. It calls none of the program's code.
 import random { Rng }
+import ./absence { Absence }
 import ./menu { Menu, Step }
 
 type Typist { rng: Rng }
@@ -48,7 +49,23 @@ fn Typist.settings(edit self, menu: Menu) -> List<Text> {
   }
 
   @rng.shuffle(edit lines)
+
+  // The absences keep their order, wherever they are among the rest.
+  var at = 0
+  for absence in menu.absences {
+    at = @rng.between(at, lines.size)
+    lines.insert(at, @absence(absence))
+    at += 1
+  }
+
   lines
+}
+
+fn Typist.absence(edit self, absence: Absence) -> Text {
+  times =
+    [absence.start, absence.end].map(time => @time(time.floor_mod(1440), pm_is_possible: true))
+  day = if absence.reason == :out and absence.start < 0 { " the day before" } else { "" }
+  "{@keyword(absence.reason.name)} {times[0]} {@any_case("to")} {times[1]}{@any_case(day)}"
 }
 
 fn Typist.step(edit self, step: Step) -> Text {

@@ -1,0 +1,21 @@
+// One `asleep` or `out` line of a menu.
+import ./clock { TimeOfDay, minutes_per_day }
+
+pub type Reason = asleep | out
+
+// The cook leaves at `start` and is back at `end`. If he's asleep, that happens every day.
+pub data Absence { reason: Reason, start: Int, end: Int }
+  where -minutes_per_day <= start < end < start + minutes_per_day
+
+// Whether the cook is away for any of the minutes from `from` up to `until`.
+pub fn Absence.takes_any(self, from: Int, until: Int) -> Bool {
+  if until <= from { return false }
+  if @reason == :out { return @start < until and from < @end }
+  since_leaving = (from - @start).floor_mod(minutes_per_day)
+  since_leaving < @end - @start or since_leaving + (until - from) > minutes_per_day
+}
+
+// The cook may come back just in time for dinner, but he can't leave as it's served.
+pub fn Absence.allows(self, dinner: TimeOfDay) -> Bool {
+  if @reason == :out { @end <= dinner } else { not @takes_any(dinner, dinner + 1) }
+}
