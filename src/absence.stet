@@ -3,9 +3,11 @@ import ./clock { TimeOfDay, minutes_per_day }
 
 pub type Reason = asleep | out
 
-// The cook leaves at `start` and is back at `end`. If he's asleep, that happens every day.
+// The cook leaves at `start` and is back at `end`. If he's asleep, that happens every day, and
+// these are the times that begin on dinner day.
 pub data Absence { reason: Reason, start: Int, end: Int }
   where -minutes_per_day <= start < end < start + minutes_per_day
+    and (reason == :out or 0 <= start < minutes_per_day)
 
 // Whether the cook is away for any of the minutes from `from` up to `until`.
 pub fn Absence.takes_any(self, from: Int, until: Int) -> Bool {
