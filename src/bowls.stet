@@ -4,7 +4,7 @@
 // way, and is only brought forward if the bowls run short.
 import ./menu { Menu }
 import ./network { Clash, Network, Tie }
-import ./timetable { Timetable, Wash }
+import ./timetable { Span, Timetable, Wash }
 
 // A run of steps in one bowl, from `first` to `last`, and the event at which its wash begins.
 type Use { first: Size, last: Size, wash: Size }
@@ -18,7 +18,8 @@ pub fn Bowls.lay_out(menu: Menu, dinner: Size, edit network: Network) -> Bowls {
     if not menu.empties_bowl(step) { continue }
 
     // The washes queue up after dinner, so that those that stay there don't clash with each other.
-    wash = network.add_event(menu.dinner + bowls.uses.size * bowls.washing, none)
+    needs = Span { start: 0, end: bowls.washing }
+    wash = network.add_event(menu.dinner + bowls.uses.size * bowls.washing, none, needs)
     network.add_tie(Tie { earlier: menu.next_step(step) else dinner, later: wash, gap: 0 })
     bowls.uses.push(Use { first, last: step, wash })
   }

@@ -10,14 +10,17 @@ type Job { event: Size, minutes: Int, degrees: Degrees? = none, preheating: Int 
 
 pub type Jobs { step_count: Size, hands: List<Job>, bakes: List<Job>, bowls: Bowls }
 
-// Adds the menu's events to an empty network. Fails if a recipe is too long to begin by `earliest`.
+// Adds the menu's events to an empty network. Fails if a recipe is too long to begin by `earliest`,
+// or can't be fitted around the cook's absences.
 pub fn Jobs.lay_out(menu: Menu, earliest: Int?, edit network: Network) -> Jobs {
   var hands = List<Job>(), bakes = List<Job>()
   for i, step in menu.steps {
     preheating = menu.preheating_for(i)
     floor = earliest.map(time => time + preheating)
     if floor is some(time) and time > menu.dinner { fail Contradiction { choices: [] } }
-    event = network.add_event(menu.dinner, floor)
+    is_attended = step.hands or step.hob or step.oven is not none
+    needs = Span { start: -preheating, end: if is_attended { step.minutes } else { 0 } }
+    event = network.add_event(menu.dinner, floor, needs)
     if step.hands { hands.push(Job { event, minutes: step.minutes }) }
     if step.oven is some(degrees) {
       bakes.push(Job { event, minutes: step.minutes, degrees, preheating })
@@ -101,7 +104,7 @@ pub fn Jobs.timetable(self, menu: Menu, network: Network) -> Timetable {
 }
 
 // The oven stays on between bakes at one temperature, unless it could be off for more than
-// `longest_idle` before it has to preheat again.
+// `longest_idle` before it has to preheat again, or the cook goes away.
 fn Jobs.heats(self, longest_idle: Int, network: Network) -> List<Heat> {
   var heats = List<Heat>()
   for bake in @bakes.sorted_by(job => job.span(network).start) {
@@ -109,7 +112,8 @@ fn Jobs.heats(self, longest_idle: Int, network: Network) -> List<Heat> {
     Span { start, end } = bake.span(network)
     if edit heats.last() is some(heat)
         and heat.degrees == degrees
-        and start - heat.end <= longest_idle {
+        and start - heat.end <= longest_idle
+        and network.away.between(heat.end, start).is_empty() {
       heat.end = max(heat.end, end)
     } else {
       heats.push(Heat { start, end, degrees })

@@ -1,6 +1,9 @@
 // Events that are tied together by rules such as "this is at least 10 minutes before that". Each
-// event is kept as late as its ties allow, which is what makes the schedule run backward from
-// dinner.
+// event is kept as late as its ties and the cook's absences allow, which is what makes the schedule
+// run backward from dinner.
+import ./away { Away }
+import ./clock
+import ./timetable { Span }
 
 // `earlier` is at least `gap` minutes before `later`. A negative gap is a limit on waiting: it says
 // that `earlier` is at most that long after `later`.
@@ -18,13 +21,19 @@ type Link { tie: Tie, choice: Size? }
 type Event {
   time: Int,
   floor: Int?,             // The time can't go below this.
-  cause: Size? = none,     // The link that last moved it.
+  needs: Span,             // When the cook has to be there, counting from `time`.
+  cause: Size? = none,     // Its latest move.
   pulls: List<Size> = [],  // The links in which it's the later event.
   dead_ends: Int = 0,      // Undoing leaves this alone.
 }
 
-// How an event was before it moved.
-type Move { event: Size, time: Int, cause: Size? }
+type Move {
+  event: Size,
+  link: Size?,   // What pulled it, or none if it moved out of an absence.
+  after: Size?,  // The move that led to this one.
+  old_time: Int,
+  old_cause: Size?,
+}
 
 // A state that the network can go back to.
 pub type Mark { links: Size, moves: Size }
@@ -33,18 +42,25 @@ pub type Mark { links: Size, moves: Size }
 pub data Contradiction { choices: List<Size> }
 
 pub type Network {
+  pub readonly away: Away,
   events: List<Event> = [],
   links: List<Link> = [],
   moves: List<Move> = [],
   pub readonly links_followed: Int = 0,  // A measure of the work done so far.
 }
 
-pub fn Network.new() -> Network { Network {} }
+pub fn Network.new(away: Away) -> Network { Network { away } }
 
-pub fn Network.add_event(edit self, latest: Int, floor: Int?) -> Size {
+// An event is only kept out of absences once a tie has moved it.
+pub fn Network.add_event(
+  edit self,
+  latest: Int,
+  floor: Int?,
+  needs: Span = Span { start: 0, end: 0 },
+) -> Size {
   require floor is not some(lowest) or lowest <= latest
 
-  @events.push(Event { time: latest, floor })
+  @events.push(Event { time: latest, floor, needs })
   @events.size - 1
 }
 
@@ -63,8 +79,8 @@ pub fn Network.mark(self) -> Mark { Mark { links: @links.size, moves: @moves.siz
 
 pub fn Network.undo(edit self, mark: Mark) {
   while @moves.size > mark.moves and @moves.pop() is some(move) {
-    @events[move.event].time = move.time
-    @events[move.event].cause = move.cause
+    @events[move.event].time = move.old_time
+    @events[move.event].cause = move.old_cause
   }
 
   while @links.size > mark.links and @links.pop() is some(link) {
@@ -72,15 +88,24 @@ pub fn Network.undo(edit self, mark: Mark) {
   }
 }
 
-// Adds a tie, and moves events earlier until every tie holds. If it fails with a Contradiction, the
-// network has to be undone to an earlier mark before it's used again.
+// Adds a tie, and moves events earlier until every tie holds and the cook is there for every event.
+// If it fails with a Contradiction, the network has to be undone to an earlier mark before it's
+// used again.
 pub fn Network.add_tie(edit self, tie: Tie, choice: Size? = none) {
   added = @links.size
   @links.push(Link { tie, choice })
   @events[tie.later].pulls.push(added)
 
-  var pending = Deque<Size>(), too_early: Size? = none
+  first_move = @moves.size
+  var pending = Deque<Size>()
   pending.push_back(added)
+  @follow(pending, added)
+  if not @away.is_never() { @avoid_absences(first_move, tie.later) }
+}
+
+// Follows these links, and any others that that pulls on. `added` is a new link, if there is one.
+fn Network.follow(edit self, take links: Deque<Size>, added: Size?) {
+  var pending = links, too_early: Size? = none
   while pending.pop_front() is some(link) {
     @links_followed += 1
     Tie { earlier, later, gap } = @links[link].tie
@@ -88,28 +113,78 @@ pub fn Network.add_tie(edit self, tie: Tie, choice: Size? = none) {
     if time >= @events[earlier].time { continue }
 
     // The move has come around to where it began, and would go around forever.
-    if earlier == tie.later { fail @blame(link, back_to: added) }
-    edit event = @events[earlier]
-    if event.floor is some(floor) and time < floor { too_early = link }
+    if added is some(first) and earlier == @links[first].tie.later {
+      fail @blame_circle(link, first)
+    }
 
-    @moves.push(Move { event: earlier, time: event.time, cause: event.cause })
-    event.time = time
-    event.cause = link
-    for next in event.pulls { pending.push_back(next) }
+    @move(earlier, time, link, after: @events[later].cause)
+    if @is_too_early(earlier) { too_early = earlier }
+    for next in @events[earlier].pulls { pending.push_back(next) }
   }
 
-  // This waits until everything has settled, since the causes may run in a circle before then.
-  if too_early is some(link) { fail @blame(link, back_to: none) }
+  // This waits until everything has settled, so that a circle is found first if there is one.
+  if too_early is some(event) { fail @blame(event) }
 }
 
-// Follows the chain of causes behind a link, as far as `back_to` or else to its beginning.
-fn Network.blame(self, last: Size, back_to: Size?) -> Contradiction {
-  var choices = List<Size>(), link = last
-  loop {
-    if @links[link].choice is some(choice) { choices.push(choice) }
-    if link == back_to { break }
-    link = @events[@links[link].tie.later].cause else break
+// Takes each event that has moved out of any absence that it has landed in, which may drag others
+// into one. `origin` is the event that the new tie pulls from.
+fn Network.avoid_absences(edit self, first_move: Size, origin: Size) {
+  // Waits may be such that some step always falls at night, and then this would go on forever, and
+  // take the origin with it. If the ties can hold at all, they can with the origin less than a day
+  // earlier, but for the `out` lines, and moving everything back whole days gets clear of those.
+  hopeless = @time(origin) - (away.irregular_days + 1) * clock.minutes_per_day
+
+  var checked = first_move
+  while @moves.get(checked)?.event is some(event) {
+    checked += 1
+    @links_followed += 1
+    time = @time(event)
+    needs = @events[event].needs
+    shift = @away.shift_needed(Span { start: time + needs.start, end: time + needs.end })
+      else fail @blame(event)
+    if shift == 0 { continue }
+
+    @move(event, time - shift, link: none, after: @events[event].cause)
+    if @is_too_early(event) { fail @blame(event) }
+    var pending = Deque<Size>()
+    for link in @events[event].pulls { pending.push_back(link) }
+    @follow(pending, added: none)
+    if @time(origin) <= hopeless { fail @blame(origin, since: first_move) }
+  }
+}
+
+fn Network.move(edit self, event: Size, time: Int, link: Size?, after: Size?) {
+  edit moved = @events[event]
+  @moves.push(Move { event, link, after, old_time: moved.time, old_cause: moved.cause })
+  moved.time = time
+  moved.cause = @moves.size - 1
+}
+
+fn Network.is_too_early(self, event: Size) -> Bool {
+  @events[event].floor is some(floor) and @events[event].time < floor
+}
+
+// Follows the chain of moves that put an event where it is, back as far as `since`.
+fn Network.blame(self, event: Size, since: Size = 0) -> Contradiction {
+  var choices = List<Size>(), cause = @events[event].cause
+  while cause is some(move) and move >= since {
+    if @moves[move].link is some(link) and @links[link].choice is some(choice) {
+      choices.push(choice)
+    }
+
+    cause = @moves[move].after
   }
 
   Contradiction { choices }
+}
+
+// Follows a circle of links back from its last to its first.
+fn Network.blame_circle(self, last: Size, first: Size) -> Contradiction {
+  var choices = List<Size>(), link = last
+  loop {
+    if @links[link].choice is some(choice) { choices.push(choice) }
+    if link == first { return Contradiction { choices } }
+    link = @events[@links[link].tie.later].cause.map(move => @moves[move])?.link
+      else panic("a link has moved every event in the circle")
+  }
 }

@@ -1,5 +1,6 @@
 // Small generated menus, with steps of a few minutes, so that they're always in each other's way.
 import random
+import ./absence { Absence, Reason }
 import ./menu { Degrees, Kitchen, Menu, Step }
 
 pub fn small_menu(seed: u64, most_steps: Int) -> Menu {
@@ -35,4 +36,53 @@ pub fn small_menu(seed: u64, most_steps: Int) -> Menu {
   }
 
   menu
+}
+
+// A small menu in which the cook is away for a few of its minutes.
+pub fn interrupted_menu(seed: u64, most_steps: Int) -> Menu {
+  var rng = random.new(~seed), menu = small_menu(seed, most_steps)
+  menu.dinner += 6
+  menu.absences = List.filled_by(rng.between(1, 3), _ => {
+    start = rng.below(menu.dinner)
+    reason: Reason = if rng.chance(0.5) { :asleep } else { :out }
+    Absence { reason, start, end: min(start + rng.between(1, 4), menu.dinner) }
+  })
+
+  menu
+}
+
+// Every time and length in a slow menu is a multiple of this.
+pub const slow_tick = 120
+
+// A small menu whose steps take hours, so that it's cooked over several days, between nights and
+// outings. It has no `start`.
+pub fn slow_menu(seed: u64, most_steps: Int) -> Menu {
+  var rng = random.new(~seed), absences = List<Absence>()
+  small = small_menu(seed, most_steps)
+  ticks = 24 * 60 / slow_tick
+  for number in 0..rng.between(1, 3) {
+    reason: Reason = if rng.chance(if number == 0 { 0.9 } else { 0.3 }) { :asleep } else { :out }
+    start = slow_tick * rng.between(if reason == :out { -ticks } else { 0 }, ticks - 1)
+    absences.push(Absence { reason, start, end: start + slow_tick * rng.between(1, 6) })
+  }
+
+  dinner = slow_tick * rng.below(ticks)
+  Menu {
+    dinner,
+    absences: absences.filter(absence => absence.allows(dinner)),
+    kitchen: Kitchen {
+      ..small.kitchen,
+      washing: slow_tick * small.kitchen.washing,
+      preheating: slow_tick * small.kitchen.preheating,
+    },
+    dishes: small.dishes,
+    steps: small.steps.map(step => {
+      is_long = not step.hands and not step.hob and step.oven is none and rng.chance(0.5)
+      Step {
+        ..step,
+        minutes: slow_tick * if is_long { rng.between(4, 14) } else { step.minutes },
+        may_wait: step.may_wait.map(wait => slow_tick * wait),
+      }
+    }),
+  }
 }

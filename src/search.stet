@@ -1,13 +1,14 @@
 // Finds a schedule, working backward from dinner.
 //
-// Every step starts out as late as its own recipe allows. Then the clash that's nearest to dinner
-// is settled by putting one job before the other, which moves it earlier, and so on until no clash
-// is left. At a dead end, the search goes back to the last choice that had a part in it. Every way
-// of settling a clash gets its turn, so running out of choices means that there's no schedule at
-// all.
+// Every step starts out as late as its own recipe and the cook's absences allow. Then the clash
+// that's nearest to dinner is settled by putting one job before the other, which moves it earlier,
+// and so on until no clash is left. At a dead end, the search goes back to the last choice that had
+// a part in it. Every way of settling a clash gets its turn, so running out of choices means that
+// there's no schedule at all.
 //
 // It also starts over, less and less often, and then settles first the clashes that have led to the
 // most dead ends. Otherwise it could rearrange the soup forever while the trouble is with the oven.
+import ./away { Away }
 import ./jobs { Jobs }
 import ./menu { Menu }
 import ./network { Mark, Network, Tie }
@@ -70,7 +71,7 @@ type Choice {
 pub fn find(menu: Menu, earliest: Int?, edit effort_left: Int) -> Outcome {
   claim if result is :found(plan) { plan.menu == menu }
 
-  var network = Network.new()
+  var network = Network.new(Away.new(menu))
   jobs = Jobs.lay_out(menu, earliest, edit network) catch _ { return :impossible }
 
   outset = network.mark()

@@ -194,3 +194,82 @@ test "at one temperature, a dish that stayed in for the dial carries straight on
     "recipe Pie\nA: 10 min, oven 220, stays in\nB: 5 min, oven 180, {each("no wait", "stays in")}"
   expect starts("{pie}\nC: 25 min, oven 180, no wait") == [560, 570, 575]
 }
+
+test "a step that needs nothing may go on and end while I'm away, but can't begin" {
+  rise = "recipe A\nRise: 1 h, wait 2 h"
+  expect starts("out 09:00 to 10:00\n{rise}") == [540]
+  expect starts("out 08:30 to 09:00\n{rise}") == [540]
+  expect starts("out 08:30 to 09:00\nout 09:00 to 09:30\n{rise}") == [510]
+  expect starts("out 07:00 to 09:30\n{rise}") == [420]
+  expect outcome("out 06:59 to 09:30\n{rise}") is :impossible
+}
+
+test "the oven is off while I'm away, and gets its whole preheating afterward" {
+  pie = "recipe A\nA: 10m, oven 200, no wait\nCool: 30m, no wait"
+  bakes = "{pie}\nrecipe B\nB: 10m, oven 200, wait any"
+  first = Heat { start: 545, end: 570, degrees: 200 }
+  expect planned("out 09:30 to 09:35\n{bakes}").day.heats
+    == [first, Heat { start: 575, end: 600, degrees: 200 }]
+  expect planned("out 09:30 to 09:36\n{bakes}").day.heats == [first]
+}
+
+test "a step that fits in no waking day is impossible, however long it may wait" {
+  (needs, longest) = each(("hands", 900), ("hob", 900), ("oven 110", 885))
+  pork = "asleep 22:00 to 07:00\nrecipe Pork\nRoast: _ min, {needs}, wait any"
+  expect starts(pork.replace("_", "{longest}")) == [-120 - longest]
+  expect outcome(pork.replace("_", "{longest + 1}")) is :impossible
+}
+
+test "so is a recipe that has a step at night on whichever day it's begun" {
+  loaf =
+    "asleep 20:00 to 09:00\nrecipe A\nA: 5m, hands, no wait\nB: _, no wait\nC: 5m, hob, wait any"
+  days = each("", "364 days")
+  expect outcome(loaf.replace("_", "{days} 12 h")) is :impossible
+  expect outcome(loaf.replace("_", "{days} 13 h")) is :found(_)
+}
+
+test "a wash that fits in no waking day only matters if the bowl is needed again" {
+  settings = "asleep 22:00 to 07:00\nwashing 16 h"
+  expect outcome("{settings}\n{two_mixes}") is :impossible
+  expect outcome("{settings}\nbowls 2\n{two_mixes}") is :found(_)
+}
+
+test "agrees with the model when I'm away for a few minutes" (seed: u64) {
+  _ = agrees_with_model(samples.interrupted_menu(seed, most_steps: 6))
+}
+
+test "so it does on a fixed set in which my absences often matter" {
+  set_time_limit(120s)
+  var moved = 0, spoiled = 0
+  for seed in 0..1500 {
+    menu = samples.interrupted_menu(u64(seed), most_steps: 6)
+    is_possible = agrees_with_model(menu)
+    if beginning(menu) == beginning(Menu { ..menu, absences: [] }) { continue }
+    if is_possible { moved += 1 } else { spoiled += 1 }
+  }
+
+  expect moved > 150 and spoiled > 150
+}
+
+// The model looks back three days before dinner day, and the search as far as it likes.
+fn agrees_over_days(menu: Menu) -> Int? {
+  horizon = -3 * 24 * 60
+  limited = Menu { ..menu, earliest: horizon }
+  expected = model.latest_beginning(limited, tick: samples.slow_tick)
+  expect beginning(limited) == expected
+  found = beginning(menu)
+  expect expected == if found is some(time) and time >= horizon { found } else { none }
+  found
+}
+
+test "agrees with the model when the cooking takes days" (seed: u64) {
+  _ = agrees_over_days(samples.slow_menu(seed, most_steps: 5))
+}
+
+test "so it does on a fixed set with plenty of long days and impossible ones" {
+  set_time_limit(120s)
+  found =
+    List.filled_by(2000, seed => agrees_over_days(samples.slow_menu(u64(seed), most_steps: 5)))
+  expect found.count(begins => begins is none) > 400
+  expect found.count(begins => begins is some(time) and time < -24 * 60) > 100
+}
