@@ -1,5 +1,6 @@
 // One `asleep` or `out` line of a menu.
 import ./clock { TimeOfDay, minutes_per_day }
+import ./rules
 
 pub type Reason = asleep | out
 
@@ -11,10 +12,21 @@ pub data Absence { reason: Reason, start: Int, end: Int }
 
 // Whether the cook is away for any of the minutes from `from` up to `until`.
 pub fn Absence.takes_any(self, from: Int, until: Int) -> Bool {
-  if until <= from { return false }
-  if @reason == :out { return @start < until and from < @end }
+  claim result == any minute in from..until { rules.covers(self, minute) }
+
+  first = @first_minute(from) else return false
+  prove rules.covers(self, first)
+  first < until
+}
+
+// Returns the first minute from this time on in which the cook is away.
+fn Absence.first_minute(self, from: Int) -> Int? {
+  if @reason == :out {
+    return if from < @end { max(from, @start) } else { none }
+  }
+
   since_leaving = (from - @start).floor_mod(minutes_per_day)
-  since_leaving < @end - @start or since_leaving + (until - from) > minutes_per_day
+  if since_leaving < @end - @start { from } else { from - since_leaving + minutes_per_day }
 }
 
 // The cook may come back just in time for dinner, but he can't leave as it's served.

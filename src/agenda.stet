@@ -55,6 +55,11 @@ pub fn agenda(plan: Plan) -> List<Entry> {
     duties.last_heat_turns_it_off(plan.menu, plan.day, result)
   }
 
+  claim duties.no_line_falls_while_away(plan.menu, result)
+  claim duties.oven_is_off_while_away(plan.menu, result) by {
+    duties.heats_end_before_leaving(plan.menu, plan.day, result)
+  }
+
   claim result.last() == Entry { time: plan.menu.dinner, action: :serve }
 
   var entries = chores(plan)

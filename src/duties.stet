@@ -3,7 +3,7 @@
 import ./agenda { Action, Entry }
 import ./menu { Menu }
 import ./rules { end, has_next, is_already_in, start }
-import ./timetable { Timetable }
+import ./timetable { Heat, Timetable }
 
 pub spec fn lists_every_wash(day: Timetable, entries: [Entry]) -> Bool {
   every wash in day.washes {
@@ -64,7 +64,7 @@ pub spec fn has_to_precede(first: Action, second: Action) -> Bool {
     or (first is not :serve and second is :serve)
 }
 
-// The next three are the harms that the rules above are there to prevent.
+// The next five are the harms that the rules above are there to prevent.
 
 // Whatever else is listed below a hands-on job is for a later minute.
 pub spec fn no_job_buries_a_line(menu: Menu, entries: [Entry]) -> Bool {
@@ -101,6 +101,28 @@ pub spec fn oven_is_never_left_on(menu: Menu, entries: [Entry]) -> Bool {
         off.action == :turn_oven_off and setting.time < off.time <= menu.dinner
       }
     }
+  }
+}
+
+pub spec fn no_line_falls_while_away(menu: Menu, entries: [Entry]) -> Bool {
+  every entry in entries {
+    rules.is_within_reach(menu, entry.time)
+      and rules.is_home(menu, entry.time, entry.time + hands_on_minutes(menu, entry.action))
+  }
+}
+
+// Once the cook has set the oven, he's told to turn it off before he next goes away.
+pub spec fn oven_is_off_while_away(menu: Menu, entries: [Entry]) -> Bool {
+  every setting in entries {
+    if setting.action is :preheat(_) | :turn_dial(_) {
+      is_off_before_leaving(menu, entries, setting.time)
+    }
+  }
+}
+
+spec fn is_off_before_leaving(menu: Menu, entries: [Entry], set_at: Int) -> Bool {
+  any off in entries {
+    off.action == :turn_oven_off and set_at < off.time and rules.is_home(menu, set_at, off.time)
   }
 }
 
@@ -169,6 +191,31 @@ pub proof fn last_heat_turns_it_off(menu: Menu, day: Timetable, entries: [Entry]
     prove every heat in day.heats { heat.start < last.end }
     prove not is_set_at(day, last.end)
     prove any off in entries { off.action == :turn_oven_off and off.time == last.end }
+  }
+}
+
+// Every setting of the oven begins a heat.
+pub proof fn heats_end_before_leaving(menu: Menu, day: Timetable, entries: [Entry]) {
+  require day.slots.size == menu.steps.size, rules.work_avoids_absences(menu, day)
+  require rules.chores_end_by_dinner(menu, day), lists_every_turning_off(day, entries)
+  require every entry in entries { is_called_for(menu, day, entry) }
+  claim oven_is_off_while_away(menu, entries)
+
+  prove every heat in day.heats { is_off_before_leaving(menu, entries, heat.start) } by {
+    follow_heats(menu, day, entries, heat)
+  }
+}
+
+// The cook is home for each heat, and each is either turned off or runs straight into another.
+proof fn follow_heats(menu: Menu, day: Timetable, entries: [Entry], heat: Heat) {
+  require day.slots.size == menu.steps.size, rules.work_avoids_absences(menu, day)
+  require rules.chores_end_by_dinner(menu, day), lists_every_turning_off(day, entries)
+  require day.heats.has(heat)
+  claim is_off_before_leaving(menu, entries, heat.start)
+  decreases menu.dinner - heat.start
+
+  if day.heats.first_where(other => other.start == heat.end) is some(next) {
+    follow_heats(menu, day, entries, next)
   }
 }
 

@@ -16,6 +16,7 @@ pub type BrokenRule =
   | oven
   | bowls
   | washing
+  | away
 
 pub fn Plan.checked(menu: Menu, day: Timetable) -> Plan {
   // A day that keeps the rules is never turned down.
@@ -31,6 +32,7 @@ pub fn Plan.checked(menu: Menu, day: Timetable) -> Plan {
   if not heats_oven(menu, day) { fail BrokenRule.oven }
   if not shares_bowls(menu, day) { fail BrokenRule.bowls }
   if not washes_bowls(menu, day) { fail BrokenRule.washing }
+  if not avoids_absences(menu, day) { fail BrokenRule.away }
 
   // `heats_oven` only looks one step back, so this follows a run of bakes to where it began.
   prove rules.no_bake_begins_cold(menu, day) by {
@@ -192,4 +194,25 @@ fn washes_bowls(menu: Menu, day: Timetable) -> Bool {
   }
 
   true
+}
+
+// This reads the menu's own lines, and not the merged absences that the search uses.
+fn avoids_absences(menu: Menu, day: Timetable) -> Bool {
+  proved require day.slots.size == menu.steps.size
+  claim result == rules.work_avoids_absences(menu, day)
+
+  for i, step in menu.steps {
+    Span { start, end } = day.span(menu, i)
+    if not is_home(menu, start - 1, start) and not is_home(menu, start, start + 1) { return false }
+    if (step.hands or step.hob) and not is_home(menu, start, end) { return false }
+  }
+
+  day.washes.all(wash => is_home(menu, wash.start, wash.span(menu).end))
+    and day.heats.all(heat => is_home(menu, heat.start, heat.end))
+}
+
+fn is_home(menu: Menu, from: Int, until: Int) -> Bool {
+  claim result == rules.is_home(menu, from, until)
+
+  not menu.absences.any(absence => absence.takes_any(from, until))
 }

@@ -1,3 +1,4 @@
+import ./clock { time_text }
 import ./reader
 import ./timetable { Heat, Slot, Wash }
 
@@ -76,4 +77,46 @@ test "a bowl has to be owned, free and clean" {
   expect verdict((edit day) => day.slots[3].bowl = none) == :bowls
   expect verdict((edit day) => day.washes[0].start = 59) == :bowls
   expect verdict((edit day) => day.washes.clear()) == :washing
+}
+
+fn verdict_with(lines: Str) -> BrokenRule? {
+  dishes = reader.read_menu("""
+    dinner 02:00
+    preheating 10 min
+    {lines}
+    recipe Soup
+      Chop: 10 min, hands, bowl, wait any
+      Soak: 10 min, wait any
+      Boil: 10 min, hob, wait any
+      Bake: 10 min, oven 200, bowl, wait any
+    """)
+  day = Timetable {
+    slots: [
+      Slot { start: 0, bowl: 1 },
+      Slot { start: 20 },
+      Slot { start: 40 },
+      Slot { start: 90, bowl: 1 },
+    ],
+    washes: [Wash { start: 60, bowl: 1 }],
+    heats: [Heat { start: 80, end: 100, degrees: 200 }],
+  }
+
+  _ = Plan.checked(dishes, day) catch rule { return rule }
+  none
+}
+
+test "I may be away for every minute in which nothing needs me, and for no other" {
+  reason = each("asleep", "out")
+  for minute in 0..120 {
+    is_needed = minute is 0..=9 | 40..=49 | 60..=64 | 80..=99
+    expect verdict_with("{reason} {time_text(minute)} to {time_text(minute + 1)}")
+      == if is_needed { :away } else { none }
+  }
+}
+
+test "a step can't begin in an absence, or where two of them touch" {
+  expect verdict_with("out 00:19 to 00:21") == :away
+  expect verdict_with("out 00:10 to 00:20\nasleep 00:20 to 00:30") == :away
+  expect verdict_with("asleep 23:00 to 00:01") == :away
+  expect verdict_with("asleep 23:00 to 00:00\nout 00:10 to 00:59 the day before") is none
 }

@@ -1,5 +1,6 @@
 // The rules in NOTES.md, for the prover. They call none of the program's code, so that a slip there
 // can't change what they mean.
+import ./absence { Absence }
 import ./menu { Menu }
 import ./timetable { Timetable }
 
@@ -15,6 +16,8 @@ pub spec fn all_hold(menu: Menu, day: Timetable) -> Bool {
     and no_bake_begins_cold(menu, day)
     and bowls_go_around(menu, day)
     and bowls_are_washed(menu, day)
+    and work_avoids_absences(menu, day)
+    and nothing_is_left_cooking(menu, day)
 }
 
 pub spec fn steps_are_in_order(menu: Menu, day: Timetable) -> Bool {
@@ -163,6 +166,47 @@ pub spec fn bowls_are_washed(menu: Menu, day: Timetable) -> Bool {
         }
       }
     }
+  }
+}
+
+// No step begins in the middle of an absence, and the cook is there for the whole of anything that
+// takes his hands, the hob or the oven.
+pub spec fn work_avoids_absences(menu: Menu, day: Timetable) -> Bool {
+  (every i, step in menu.steps {
+    is_within_reach(menu, start(day, i))
+      and if step.hands or step.hob { is_home(menu, start(day, i), end(menu, day, i)) }
+  })
+    and (every wash in day.washes { is_home(menu, wash.start, wash.start + menu.kitchen.washing) })
+    and every heat in day.heats { is_home(menu, heat.start, heat.end) }
+}
+
+// This is the harm that the rule above is there to prevent.
+pub spec fn nothing_is_left_cooking(menu: Menu, day: Timetable) -> Bool {
+  every i, step in menu.steps {
+    every minute in start(day, i)..end(menu, day, i) {
+      if is_away(menu, minute) { not step.hob and step.oven is none }
+    }
+  }
+}
+
+// The cook is home, or is just leaving.
+pub spec fn is_within_reach(menu: Menu, time: Int) -> Bool {
+  not is_away(menu, time) or not is_away(menu, time - 1)
+}
+
+pub spec fn is_home(menu: Menu, from: Int, until: Int) -> Bool {
+  every minute in from..until { not is_away(menu, minute) }
+}
+
+// This is about the whole minute that begins at this time.
+pub spec fn is_away(menu: Menu, minute: Int) -> Bool {
+  any absence in menu.absences { covers(absence, minute) }
+}
+
+pub spec fn covers(absence: Absence, minute: Int) -> Bool {
+  match absence.reason {
+    :out => absence.start <= minute < absence.end
+    :asleep => (minute - absence.start).floor_mod(24 * 60) < absence.end - absence.start
   }
 }
 
