@@ -3,6 +3,7 @@
 // that he shares with the program is how clock writes a time.
 import ./clock { length_text, moment_text, time_text }
 import ./menu { Menu, Step }
+import ./model { is_away }
 
 // A box to tick, and what's printed under it.
 data Item { time: Int, headline: Text, details: Text = "", warning: Text = "", rest: Text = "" }
@@ -125,6 +126,7 @@ fn read_items(checklist: Str) -> List<Item> {
 
 fn Beginner.obey(edit self, item: Item) {
   expect not @has_served
+  expect not is_away(@menu, @time) or not is_away(@menu, @time - 1)
   @just_read.add(" {item.headline} {item.details}")
   for dish, name in copy @menu.dishes {
     match item.headline.strip_prefix("{name}: ") else continue {
@@ -149,7 +151,7 @@ fn Beginner.obey(edit self, item: Item) {
   }
 }
 
-// Nothing is left on the heat after its time, or at the wrong temperature.
+// Nothing is left on the heat after its time, at the wrong temperature, or while he's away.
 fn Beginner.wait_until(edit self, time: Int) {
   expect time >= @time
   if time == @time { return }
@@ -158,14 +160,32 @@ fn Beginner.wait_until(edit self, time: Int) {
     if dish.place == :oven { expect @oven?.degrees == dish.latest?.oven }
   }
 
+  for minute in @time..time {
+    if not is_away(@menu, minute) { continue }
+    expect @oven is none and @dishes.all(dish => dish.place == :counter)
+    if @job is some(job) { expect job.until <= minute }
+    @last_oven = none  // Turning it off wasn't needless.
+  }
+
   @time = time
   @just_read = ""
 }
 
 fn Beginner.rest_before(self, until: Int) -> Text {
-  from = max(@time, @job?.until else @time)
-  if until - from < 10 { return "" }
-  "-- You're free from {time_text(from)} for {length_text(until - from)}. --"
+  var notes = "", from = max(@time, @job?.until else @time)
+  for end in from + 1..=until {
+    is_gone = is_away(@menu, from)
+    if end < until and is_away(@menu, end) == is_gone { continue }
+    if is_gone {
+      notes.add("-- You're away from {time_text(from)} until {time_text(end)}. --")
+    } else if end - from >= 10 {
+      notes.add("-- You're free from {time_text(from)} for {length_text(end - from)}. --")
+    }
+
+    from = end
+  }
+
+  notes
 }
 
 fn Beginner.use_hands(edit self, dish: Size?, minutes: Int) {

@@ -1,5 +1,6 @@
 // The timed checklist, as plain text to print and tick off.
 import ./agenda
+import ./away { Away }
 import ./clock { day_text, length_text, moment_text, time_text }
 import ./plan { Plan }
 import ./wording
@@ -12,6 +13,7 @@ const indent = "           "
 pub fn checklist(plan: Plan) -> Text {
   var text = summary(plan)
   entries = agenda.agenda(plan)
+  away = Away.new(plan.menu)
   for i, entry in entries {
     is_new_day = i == 0 or day_text(entries[i - 1].time) != day_text(entry.time)
     if plan.begins() < 0 and is_new_day { text.add("\n{day_text(entry.time).upper_ascii()}\n") }
@@ -21,7 +23,7 @@ pub fn checklist(plan: Plan) -> Text {
     details = wording.details(plan, entry)
     if not details.is_empty() { text.add("{indent}{details}\n") }
     text.add(break_off_line(agenda.break_offs(plan.menu, entries, entry)))
-    if entries.get(i + 1) is some(next) { text.add(rest_line(plan, entry.time, next.time)) }
+    if entries.get(i + 1) is some(next) { text.add(pause_lines(plan, away, entry.time, next.time)) }
   }
 
   text
@@ -43,9 +45,22 @@ fn break_off_line(times: [Int]) -> Text {
   "{indent}-- Break off at {wording.listed(times.map(time => time_text(time)))}. --\n"
 }
 
-// Points out the time that the cook has to spare between two entries, if there's much.
-fn rest_line(plan: Plan, from: Int, until: Int) -> Text {
-  free_from = plan.hands_on().first_where(job => job.has(from))?.end else from
-  if until - free_from < shortest_rest { return "" }
-  "{indent}-- You're free from {time_text(free_from)} for {length_text(until - free_from)}. --\n"
+// Points out the cook's absences between two entries, and the time that he has to spare around
+// them.
+fn pause_lines(plan: Plan, away: Away, from: Int, until: Int) -> Text {
+  var text = "", free_from = plan.hands_on().first_where(job => job.has(from))?.end else from
+  for absence in away.between(from, until) {
+    text.add(rest_line(free_from, absence.start))
+    text.add(
+      "{indent}-- You're away from {time_text(absence.start)} until {time_text(absence.end)}. --\n"
+    )
+    free_from = absence.end
+  }
+
+  text + rest_line(free_from, until)
+}
+
+fn rest_line(from: Int, until: Int) -> Text {
+  if until - from < shortest_rest { return "" }
+  "{indent}-- You're free from {time_text(from)} for {length_text(until - from)}. --\n"
 }

@@ -251,3 +251,217 @@ test "so he does with a fixed set that has plenty of every kind of line" {
   ]
   expect kinds.filter(kind => printed.count(kind) < 20) == []
 }
+
+test "so he does around his absences" (seed: u64) {
+  for plan in dinners.offered_around_absences(seed) {
+    _ = beginner.follow(plan.menu, checklist(plan))
+  }
+}
+
+test "so he does with a fixed set that has plenty of absences among the free time" {
+  set_time_limit(120s)
+  var printed = ""
+  for seed in 0..400 {
+    for plan in dinners.offered_around_absences(u64(seed)) {
+      text = checklist(plan)
+      _ = beginner.follow(plan.menu, text)
+      printed.add(text)
+    }
+  }
+
+  kinds = [
+    "oven off\n{indent}-- You're away",
+    "hands on.\n{indent}-- You're away",
+    "--\n{indent}-- You're away",
+    "--\n{indent}-- You're free",
+  ]
+  expect kinds.filter(kind => printed.count(kind) < 10) == []
+}
+
+test "a loaf rises overnight, and an absence isn't free time" {
+  expect checklist_for("""
+    dinner 18:00
+    asleep 22:00 to 07:00
+    recipe Loaf
+      Mix: 15 min, hands, bowl, no wait
+      Rise: 14 h, bowl, wait 8 h
+      Shape: 10 min, hands, no wait
+      Bake: 35 min, oven 220, no wait
+    """)
+    == """
+      Loaf
+      Begin at 21:45 the day before for dinner at 18:00.
+      That's 20 h 15 min, and your hands are busy for 25 min of it.
+
+      THE DAY BEFORE
+
+      [ ] 21:45  Loaf: Mix
+                 15 min, hands on, in the bowl, until 22:00 the day before.
+
+      [ ] 22:00  Loaf: Rise
+                 14 h, in the bowl, until 12:00. Then it waits 5 h 15 min (8 h at most).
+                 -- You're away from 22:00 until 07:00. --
+                 -- You're free from 07:00 for 10 h 10 min. --
+
+      ON THE DAY
+
+      [ ] 17:10  Preheat the oven to 220°
+                 It's ready at 17:25.
+
+      [ ] 17:15  Loaf: Shape
+                 10 min, hands on, until 17:25.
+
+      [ ] 17:25  Loaf: Bake
+                 35 min, in the oven at 220°, until 18:00.
+                 -- You're free from 17:25 for 35 min. --
+
+      [ ] 18:00  Loaf: Take it out of the oven
+      [ ] 18:00  Turn the oven off
+      [ ] 18:00  Dinner is ready. Sit down and enjoy it.
+
+      """
+}
+
+test "the oven is off for even a short absence, between bakes at one temperature" {
+  expect checklist_for("""
+    dinner 18:00
+    out 17:00 to 17:05
+    recipe Pie
+      Bake: 35 min, oven 200, no wait
+    recipe Tart
+      Bake: 45 min, oven 200, wait 1 h
+    """)
+    == """
+      Pie and Tart
+      Begin at 16:00 for dinner at 18:00.
+      That's 2 h, and your hands are busy for 0 min of it.
+
+      [ ] 16:00  Preheat the oven to 200°
+                 It's ready at 16:15.
+                 -- You're free from 16:00 for 15 min. --
+
+      [ ] 16:15  Tart: Bake
+                 45 min, in the oven at 200°, until 17:00. Then it waits 1 h (1 h at most).
+                 -- You're free from 16:15 for 45 min. --
+
+      [ ] 17:00  Tart: Take it out of the oven
+      [ ] 17:00  Turn the oven off
+                 -- You're away from 17:00 until 17:05. --
+
+      [ ] 17:10  Preheat the oven to 200°
+                 It's ready at 17:25.
+                 -- You're free from 17:10 for 15 min. --
+
+      [ ] 17:25  Pie: Bake
+                 35 min, in the oven at 200°, until 18:00.
+                 -- You're free from 17:25 for 35 min. --
+
+      [ ] 18:00  Pie: Take it out of the oven
+      [ ] 18:00  Turn the oven off
+      [ ] 18:00  Dinner is ready. Sit down and enjoy it.
+
+      """
+}
+
+test "absences that touch are one, and the washing is done before I leave" {
+  expect checklist_for("""
+    dinner 12:00
+    out 11:00 to 11:38
+    out 10:05 to 11:00
+    recipe Jelly
+      Mix: 10 min, hands, bowl, no wait
+      Set: 2 h, no wait
+    recipe Salad
+      Toss: 20 min, hands, bowl, no wait
+    """)
+    == """
+      Jelly and Salad
+      Begin at 09:50 for dinner at 12:00.
+      That's 2 h 10 min, and your hands are busy for 35 min of it.
+
+      [ ] 09:50  Jelly: Mix
+                 10 min, hands on, in the bowl, until 10:00.
+
+      [ ] 10:00  Jelly: Set
+                 2 h, until 12:00.
+      [ ] 10:00  Wash the bowl
+                 5 min, hands on.
+                 -- You're away from 10:05 until 11:38. --
+
+      [ ] 11:40  Salad: Toss
+                 20 min, hands on, in the bowl, until 12:00.
+
+      [ ] 12:00  Dinner is ready. Sit down and enjoy it.
+
+      """
+}
+
+test "each night is shown, and one that runs on from an outing is joined to it" {
+  expect checklist_for("""
+    dinner 1 pm
+    asleep 10 pm to 7 am
+    out 19:00 to 23:00 the day before
+    recipe Ham
+      Rub: 10 min, hands, no wait
+      Cure: 36 h, wait 12 h
+      Simmer: 1 h, hob, no wait
+    """)
+    == """
+      Ham
+      Begin at 21:50 2 days before for dinner at 13:00.
+      That's 39 h 10 min, and your hands are busy for 10 min of it.
+
+      2 DAYS BEFORE
+
+      [ ] 21:50  Ham: Rub
+                 10 min, hands on, until 22:00 2 days before.
+
+      [ ] 22:00  Ham: Cure
+                 36 h, until 10:00. Then it waits 2 h (12 h at most).
+                 -- You're away from 22:00 until 07:00. --
+                 -- You're free from 07:00 for 12 h. --
+                 -- You're away from 19:00 until 07:00. --
+                 -- You're free from 07:00 for 5 h. --
+
+      ON THE DAY
+
+      [ ] 12:00  Ham: Simmer
+                 1 h, on the hob, until 13:00.
+                 -- You're free from 12:00 for 1 h. --
+
+      [ ] 13:00  Ham: Take it off the hob
+      [ ] 13:00  Dinner is ready. Sit down and enjoy it.
+
+      """
+}
+
+test "a soup is off the hob before I go out, and a step's title may begin with Out" {
+  expect checklist_for("""
+    dinner 18:00
+    start 12:00
+    asleep 22:00 to 07:00
+    out 17:00 to 17:30
+    recipe Soup
+      Out of the freezer: 5 min, hands, no wait
+      Simmer: 40 min, hob, wait 2 h
+    """)
+    == """
+      Soup
+      Begin at 16:15 for dinner at 18:00.
+      That's 1 h 45 min, and your hands are busy for 5 min of it.
+
+      [ ] 16:15  Soup: Out of the freezer
+                 5 min, hands on, until 16:20.
+
+      [ ] 16:20  Soup: Simmer
+                 40 min, on the hob, until 17:00. Then it waits 1 h (2 h at most).
+                 -- You're free from 16:20 for 40 min. --
+
+      [ ] 17:00  Soup: Take it off the hob
+                 -- You're away from 17:00 until 17:30. --
+                 -- You're free from 17:30 for 30 min. --
+
+      [ ] 18:00  Dinner is ready. Sit down and enjoy it.
+
+      """
+}

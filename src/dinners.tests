@@ -1,11 +1,12 @@
 // Generated dinners of a real size, which are known to be possible. A day is cooked forward at
 // random, and the menu is then written to fit it, with hardly a minute to spare.
 import random { Rng }
+import ./absence { Absence }
 import ./menu { Degrees, Kitchen, Menu, Step }
 import ./plan { Plan }
 import ./samples
 import ./search
-import ./timetable { Heat, Slot, Timetable, Wash }
+import ./timetable { Heat, Slot, Span, Timetable, Wash }
 
 // Tests aren't optimized, so the search gets a small part of its usual effort.
 pub const effort = search.usual_effort / 100
@@ -34,7 +35,7 @@ const titles: List<Text> = [
 ]
 
 // Returns a menu of 15 to 40 steps, with one schedule for it that owes nothing to the search.
-pub fn real_dinner(seed: u64) -> Plan {
+pub fn real_dinner(seed: u64, with_absences: Bool = false) -> Plan {
   var rng = random.new(seed)
   kitchen = Kitchen {
     bowls: rng.between(1, 3),
@@ -52,6 +53,7 @@ pub fn real_dinner(seed: u64) -> Plan {
   }
 
   for number in 0..step_count {
+    if with_absences and number > 0 and day.rng.chance(0.1) { day.go_away() }
     day.add_step(if number < dish_count { number } else { day.next_dish() })
   }
 
@@ -61,9 +63,21 @@ pub fn real_dinner(seed: u64) -> Plan {
 // Returns the schedules that the program offers for a real dinner and for a small, crowded one.
 // It leaves out a small one that's impossible, and a real one on which the effort runs out.
 pub fn offered(seed: u64) -> List<Plan> {
-  [real_dinner(seed).menu, samples.small_menu(seed, most_steps: 10)].filter_map(menu => {
-    if search.shortest_day(menu, effort) is :found(plan) { plan } else { none }
-  })
+  [real_dinner(seed).menu, samples.small_menu(seed, most_steps: 10)].filter_map(menu => offer(menu))
+}
+
+// The same for menus in which the cook is asleep or out.
+pub fn offered_around_absences(seed: u64) -> List<Plan> {
+  menus = [
+    real_dinner(seed, with_absences: true).menu,
+    samples.interrupted_menu(seed, most_steps: 8),
+    samples.slow_menu(seed, most_steps: 6),
+  ]
+  menus.filter_map(menu => offer(menu))
+}
+
+fn offer(menu: Menu) -> Plan? {
+  if search.shortest_day(menu, effort) is :found(plan) { plan } else { none }
 }
 
 type Done { step: Step, slot: Slot }
@@ -81,6 +95,23 @@ type Day {
   hands_free_at: Int = 0,
   washes: List<Wash> = [],
   heats: List<Heat> = [],
+  trips: List<Span> = [],
+}
+
+fn Day.back_at(self) -> Int { @trips.last()?.end else 0 }
+
+// He leaves in the first minute that nothing needs him.
+fn Day.go_away(edit self) {
+  var start = @hands_free_at
+  for recipe in @recipes {
+    for done in recipe {
+      is_on_heat = done.step.hob or done.step.oven is not none
+      start = max(start, if is_on_heat { done.end() } else { done.slot.start })
+    }
+  }
+
+  @trips.push(Span { start, end: start + @rng.between(1, if @rng.chance(0.5) { 60 } else { 600 }) })
+  @hands_free_at = @back_at()
 }
 
 fn Day.ready_at(self, dish: Size) -> Int { @recipes[dish].last()?.end() else 0 }
@@ -103,7 +134,7 @@ fn Day.add_step(edit self, dish: Size) {
     hands: not is_overnight and @rng.chance(0.45),
   }
 
-  var slot = Slot { start: @ready_at(dish) }
+  var slot = Slot { start: max(@ready_at(dish), @back_at()) }
   if @rng.chance(0.3) {
     slot.bowl = before?.slot.bowl else @fetch_bowl(edit slot.start)
   }
@@ -143,13 +174,14 @@ fn Day.fetch_bowl(edit self, edit start: Int) -> Int? {
 // Returns when the bake can begin.
 fn Day.heat_oven(edit self, degrees: Degrees, wanted: Int, minutes: Int, may_stay_in: Bool) -> Int {
   preheating = @kitchen.preheating
-  if edit @heats.last() is some(heat) and heat.degrees == degrees {
+  back_at = @back_at()
+  if edit @heats.last() is some(heat) and heat.degrees == degrees and heat.start >= back_at {
     start = max(wanted, heat.start + preheating)
     heat.end = max(heat.end, start + minutes)
     return start
   }
 
-  free_at = @heats.last()?.end else 0
+  free_at = max(@heats.last()?.end else 0, back_at)
   warm_up = if may_stay_in and free_at == wanted { 0 } else { preheating }
   start = max(wanted, free_at + warm_up)
   @heats.push(Heat { start: start - warm_up, end: start + minutes, degrees })
@@ -178,7 +210,7 @@ fn Day.finish(edit self) -> Plan {
     steps.push(Step { ..done.step, may_wait, stays_in })
   }
 
-  menu = Menu {
+  var menu = Menu {
     dinner,
     earliest: if shift >= 0 and @rng.chance(0.7) { shift } else { none },
     kitchen: @kitchen,
@@ -192,7 +224,32 @@ fn Day.finish(edit self) -> Plan {
     heats: @heats.map(heat => Heat { ..heat, start: heat.start + shift, end: heat.end + shift }),
   }
 
+  // A trip becomes a daily sleep if the other days allow that, or else an outing if it's recent.
+  for trip in @trips {
+    start = trip.start + shift
+    minutes = trip.end - trip.start
+    bedtime = start.floor_mod(24 * 60)
+    sleep = Absence { reason: :asleep, start: bedtime, end: bedtime + minutes }
+    if @rng.chance(0.6) and sleep.allows(dinner) and add_if_harmless(edit menu, sleep, day) {
+      continue
+    }
+
+    if start >= -24 * 60 {
+      _ = add_if_harmless(edit menu, Absence { reason: :out, start, end: start + minutes }, day)
+    }
+  }
+
   Plan.checked(menu, day) catch rule { panic("the generated day breaks a rule: {rule.name}") }
+}
+
+// Even an outing can do harm, if it touches another absence just where a step begins.
+fn add_if_harmless(edit menu: Menu, absence: Absence, day: Timetable) -> Bool {
+  _ = Plan.checked(Menu { ..menu, absences: menu.absences + [absence] }, day) catch _ {
+    return false
+  }
+
+  menu.absences.push(absence)
+  true
 }
 
 test "the dinners have plenty of everything that makes a day hard" {
@@ -203,4 +260,10 @@ test "the dinners have plenty of everything that makes a day hard" {
   expect plans.count(plan => plan.begins() < -24 * 60) > 4
   expect plans.count(plan => plan.day.washes.size >= 2) > 40
   expect plans.count(plan => plan.day.heats.size >= 3) > 40
+}
+
+test "those with absences have plenty of both kinds" {
+  menus = List.filled_by(200, seed => real_dinner(u64(seed), with_absences: true).menu)
+  expect menus.count(menu => menu.absences.any(absence => absence.reason == :asleep)) > 80
+  expect menus.count(menu => menu.absences.any(absence => absence.reason == :out)) > 80
 }

@@ -115,3 +115,15 @@ test "a change of temperature with too short a wait is refused, with both remedi
     expect result.stderr.contains("`stays in`") and result.stderr.contains("`wait 15 min`")
   })
 }
+
+test "an absence that would make me miss dinner is refused with its line" with scenarios {
+  (settings, line) = each(
+    ("out 22:00 to 07:00\ndinner 18:00", 1),
+    ("dinner 13:00\nasleep 22:00 to 07:00\nasleep 13:00 to 14:00", 3),
+  )
+  with_tool(() => {
+    result = run_menu("{settings}\n\nrecipe Soup\n  Simmer: 40 min, hob, no wait\n")
+    expect result.exit_code == 2 and result.stdout == ""
+    expect result.stderr.starts_with("rehearse: m.txt, line {line}: ")
+  })
+}

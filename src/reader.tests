@@ -52,8 +52,9 @@ test "reads a file that was saved on Windows" {
 }
 
 test "every step of a real dinner arrives with its own length, wait and needs" {
+  with_absences = each(false, true)
   for seed in 0..500 {
-    meant = dinners.real_dinner(u64(seed)).menu
+    meant = dinners.real_dinner(u64(seed), with_absences).menu
     expect read_menu(typing.typed(meant, u64(seed))) == meant
   }
 }

@@ -273,3 +273,14 @@ test "so it does on a fixed set with plenty of long days and impossible ones" {
   expect found.count(begins => begins is none) > 400
   expect found.count(begins => begins is some(time) and time < -24 * 60) > 100
 }
+
+test "nor is a real dinner that can be cooked around my absences called impossible" (seed: u64) {
+  _ = matches_known_day(dinners.real_dinner(seed, with_absences: true))
+}
+
+// Again, those that don't are ones on which the tests' small effort runs out.
+test "of a fixed set of those, none is called impossible, and 96% get as short a day" {
+  set_time_limit(120s)
+  known = List.filled_by(300, seed => dinners.real_dinner(u64(seed), with_absences: true))
+  expect known.count(plan => matches_known_day(plan)) >= 288
+}
