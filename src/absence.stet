@@ -1,5 +1,5 @@
 // One `asleep` or `out` line of a menu.
-import ./clock { TimeOfDay, minutes_per_day }
+import ./clock { TimeOfDay, minutes_per_day, time_text }
 import ./rules
 
 pub type Reason = asleep | out
@@ -32,4 +32,21 @@ fn Absence.first_minute(self, from: Int) -> Int? {
 // The cook may come back just in time for dinner, but he can't leave as it's served.
 pub fn Absence.allows(self, dinner: TimeOfDay) -> Bool {
   if @reason == :out { @end <= dinner } else { not @takes_any(dinner, dinner + 1) }
+}
+
+pub type Cut = leave_later | return_sooner
+
+pub fn Absence.shortened(self, cut: Cut, minutes: Int) -> Absence {
+  require 0 <= minutes < @end - @start
+
+  if cut == :return_sooner { return Absence { ..self, end: @end - minutes } }
+  start = @start + minutes
+  shift = if @reason == :asleep and start >= minutes_per_day { minutes_per_day } else { 0 }
+  Absence { reason: @reason, start: start - shift, end: @end - shift }
+}
+
+// Returns it as a line of a menu.
+pub fn Absence.line(self) -> Text {
+  day = if @start < 0 { " the day before" } else { "" }
+  "{@reason.name} {time_text(@start)} to {time_text(@end)}{day}"
 }

@@ -1,5 +1,6 @@
 // Explains a dinner that can't be cooked. A change is only suggested once a schedule has been found
 // with it.
+import ./absence { Cut, Reason }
 import ./clock { length_text, moment_text }
 import ./menu { Kitchen, Menu, Step }
 import ./search { Outcome }
@@ -24,6 +25,7 @@ pub fn explain(menu: Menu, effort: Int = search.usual_effort) -> Text {
   }
 
   changes = [adviser.earlier_start(), adviser.another_bowl()].filter_map(change => change)
+    + adviser.shorter_absences()
     + adviser.stays_in_oven(culprits)
     + adviser.longer_waits(culprits)
     + adviser.omissions(culprits)
@@ -80,6 +82,55 @@ fn Adviser.another_bowl(edit self) -> Text? {
   } else {
     none
   }
+}
+
+fn Adviser.shorter_absences(edit self) -> List<Text> {
+  var found = List<Text>()
+  for i, absence in copy @menu.absences {
+    var rest = copy @menu
+    _ = rest.absences.remove(i)
+    removed = @ask(rest)
+    if removed is :impossible { continue }
+
+    var cuts = List<Text>()
+    for cut in Cut.all {
+      minutes = @cut_needed(i, cut) else continue
+      line = absence.shortened(cut, minutes).line()
+      cuts.push(
+        "{cut_text(absence.reason, cut, length_text(minutes))}, and change the line to `{line}`."
+      )
+    }
+
+    if cuts.is_empty() and removed is :found(_) {
+      found.push("Remove the line `{absence.line()}`.")
+    }
+
+    found += cuts
+  }
+
+  found
+}
+
+table cut_text(reason: Reason, cut: Cut, length: Str) -> Text {
+  :asleep | :leave_later   | _ => "Go to bed {length} later"
+  :asleep | :return_sooner | _ => "Get up {length} sooner"
+  :out    | :leave_later   | _ => "Go out {length} later"
+  :out    | :return_sooner | _ => "Come back {length} sooner"
+}
+
+// Finds by halving how many minutes have to come off this end of an absence. One has to be left.
+fn Adviser.cut_needed(edit self, index: Size, cut: Cut) -> Int? {
+  absence = copy @menu.absences[index]
+  var changed = copy @menu, too_few = 0, enough = absence.end - absence.start - 1
+  changed.absences[index] = absence.shortened(cut, enough)
+  if not @works(changed) { return none }
+  while enough - too_few > 1 {
+    middle = (too_few + enough) / 2
+    changed.absences[index] = absence.shortened(cut, middle)
+    if @works(changed) { enough = middle } else { too_few = middle }
+  }
+
+  enough
 }
 
 // A dish that stays in needn't wait for the oven, so that can help where a longer wait wouldn't.

@@ -1,4 +1,5 @@
 import random
+import ./absence { Absence }
 import ./dinners
 import ./menu { Step }
 import ./model
@@ -107,7 +108,18 @@ fn following(menu: Menu, suggestion: Str) -> Menu {
   match suggestion.cut(' ').0 {
     "Start" =>
       changed.earliest = clock.parse_time(between(suggestion, "at ", ".")) else panic("when?")
-    "Remove" => changed.earliest = none
+    "Remove" if suggestion.contains("`start`") => changed.earliest = none
+    "Remove" => {
+      index = menu.absences.find(absence_quoted(menu, suggestion)) else panic("which line?")
+      _ = changed.absences.remove(index)
+    }
+    "Go" | "Get" | "Come" => {
+      rewritten = absence_quoted(menu, suggestion)
+      index = menu.absences.find_where(
+        before => suggestion.starts_with(difference(before, rewritten))
+      ) else panic("which line?")
+      changed.absences[index] = rewritten
+    }
     "Borrow" => {
       changed.kitchen.bowls += 1
       expect suggestion.ends_with("`bowls {changed.kitchen.bowls}`.")
@@ -128,6 +140,27 @@ fn following(menu: Menu, suggestion: Str) -> Menu {
 
   expect is_accepted(changed) or not is_accepted(menu)
   changed
+}
+
+fn absence_quoted(menu: Menu, suggestion: Str) -> Absence {
+  line = between(suggestion, "`", "`")
+  reader.read_menu(
+    "dinner {clock.time_text(menu.dinner)}\n{line}\nrecipe A\nA: 1m, no wait"
+  ).absences[0]
+}
+
+// Says how the second differs from the first, if it's shorter at just one end.
+fn difference(before: Absence, after: Absence) -> Text {
+  minutes = (before.end - before.start) - (after.end - after.start)
+  if before.reason != after.reason or minutes <= 0 { return "?" }
+  is_asleep = before.reason == :asleep
+  if before.start == after.start {
+    "{if is_asleep { "Get up" } else { "Come back" }} {length_text(minutes)} sooner"
+  } else if before.end == after.end or (is_asleep and before.end == after.end + 24 * 60) {
+    "{if is_asleep { "Go to bed" } else { "Go out" }} {length_text(minutes)} later"
+  } else {
+    "?"
+  }
 }
 
 fn is_accepted(menu: Menu) -> Bool {
@@ -272,8 +305,8 @@ test "the same holds of real dinners that have been spoiled" {
 
 // With so little effort, the search often gives up on a dinner that's only a little different from
 // one that it can schedule. Returns the suggestions.
-fn follow_with_little_effort(seed: u64) -> List<Text> {
-  var menu = dinners.real_dinner(seed).menu, rng = random.new(seed)
+fn follow_with_little_effort(seed: u64, with_absences: Bool = false) -> List<Text> {
+  var menu = dinners.real_dinner(seed, with_absences).menu, rng = random.new(seed)
   if rng.chance(0.7) { _ = spoil(edit menu, seed) }
   effort = 10_000 * 2.pow(rng.below(9))
   advice = match search.shortest_day(menu, effort) {
@@ -305,4 +338,88 @@ test "so it does for a fixed set that has every kind of suggestion" {
   var given = List<Text>()
   for seed in 0..5000 { given += follow_with_little_effort(u64(seed)) }
   expect_every_kind(given)
+}
+
+test "a roast that fits in no waking day is helped at either end of the night" {
+  pork = "recipe Pork\nSlow roast: 16 h, oven 110, wait any"
+  expect explain(reader.read_menu("dinner 18:00\nasleep 22:00 to 07:00\n{pork}")) == """
+    Pork can't be made in this kitchen and time. Any one of these would do it:
+      - Go to bed 1 h 15 min later, and change the line to `asleep 23:15 to 07:00`.
+      - Get up 1 h 15 min sooner, and change the line to `asleep 22:00 to 05:45`.
+    """
+}
+
+test "a line is rewritten on the 24-hour clock, for the day on which it now begins" {
+  expect advice_for("asleep 10 pm to 7 am\nrecipe Pork\nRoast: 18 h, hob, wait any")
+    .contains("3 h later, and change the line to `asleep 01:00 to 07:00`.")
+  expect advice_for("out 11 pm to 9 am the day before\nrecipe Ham\nCure: 9 h, no wait").contains("""
+      - Go out 2 h later, and change the line to `out 01:00 to 09:00`.
+      - Come back 8 h sooner, and change the line to `out 23:00 to 01:00 the day before`.
+    """)
+}
+
+test "removing a line is only suggested if no shorter one would do" {
+  expect advice_for(
+    "out 9am to 9:30am\nout 7am to 8:10am\nrecipe Stew\nSimmer: 1 h 45 min, hob, no wait"
+  ) == """
+    Stew can't be made in this kitchen and time. Any one of these would do it:
+      - Remove the line `out 09:00 to 09:30`.
+      - If it won't spoil, let Stew wait 3 h after "Simmer".
+    """
+}
+
+// Tries every shorter absence on the model, and returns the changes that the cook is owed.
+fn owed_changes(menu: Menu) -> List<Menu> {
+  var owed = List<Menu>()
+  for i, absence in menu.absences {
+    var changed = copy menu, is_helped = false
+    for (later, sooner) in [(1, 0), (0, 1)] {
+      for minutes in 1..absence.end - absence.start {
+        changed.absences[i] = Absence {
+          ..absence,
+          start: absence.start + later * minutes,
+          end: absence.end - sooner * minutes,
+        }
+
+        if not model_can_cook(changed) { continue }
+        owed.push(changed)
+        is_helped = true
+        break
+      }
+    }
+
+    _ = changed.absences.remove(i)
+    if not is_helped and model_can_cook(changed) { owed.push(changed) }
+  }
+
+  owed
+}
+
+test "by the model, all advice works around my absences, and each is cut by the fewest minutes" {
+  set_time_limit(120s)
+  var given = List<Text>()
+  for seed in 0..800 {
+    menu = samples.interrupted_menu(u64(seed), most_steps: 5)
+    if model_can_cook(menu) { continue }
+    (_, suggestions) = judge(menu, model_can_cook)
+    given += suggestions
+    changes = suggestions.map(suggestion => following(menu, suggestion))
+    expect changes.filter(changed => changed.absences != menu.absences) == owed_changes(menu)
+  }
+
+  expect_every_kind(given)
+  for kind in ["Go to bed", "Get up", "Go out", "Come back", "Remove the line"] {
+    expect given.count(suggestion => suggestion.starts_with(kind)) >= 10
+  }
+}
+
+test "advice works when the cooking takes days" (seed: u64) {
+  menu = samples.slow_menu(seed, most_steps: 6)
+  if not search_can_cook(menu) { _ = judge(menu, search_can_cook) }
+}
+
+test "around my absences too, a suggestion gives a schedule however hard the dinner is" (
+  seed: u64,
+) {
+  _ = follow_with_little_effort(seed, with_absences: true)
 }

@@ -127,3 +127,14 @@ test "an absence that would make me miss dinner is refused with its line" with s
     expect result.stderr.starts_with("rehearse: m.txt, line {line}: ")
   })
 }
+
+test "a roast that fits in no waking day is impossible, and I'm told when to get up"
+    with scenarios {
+  with_tool(() => {
+    result = run_menu(
+      "dinner 18:00\nasleep 22:00 to 07:00\n\nrecipe Pork\n  Slow roast: 16 h, oven 110, wait any\n"
+    )
+    expect result.exit_code == 1 and result.stdout == ""
+    expect result.stderr.contains("`asleep 22:00 to 05:45`")
+  })
+}
