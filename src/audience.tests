@@ -4,7 +4,8 @@
 import ./beginner { Beginner, Place }
 import ./clock
 import ./menu { Menu }
-import ./viewer { Viewer }
+import ./model { is_away }
+import ./viewer { Pose, Viewer }
 
 // The film is also looked at this often between the chart's jumps.
 const glance_ms = 1700
@@ -25,6 +26,11 @@ pub fn expect_same_day(menu: Menu, checklist: Str, svg: Str) {
 
   // Every line of the checklist gets its turn, in order.
   expect stops.is_sorted() and day.all(cook => stops.has(cook.time))
+
+  // So does each minute in which he leaves or comes back.
+  for time in day[0].time + 1..=menu.dinner {
+    if is_away(menu, time) != is_away(menu, time - 1) { expect stops.has(time) }
+  }
 
   // While the clock runs, nothing is still on its way.
   for ms in 1..film.length by glance_ms {
@@ -47,9 +53,7 @@ fn is_near(a: F64, b: F64) -> Bool { (a - b).abs() < 0.5 }
 
 // `cook` is how things stood after the last line that he has read by `time`.
 fn expect_moment(film: Viewer, ms: Int, cook: Beginner, time: Int) {
-  day = if cook.time < 0 { clock.day_text(cook.time) } else { "" }
-  caption = "{clock.time_text(cook.time)} {day} {cook.just_read}"
-  expect film.text("captions", ms) == caption.words().list().join(" ")
+  expect film.text("captions", ms) == caption(cook, time).words().list().join(" ")
 
   dial = match cook.oven {
     none => "oven off"
@@ -60,6 +64,19 @@ fn expect_moment(film: Viewer, ms: Int, cook: Beginner, time: Int) {
   for dish in 0..cook.dishes.size { expect_dish(film, ms, cook, time, dish) }
   for bowl in 1..=cook.bowls.size { expect_bowl(film, ms, cook, time, bowl) }
   expect_cook(film, ms, cook, time)
+}
+
+// A caption is put up whenever he has something to read, leaves or comes back.
+fn caption(cook: Beginner, time: Int) -> Text {
+  is_gone = is_away(cook.menu, time)
+  var since = time, back = time
+  while since > cook.time and is_away(cook.menu, since - 1) == is_gone { since -= 1 }
+  while is_away(cook.menu, back) { back += 1 }
+
+  var text = "{clock.time_text(since)} {if since < 0 { clock.day_text(since) } else { "" }}"
+  if since == cook.time { text.add(cook.just_read) }
+  if is_gone { return "{text} You're away until {clock.moment_text(back)}." }
+  if since == cook.time { text } else { "{text} You're back." }
 }
 
 fn place_shown(film: Viewer, ms: Int, id: Str) -> Place? {
@@ -116,7 +133,8 @@ fn expect_bowl(film: Viewer, ms: Int, cook: Beginner, time: Int, number: Int) {
 }
 
 fn expect_cook(film: Viewer, ms: Int, cook: Beginner, time: Int) {
-  x = film.pose("cook", ms).x
+  Pose { x, opacity, .. } = film.pose("cook", ms)
+  expect (opacity - if is_away(cook.menu, time) { 0.0 } else { 1.0 }).abs() < 0.01
   expect film.edge("table").spans(x) == cook.has_served
   if cook.has_served { return }
   job = if cook.job is some(latest) and time < latest.until { latest } else { none }

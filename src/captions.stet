@@ -6,6 +6,7 @@ import ./agenda
 import ./clock
 import ./film { Film }
 import ./plan { Plan }
+import ./scene
 import ./wording
 
 const left = 190
@@ -36,7 +37,21 @@ pub fn Captions.new(plan: Plan, opening: Int, picture_width: Int) -> Captions {
     all.push(Caption { time: entries[0].time, rows })
   }
 
+  for absence in scene.absences(plan) {
+    rows = rows_for("You're away until {clock.moment_text(absence.end)}.", "", width)
+    caption_at(edit all, absence.start).rows += rows
+    edit back = caption_at(edit all, absence.end)
+    if back.rows.is_empty() { back.rows = rows_for("You're back.", "", width) }
+  }
+
   Captions { all }
+}
+
+// Adds an empty caption if there's none for this time.
+fn caption_at(edit all: List<Caption>, time: Int) -> edit Caption {
+  index = all.partition_point(caption => caption.time < time)
+  if all.get(index)?.time != time { all.insert(index, Caption { time, rows: [] }) }
+  all[index]
 }
 
 // A generous estimate, since the viewer chooses the font.

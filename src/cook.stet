@@ -6,18 +6,22 @@ import ./plan { Plan }
 import ./scene
 
 pub fn cook(plan: Plan, film: Film, layout: Layout) -> Html {
-  figure: Html = """
+  var figure: Html = """
     <g id='cook'>{body()}</g>
     {film.show(busy_arms(), time => scene.cook_state(plan, time) is :working(_) | :washing)}
     {film.show(tea_arms(), time => scene.cook_state(plan, time) == :resting)}
     {film.show(open_arms(), time => scene.cook_state(plan, time) == :dining)}
     """
+  if not plan.menu.absences.is_empty() {
+    figure = film.show(figure, time => scene.cook_state(plan, time) != :away)
+  }
+
   film.place(figure, hop: 6, time => Point { x: position(plan, layout, time), y: worktop })
 }
 
 fn position(plan: Plan, layout: Layout, time: Int) -> Int {
   match scene.cook_state(plan, time) {
-    :resting => tea_x - 16
+    :resting | :away => tea_x - 16
     :working(dish) => layout.spot(dish, scene.station(plan, dish, time)).x
     :washing => sink_x + 16
     :dining => layout.table.middle()

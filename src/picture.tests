@@ -66,3 +66,16 @@ test "so they do for a fixed set of dinners" {
   set_time_limit(120s)
   for seed in 0..60 { watch(u64(seed)) }
 }
+
+fn watch_around_absences(seed: u64) {
+  for plan in dinners.offered_around_absences(seed) {
+    audience.expect_same_day(plan.menu, checklist.checklist(plan), svg(plan))
+  }
+}
+
+test "so they do around the cook's absences" (seed: u64) { watch_around_absences(seed) }
+
+test "so they do for a fixed set of dinners with absences" {
+  set_time_limit(120s)
+  for seed in 0..30 { watch_around_absences(u64(seed)) }
+}

@@ -1,19 +1,25 @@
 // Where everything in the kitchen is at a given minute, and what state it's in.
 import unicode
+import ./away { Away }
 import ./menu { Degrees, Step }
 import ./plan { Plan }
 import ./timetable { Span }
 
 pub type Station = counter | hob | oven | table
 pub type BowlState = clean | holding(dish: Size) | dirty | being_washed
-pub type CookState = resting | working(dish: Size) | washing | dining
+pub type CookState = resting | working(dish: Size) | washing | away | dining
 pub type OvenState = off | heating(Degrees) | ready(Degrees)
+
+// Returns the absences between the first line of the checklist and dinner.
+pub fn absences(plan: Plan) -> List<Span> {
+  Away.new(plan.menu).between(plan.begins(), plan.menu.dinner)
+}
 
 // Returns every time at which the scene changes, in order, after one at which nothing has begun.
 pub fn turning_points(plan: Plan) -> List<Int> {
   var times: List<Int> = [plan.begins() - 1, plan.menu.dinner]
   spans = List.filled_by(plan.menu.steps.size, step => plan.span(step)) + plan.hands_on()
-  for span in spans { times.extend([span.start, span.end]) }
+  for span in spans + absences(plan) { times.extend([span.start, span.end]) }
   for heat in plan.day.heats {
     times.extend([heat.start, min(heat.start + plan.menu.kitchen.preheating, heat.end), heat.end])
   }
@@ -66,6 +72,8 @@ pub fn bowl_state(plan: Plan, bowl: Int, time: Int) -> BowlState {
 
 pub fn cook_state(plan: Plan, time: Int) -> CookState {
   if time >= plan.menu.dinner { return :dining }
+  is_away = plan.menu.absences.any(absence => absence.takes_any(time, time + 1))
+  if is_away and time >= plan.begins() { return :away }
   for i, step in plan.menu.steps {
     if step.hands and plan.span(i).has(time) { return :working(step.dish) }
   }
