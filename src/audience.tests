@@ -32,6 +32,9 @@ pub fn expect_same_day(menu: Menu, checklist: Str, svg: Str) {
     if is_away(menu, time) != is_away(menu, time - 1) { expect stops.has(time) }
   }
 
+  has_marks = film.has("away-0")
+  expect film.text("chart", 0).contains("gray is when you're away") == has_marks
+
   // While the clock runs, nothing is still on its way.
   for ms in 1..film.length by glance_ms {
     if not hand(film, ms - 1) < hand(film, ms) < hand(film, ms + 1) { continue }
@@ -156,9 +159,13 @@ fn expect_chart(film: Viewer, ms: Int, strip_id: Str, cook: Beginner, time: Int)
     if dish.latest is not none and time < dish.ends_at { busy.push(cook.menu.dishes[i]) }
   }
 
-  if cook.job is some(job) and time < job.until { busy.push("Your hands") }
+  is_gone = is_away(cook.menu, time)
+  if is_gone or (cook.job is some(job) and time < job.until) { busy.push("Your hands") }
   if cook.oven is not none { busy.push("Oven") }
-  rows = film.rows_with_bars("chart", strip.left + strip.width / 2.0)
+  middle = strip.left + strip.width / 2.0
+  expect film.all_ids().any(id => id.starts_with("away-") and film.edge(id).spans(middle))
+    == is_gone
+  rows = film.rows_with_bars("chart", middle)
   expect rows.size == busy.size
   for i, row in rows { expect busy[i].starts_with(row.trim_suffix("…")) }
 }

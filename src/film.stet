@@ -4,39 +4,49 @@
 // still while things are carried to their places, and then runs on to the next beat. So a short
 // step doesn't flash by, and a long rise isn't dull.
 import markup
+import ./timetable { Span }
 
 pub data Point { x: Int, y: Int }
 
-// `time` is on the kitchen's clock, and the rest are milliseconds into the film.
-pub data Beat { time: Int, starts: Int, ends: Int }
-
-// Returns when everything has been carried to its place, and the clock starts to run.
-pub fn Beat.settles(self) -> Int { @starts + carry_ms }
+// `time` is on the kitchen's clock, and the rest are milliseconds into the film. It `settles` when
+// everything has been carried to its place, and the clock starts to run.
+pub data Beat { time: Int, starts: Int, settles: Int, ends: Int }
 
 pub type Film { pub readonly beats: List<Beat>, length: Int }
 
 const carry_ms = 900
 const fade_ms = 250
 const reading_ms = 2500  // For one line of a caption.
+const absence_ms = 4000  // For the clock to run through an absence, however many beats it has.
 
 // `cues` has each time at which something happens, in order, with how many lines there are to read.
-pub fn Film.new(cues: [(Int, Int)]) -> Film {
+// Each of the cook's `absences` has a cue at both ends.
+pub fn Film.new(cues: [(Int, Int)], absences: [Span] = []) -> Film {
   require not cues.is_empty()
 
   var beats = List<Beat>(), starts = 0
   for i, (time, lines) in cues {
-    run_ms = if cues.get(i + 1) is some(next) {
-      600 + 400 * min(next.0 - time, 100).isqrt()
-    } else {
-      4000
-    }
-
-    ends = starts + carry_ms + max(run_ms, reading_ms * lines)
-    beats.push(Beat { time, starts, ends })
+    minutes = cues.get(i + 1).map(next => next.0 - time)
+    (still_ms, run_ms) = pace(time, minutes, lines, absences)
+    ends = starts + still_ms + run_ms
+    beats.push(Beat { time, starts, settles: starts + still_ms, ends })
     starts = ends
   }
 
   Film { beats, length: starts }
+}
+
+// Returns how long the clock stands still in a beat, and how long it runs. The last beat has no
+// `minutes`.
+fn pace(time: Int, minutes: Int?, lines: Int, absences: [Span]) -> (Int, Int) {
+  reading = reading_ms * lines
+  passing = minutes else return (carry_ms, max(4000, reading))
+  absence = absences.first_where(span => span.has(time))
+    else return (carry_ms, max(600 + 400 * min(passing, 100).isqrt(), reading))
+
+  // A long caption is begun before the clock runs. Nothing is carried once the cook has gone.
+  still_ms = if time == absence.start { carry_ms + max(reading - absence_ms, 0) } else { fade_ms }
+  (still_ms, (absence_ms * passing).ceil_div(absence.end - absence.start))
 }
 
 // These three change while the clock stands still.
@@ -108,10 +118,10 @@ fn Film.flowing(self, value_at: fn(Int) -> Text) -> List<Key> {
     beat = @beats[i]
     minutes = next.time - beat.time
     parts = min(minutes.ceil_div(60), 48)
-    var from = beat.settles()
+    var from = beat.settles
     for part in 1..=parts {
       passed = minutes * part / parts
-      until = beat.settles() + (beat.ends - beat.settles()) * passed / minutes
+      until = beat.settles + (beat.ends - beat.settles) * passed / minutes
       change(edit keys, from, until, value_at(beat.time + passed))
       from = until
     }

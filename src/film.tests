@@ -41,3 +41,14 @@ test "what never changes isn't animated, and what's never shown is left out" {
   expect three_beats().show("<circle/>", _ => true).text() == "<g opacity='1'><circle/></g>\n"
   expect three_beats().show("<circle/>", _ => false).text() == ""
 }
+
+test "an absence passes in a few seconds, however long it is and whatever ends in it" {
+  night = Span { start: 0, end: each(5, 540, 4000) }
+  film = Film.new([(0, 1), (1, 0), (2, 0), (3, 0), (night.end, 1)], [night])
+  expect 4000 < film.beats[4].starts < 6000
+}
+
+test "there's still time to read what has to be done before leaving" {
+  leaving = Film.new([(0, 4), (540, 1)], [Span { start: 0, end: 540 }]).beats[0]
+  expect leaving == Beat { time: 0, starts: 0, settles: 6900, ends: 10_900 }
+}

@@ -24,7 +24,7 @@ pub fn svg(plan: Plan) -> Text {
   layout = Layout.new(plan.menu)
   times = scene.turning_points(plan)
   captions = Captions.new(plan, opening: times[0], picture_width: layout.width())
-  film = Film.new(times.map(time => (time, captions.new_rows_at(time))))
+  film = Film.new(times.map(time => (time, captions.new_rows_at(time))), scene.absences(plan))
   dish_count = plan.menu.dishes.size
   timeline = Timeline.new(times[1..], dish_count, picture_width: layout.width())
   height = captions.height() + room_height + timeline.height()
@@ -45,7 +45,7 @@ pub fn svg(plan: Plan) -> Text {
     </g>
     <g id='chart' transform='translate(0 {captions.height() + room_height})'>
     {timeline.draw(plan, film)}
-    {timeline.footer()}
+    {timeline.footer(plan)}
     </g>
     {controls}
     </svg>

@@ -79,3 +79,20 @@ test "so they do for a fixed set of dinners with absences" {
   set_time_limit(120s)
   for seed in 0..30 { watch_around_absences(u64(seed)) }
 }
+
+test "the dough goes on rising through a night that passes in a few seconds" {
+  film = Viewer.new(svg_for("""
+    dinner 08:00
+    asleep 22:00 to 07:00
+    recipe Loaf
+      Rise: 10 h, no wait
+    """))
+  night = List
+    .filled_by(film.length / 100, i => 100 * i)
+    .filter(ms => film.pose("cook", ms).opacity < 0.01)
+  expect 30 < night.size < 70
+  expect film.text("captions", night[10]).ends_with("You're away until 07:00.")
+  sizes =
+    [night[0], night[night.size - 20], night[night.size - 1]].map(ms => film.scale("dish-0", ms))
+  expect sizes[0] < sizes[1] < sizes[2]
+}

@@ -6,6 +6,7 @@ import ./clock
 import ./dishes
 import ./film { Film, number }
 import ./plan { Plan }
+import ./scene
 import ./timetable { Span }
 
 const left = 190
@@ -13,6 +14,7 @@ const top = 36
 const row_height = 30
 const font_size = 14
 const tick_spacing = 70.0
+const away_color: Str = "#d5d3dc"
 
 // A stretch in which nothing happens is drawn no longer than this many minutes, so that a rise
 // overnight doesn't crush the rest of the day.
@@ -58,6 +60,11 @@ pub fn Timeline.draw(self, plan: Plan, film: Film) -> Html {
     html.add(
       "<text x='{left - 12}' y='{row_top(row) + 18}' text-anchor='end' font-size='16'>{unicode.truncate(name, 18)}</text>"
     )
+  }
+
+  for i, absence in scene.absences(plan) {
+    html.add(@band("away-{i}", absence))
+    html.add(@bar(hands_row, absence, away_color, "Away"))
   }
 
   for i, step in plan.menu.steps {
@@ -127,6 +134,12 @@ fn Timeline.bar(self, row: Int, span: Span, color: Str, label: Str) -> Html {
     """
 }
 
+// It goes behind every row.
+fn Timeline.band(self, id: Str, span: Span) -> Html {
+  x = @x(span.start)
+  "<path id='{id}' d='M{number(x)} {top - 4}h{number(@x(span.end) - x)}l0 {row_height * @rows + 4}H{number(x)}z' fill='{away_color}'/>"
+}
+
 fn Timeline.wait(self, row: Int, span: Span) -> Html {
   if span.end == span.start { return "" }
   "<path d='M{number(@x(span.start))} {row_top(row) + 13}H{number(@x(span.end))}' stroke='#a08f7f' stroke-width='2' stroke-dasharray='2 5'/>"
@@ -138,14 +151,20 @@ fn Timeline.click_targets(self, film: Film) -> Html {
     beat = film.beats[i]
     x = @x(beat.time)
     width = if film.beats.get(i + 1) is some(next) { @x(next.time) - x } else { 36.0 }
-    "<rect id='jump-{beat.settles()}' x='{number(x)}' width='{number(width)}' height='{row_top(@rows)}' opacity='0' cursor='pointer'/>"
+    "<rect id='jump-{beat.settles}' x='{number(x)}' width='{number(width)}' height='{row_top(@rows)}' opacity='0' cursor='pointer'/>"
   }))
 }
 
-pub fn Timeline.footer(self) -> Html {
+pub fn Timeline.footer(self, plan: Plan) -> Html {
+  key = if scene.absences(plan).is_empty() {
+    "A dotted line is a dish waiting, and pale blue is washing a bowl."
+  } else {
+    "A dotted line is a dish waiting, pale blue is washing, and gray is when you're away."
+  }
+
   """
     <g transform='translate({left} {row_top(@rows) + 22})' font-size='15' fill='#75655a'>
-      <text>A dotted line is a dish waiting, and pale blue is washing a bowl.</text>
+      <text>{key}</text>
       <text id='help' x='{@width}' text-anchor='end'></text>
     </g>
     """

@@ -151,6 +151,16 @@ pub fn Viewer.is_in_sight(self, id: Str, ms: Int) -> Bool {
   @seen(id, ms).any(at => @elements[at].tag.starts_with("path") and @pose_of(at, ms).opacity > 0.99)
 }
 
+// Returns the product of all the scalings that can be seen inside an element.
+pub fn Viewer.scale(self, id: Str, ms: Int) -> F64 {
+  var scale = 1.0
+  for at in @seen(id, ms) {
+    if @elements[at].effect == "scale" { scale *= @elements[at].value(0, ms) }
+  }
+
+  scale
+}
+
 fn Element.number(self, name: Str) -> F64 { numbers(attribute(@tag, name) else "0")[0] }
 
 // Returns the top edge of something that never moves: a rectangle, or a path that begins with that
