@@ -36,6 +36,30 @@ test "$(grep -cE '>: (Knead|Rise|Shape|Bake|Cool)$' out)" = 100
 test "$(grep -c 'Wash bowl' out)" = 18
 expect_xml feast/kitchen.svg
 
+# The same feast has to be spread over two days if the cook sleeps and goes out.
+printf 'asleep 22:00 to 07:00\nout 10:00 to 16:00\n' | cat - feast.txt > spread.txt
+expect_exit 0 spread.txt spread
+test "$(grep -cE '>: (Knead|Rise|Shape|Bake|Cool)$' out)" = 100
+test "$(grep -c "You're away" out)" = 2
+expect_xml spread/kitchen.svg
+
+# The longest step has a night on each of its days.
+printf 'dinner 18:00\nasleep 22:00 to 07:00\nrecipe Ham\nCure: 365 days, no wait\n' > year.txt
+expect_exit 0 year.txt year
+test "$(grep -c "You're away from 22:00 until 07:00" out)" = 365
+expect_xml year/kitchen.svg
+
+# Of 696 naps, the advice finds the 48 that are next to the longest gaps.
+echo 'dinner 18:00' > naps.txt
+for hour in $(seq -w 0 23); do
+  for minute in $(seq 1 2 57); do
+    printf 'asleep %s:%02d to %s:%02d\n' "$hour" "$minute" "$hour" $((minute + 1)) >> naps.txt
+  done
+done
+printf 'recipe Toast\nButter: 5 min, hands, wait any\n' >> naps.txt
+expect_exit 1 naps.txt naps
+test "$(grep -c 'Remove the line' err)" = 48
+
 # Every number at its largest.
 cat > slow.txt <<END
 dinner 0:00
