@@ -44,7 +44,29 @@ To turn the oven up or down with a dish still in it, write two oven steps, with 
 
 Give each step a line of its own, and write an hour and a half as `1 h 30 min`, not `1:30`. A line can't begin with `#` and a digit, as `#1 Chop` does, since that could be a step or a comment.
 
-If the dinner can't be cooked, you're told which dishes clash, and what would help, such as an earlier start, another bowl or a longer wait. A few recipes take less than a second. With ten or more, or a very tight day, the search may give up after several seconds, and says that it did.
+## When you're asleep or out
+
+Say when you're away from the kitchen, in as many lines as you like. This loaf, from examples/overnight.txt, is mixed at 21:45, rises overnight, and is out of the oven in time for church:
+
+    dinner 13:00
+    asleep 22:00 to 07:00
+    out 10:00 to 11:30
+
+    recipe Sourdough loaf
+      Mix: 15 min, hands, bowl, no wait
+      Rise: 10 h, bowl, wait 4 h
+      Shape: 10 min, hands, no wait
+      Prove: 1 h, wait 15 min
+      Bake: 40 min, oven 230, no wait
+      Cool: 30 min, wait any
+
+`asleep` holds every day. `out` holds once, and begins on the day of the dinner, unless you write it as `out 19:00 to 23:00 the day before`. If the second time is earlier than the first, it runs past midnight. You have to be back by dinner.
+
+While you're away, no step begins, you have nothing to do, the oven is off and nothing is on the hob. A step such as a rise goes on, and may end, so give it a wait that's long enough. The checklist says `-- You're away from 22:00 until 07:00. --`, and the chart shows that time in gray.
+
+## If there's no schedule
+
+If the dinner can't be cooked, you're told which dishes clash, and what would help, such as an earlier start, another bowl, a longer wait, or leaving later or coming back sooner. A few recipes take less than a second. With ten or more, or a very tight day, the search may give up after several seconds, and says that it did.
 
 The exit code is 0 for a schedule, 1 for an impossible dinner, 2 for a mistake in the menu or the command, 3 if the files weren't saved, and 4 if the search gave up.
 
@@ -52,7 +74,8 @@ The exit code is 0 for a schedule, 1 for an impossible dinner, 2 for a mistake i
 
 - Moving a dish or turning the dial is taken to need no time or hands. If you want time for it, add a step with `hands`.
 - The oven and the hob are taken to hold any number of dishes, so check that yours will fit.
-- Work may fall at night. A loaf with a 14 h rise for a dinner at 18:00 is mixed at about 03:00.
+- Nothing can be left cooking while you're away, not even in a low oven. A roast that's longer than your waking day makes the dinner impossible.
+- Work may fall at night, unless you write an `asleep` line.
 
 ## How sure it is
 
@@ -64,6 +87,7 @@ The exit code is 0 for a schedule, 1 for an impossible dinner, 2 for a mistake i
 - No dish waits longer than allowed.
 - A step that needs a bowl has one of yours to itself, which was washed if it had been used and emptied.
 - The washing is over and the oven is off by dinner.
+- While you're asleep or out, no step begins, no hands-on job or washing goes on, the oven is off and nothing is on the hob. A step may begin in the very minute that you leave or come back.
 
 It's also proved that the check turns down no schedule that keeps the rules, and that a run which finds no schedule writes nothing.
 
@@ -73,15 +97,16 @@ It's also proved that the check turns down no schedule that keeps the rules, and
 - It's in order of time, and ends with dinner. Within a minute, dishes come off the heat, then the dial is set, and then steps begin. A hands-on job, counting washing, comes after everything else in its minute.
 - The minutes at which to break off from a hands-on job are just those of the lines that fall after it begins and before it ends, each once and in order.
 - The oven is set in time for each bake, is left alone until that bake ends, and is never left on.
+- No line falls in the middle of an absence, and no hands-on job runs into one. Whenever you set the oven, you're told to turn it off before you next leave.
 
 These proofs begin after the menu has been read, and stop before the list is put into words or drawn.
 
 **Only tested,** mostly on generated menus. The "real dinners" among them have 15 to 40 steps, and many begin a day or more ahead.
 
-- **Reading the menu.** Menus are typed out in many ways, and have to read back the same. The refusals are tested too, including those about `stays in` and too short a wait between two temperatures.
-- **The printed checklist.** A pretend cook follows it line by line, with nothing else but his recipes. That also tests that no chore is listed twice, that each warning to break off is printed under its job, and that nothing is washed needlessly.
-- **That "impossible" is true.** Menus of up to 7 steps are compared with trying every timetable. Real dinners are built around a schedule, and must never be called impossible.
-- **That the day is the shortest there is,** on those small menus. On a large one, it's just the shortest that was found.
-- **The advice.** Each suggestion is followed, and has to give a menu that's accepted and a schedule, even on dinners that the search can barely decide. The dishes that are named have to be impossible together. On small menus that's judged by trying every timetable, and on real dinners by the search itself.
-- **The animation.** The tests play the SVG, and compare its clock, captions, dishes, bowls, cook, oven dial and chart with the pretend cook's day. They use a small viewer of their own, so how it looks in a browser, and pausing and jumping there, were only tried by hand, in Chromium. Rising and browning have just a few examples.
+- **Reading the menu.** Menus are typed out in many ways, and have to read back the same. The refusals are tested too, including those about absences, `stays in` and too short a wait between two temperatures.
+- **The printed checklist.** A pretend cook follows it line by line, with nothing else but his recipes. That also tests that no chore is listed twice, that each warning to break off is printed under its job, that the notes of absences and free time are right, and that nothing is washed needlessly.
+- **That "impossible" is true.** Menus of up to 7 steps are compared with trying every timetable, and so are menus of up to 6 with absences, some of which take days. Real dinners are built around a schedule, with and without absences, and must never be called impossible.
+- **That the day is the shortest there is,** on those small menus. On a large one, or one with many hands-on jobs that could go in any order, it's just the shortest that was found.
+- **The advice.** Each suggestion is followed, and has to give a menu that's accepted and a schedule, even on dinners that the search can barely decide. The dishes that are named have to be impossible together. On small menus that's judged by trying every timetable, and on real dinners by the search itself. On small menus, every shorter absence is tried too, to check that the fewest minutes are suggested.
+- **The animation.** The tests play the SVG, and compare its clock, captions, dishes, bowls, cook, oven dial and chart with the pretend cook's day. They use a small viewer of their own, so how it looks in a browser, and pausing and jumping there, were only tried by hand, in Chromium. Rising, browning and how quickly a night passes have just a few examples.
 - **Saving.** After a simulated crash or disk failure, or two runs at once, the checklist is never left beside another day's picture.

@@ -5,6 +5,7 @@ import ./dinners
 import ./typing
 
 const sunday: Str = embed "../examples/sunday.txt"
+const overnight: Str = embed "../examples/overnight.txt"
 
 fn with_tool(scene: fn()) {
   scenarios.run(main, autostart: false, files: [("sunday.txt", sunday)], scene)
@@ -136,5 +137,15 @@ test "a roast that fits in no waking day is impossible, and I'm told when to get
     )
     expect result.exit_code == 1 and result.stdout == ""
     expect result.stderr.contains("`asleep 22:00 to 05:45`")
+  })
+}
+
+test "the overnight loaf is mixed before bed, and can be followed and watched" with scenarios {
+  with_tool(() => {
+    write_file("overnight.txt", overnight)
+    result = run_command("overnight.txt day")
+    expect result == CommandResult { exit_code: 0, stdout: saved("checklist.txt") }
+    expect result.stdout.contains("Begin at 21:45 the day before for dinner at 13:00.")
+    audience.expect_same_day(reader.read_menu(overnight), result.stdout, saved("kitchen.svg"))
   })
 }
