@@ -1,27 +1,30 @@
 # Notes
 
 ## Open questions about the spec
-None.
+- Should there be a blank line above dinner when the spare time is under 10 minutes? The `spare` ticket's second case (Scones and Salad) has none between 18:25 and 18:30. But every other new minute gets one, in that case too, and the ticket says that the spare minutes are free time like any other. So it's taken for a slip, and the blank line is printed.
 
 ## Rules that must always hold
 1. I never have two hands-on jobs at once, and washing a bowl is one.
 2. Dishes share the oven only at the same temperature, and no bake begins before the oven has reached it, unless I wrote `stays in` to keep that dish there while the dial is turned.
-3. Every step appears exactly once, in recipe order, and is over by dinner. So is the washing that I'm told to do, and the oven is off by then.
+3. Every step appears exactly once, in recipe order, and is over by dinner, or by the beginning of my spare time if I asked for some. So is the washing that I'm told to do, and by then the oven is off and nothing is on the hob.
 4. No dish waits longer than I allowed, in any schedule that I'm offered.
 5. I never need more bowls than I own, and a bowl is washed before anything new goes in it.
 6. I'm never told that a dinner is impossible when it could be cooked around my absences.
 7. The checklist and the animation show the same day.
 8. Before I begin a hands-on job, the checklist has shown me everything else for that minute, and it warns me of every minute at which I must break off.
 9. While I'm asleep or out, I have nothing to do, the oven is off and nothing is on the hob.
+10. Dinner is served at the time that I wrote, whatever the spare time.
+11. A menu without `spare` gets the answer that it got before there was such a setting.
 
 ## Other rules
-- A wait comes after its step: it's how long the dish may stand until its next step, or until dinner.
+- A wait comes after its step: it's how long the dish may stand until its next step, or until dinner. The spare time counts toward it, so a dish whose last wait is shorter than that makes the dinner impossible.
 - Moving a dish or the dial takes no time or hands, so it may fall in the middle of another job.
 - The oven and the hob hold any number of dishes.
 - Work may fall at night, unless I say that I'm asleep.
 - Absences that overlap or touch count as one. A line of the checklist may fall in the very minute that I leave or come back, and dinner may be in the minute that I come back.
 - Two equal times are refused, as are an `out` that isn't over by dinner, an `asleep` that has dinner in it or at its very start, and `the day before` on an `asleep`.
 - A line that begins with "Out" or "Asleep" and reads as a step is a step, even if its title has times in it.
+- A line that begins with "Spare" is only the setting if no word comes next and it doesn't go on as a step does. So `spare ten minutes` is refused as any unknown line is.
 - A step that needs no hands, hob or oven may go on and end while I'm away, and its wait counts from that end.
 - The schedule that's offered is the one that begins latest, and the same menu always gets the same one. It leaves no slack between jobs.
 - If the schedule that's found without `start` begins late enough, then adding `start` never leaves the cook without one.
@@ -39,6 +42,7 @@ None.
 - The checklist points out free time of 10 minutes or more, and every absence between its first line and dinner, in order of time and with bare clock times. An absence splits the free time around it.
 - The animation shows those same absences, and each passes in a few seconds. The cook is gone from the minute that he leaves until the minute that he's back, and the caption says when that is. He's always there for the opening title.
 - Advice is only given if a schedule was found with that one change. If it's about a step whose title comes twice in its recipe, it gives the step's number too.
+- The advice keeps the spare time as I wrote it, and never suggests less.
 - The advice tries each `asleep` and `out` line by itself. It suggests leaving later and coming back sooner, each by the fewest minutes that would do, and removing the line only if neither would. Lines are quoted on the 24-hour clock, and an `out` that no longer begins before midnight loses `the day before`.
 - A run that finds no schedule writes nothing, so files from an earlier run stay as they were. A run that finds one replaces them, but never the menu itself.
 - If saving is cut short, kitchen.svg may just say so. It never shows another day than checklist.txt does. Runs that save in one folder take turns.
