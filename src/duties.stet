@@ -174,7 +174,7 @@ spec fn is_set_to(day: Timetable, time: Int, degrees: Int) -> Bool {
 // Heats don't overlap, so nothing else touches the dial during the one that a bake is in.
 pub proof fn heats_protect_bakes(menu: Menu, day: Timetable, entries: [Entry]) {
   require day.slots.size == menu.steps.size
-  require rules.chores_end_by_dinner(menu, day), rules.oven_is_preheated(menu, day)
+  require rules.chores_end_in_time(menu, day), rules.oven_is_preheated(menu, day)
   require lists_every_setting(day, entries)
   require every entry in entries { is_called_for(menu, day, entry) }
   claim no_bake_is_spoiled(menu, day, entries)
@@ -183,7 +183,7 @@ pub proof fn heats_protect_bakes(menu: Menu, day: Timetable, entries: [Entry]) {
 // Whatever the oven was set to, it's turned off when the last heat of the day ends.
 pub proof fn last_heat_turns_it_off(menu: Menu, day: Timetable, entries: [Entry]) {
   require day.slots.size == menu.steps.size
-  require rules.chores_end_by_dinner(menu, day), lists_every_turning_off(day, entries)
+  require rules.chores_end_in_time(menu, day), lists_every_turning_off(day, entries)
   require every entry in entries { is_called_for(menu, day, entry) }
   claim oven_is_never_left_on(menu, entries)
 
@@ -197,7 +197,7 @@ pub proof fn last_heat_turns_it_off(menu: Menu, day: Timetable, entries: [Entry]
 // Every setting of the oven begins a heat.
 pub proof fn heats_end_before_leaving(menu: Menu, day: Timetable, entries: [Entry]) {
   require day.slots.size == menu.steps.size, rules.work_avoids_absences(menu, day)
-  require rules.chores_end_by_dinner(menu, day), lists_every_turning_off(day, entries)
+  require rules.chores_end_in_time(menu, day), lists_every_turning_off(day, entries)
   require every entry in entries { is_called_for(menu, day, entry) }
   claim oven_is_off_while_away(menu, entries)
 
@@ -209,7 +209,7 @@ pub proof fn heats_end_before_leaving(menu: Menu, day: Timetable, entries: [Entr
 // The cook is home for each heat, and each is either turned off or runs straight into another.
 proof fn follow_heats(menu: Menu, day: Timetable, entries: [Entry], heat: Heat) {
   require day.slots.size == menu.steps.size, rules.work_avoids_absences(menu, day)
-  require rules.chores_end_by_dinner(menu, day), lists_every_turning_off(day, entries)
+  require rules.chores_end_in_time(menu, day), lists_every_turning_off(day, entries)
   require day.heats.has(heat)
   claim is_off_before_leaving(menu, entries, heat.start)
   decreases menu.dinner - heat.start
@@ -222,7 +222,7 @@ proof fn follow_heats(menu: Menu, day: Timetable, entries: [Entry], heat: Heat) 
 // No two hands-on jobs begin in one minute, and none begins at dinner.
 pub proof fn jobs_begin_apart(menu: Menu, day: Timetable, entries: [Entry]) {
   require day.slots.size == menu.steps.size, rules.one_job_at_a_time(menu, day)
-  require rules.steps_are_in_order(menu, day), rules.chores_end_by_dinner(menu, day)
+  require rules.steps_are_in_order(menu, day), rules.chores_end_in_time(menu, day)
   require every entry in entries { is_called_for(menu, day, entry) }
   claim every job in entries {
     every other in entries {

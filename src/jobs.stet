@@ -11,7 +11,7 @@ type Job { event: Size, minutes: Int, degrees: Degrees? = none, preheating: Int 
 pub type Jobs { step_count: Size, hands: List<Job>, bakes: List<Job>, bowls: Bowls }
 
 // Adds the menu's events to an empty network. Fails if a recipe is too long to begin by `earliest`,
-// or can't be fitted around the cook's absences.
+// can't be fitted around the cook's absences, or can't wait through his spare time.
 pub fn Jobs.lay_out(menu: Menu, earliest: Int?, edit network: Network) -> Jobs {
   var hands = List<Job>(), bakes = List<Job>()
   for i, step in menu.steps {
@@ -30,7 +30,8 @@ pub fn Jobs.lay_out(menu: Menu, earliest: Int?, edit network: Network) -> Jobs {
   dinner = network.add_event(menu.dinner, menu.dinner)
   for i, step in reverse menu.steps {
     next = menu.next_step(i) else dinner
-    network.add_tie(Tie { earlier: i, later: next, gap: step.minutes })
+    spare = if next == dinner { menu.spare } else { 0 }
+    network.add_tie(Tie { earlier: i, later: next, gap: step.minutes + spare })
     if step.may_wait is some(wait) {
       network.add_tie(Tie { earlier: next, later: i, gap: -(step.minutes + wait) })
     }

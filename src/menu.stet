@@ -28,6 +28,7 @@ pub data Kitchen {
 pub data Menu {
   dinner: TimeOfDay,
   earliest: Int? = none,  // Nothing may begin before this time.
+  spare: Minutes = 0,     // The cooking is over at least this long before dinner.
   absences: List<Absence> = [],
   kitchen: Kitchen = Kitchen {},
   dishes: List<Text>,
@@ -35,6 +36,9 @@ pub data Menu {
 }
   where (every i in 1..steps.size { steps[i - 1].dish <= steps[i].dish })
     and every absence in absences { absence.allows(dinner) }
+
+// Returns the time by which the cooking has to be over. The dishes still wait until dinner.
+pub fn Menu.deadline(self) -> Int { @dinner - @spare }
 
 // Returns the step that follows this one in its recipe.
 pub fn Menu.next_step(self, step: Size) -> Size? {

@@ -28,6 +28,7 @@ fn try_starts(menu: Menu, tick: Int, count: Int, edit starts: List<Int>, edit be
     starts[i] = latest - wait
     begins = starts[i] - warm_up(menu, i)
     if begins < earliest or (best is some(time) and begins <= time) { return }
+    if starts[i] + step.minutes > menu.dinner - menu.spare { continue }
     if is_there_for(menu, tick, starts, i) and gets_along(menu, tick, starts, i) {
       try_starts(menu, tick, i, edit starts, edit best)
     }
@@ -119,6 +120,7 @@ fn bowls_suffice(
   can_wash = dirty > 0 and not is_busy and not is_washing
   washed = minute + menu.kitchen.washing
   can_wash
+    and washed <= menu.dinner - menu.spare
     and is_home(menu, tick, minute, washed)
     and bowls_suffice(menu, tick, starts, minute + tick, clean, dirty - 1, washed)
 }

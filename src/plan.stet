@@ -70,7 +70,7 @@ fn is_in_order(menu: Menu, day: Timetable) -> Bool {
 
   for i, step in menu.steps {
     end = day.span(menu, i).end
-    if end > menu.dinner { return false }
+    if end > menu.deadline() { return false }
     for j in i + 1..menu.steps.size {
       if menu.steps[j].dish == step.dish and day.slots[j].start < end { return false }
     }
@@ -89,10 +89,10 @@ fn starts_late_enough(menu: Menu, day: Timetable) -> Bool {
 }
 
 fn ends_chores(menu: Menu, day: Timetable) -> Bool {
-  claim result == rules.chores_end_by_dinner(menu, day)
+  claim result == rules.chores_end_in_time(menu, day)
 
-  day.washes.all(wash => wash.span(menu).end <= menu.dinner)
-    and day.heats.all(heat => heat.start < heat.end <= menu.dinner)
+  day.washes.all(wash => wash.span(menu).end <= menu.deadline())
+    and day.heats.all(heat => heat.start < heat.end <= menu.deadline())
 }
 
 fn keeps_waits(menu: Menu, day: Timetable) -> Bool {

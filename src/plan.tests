@@ -60,6 +60,27 @@ test "the washing is done and the oven is off by dinner" {
   expect verdict((edit day) => day.washes.push(Wash { start: 115, bowl: 1 })) is none
 }
 
+// The good day ends at minute 120, and its pie may then wait 5 minutes.
+fn verdict_with_spare(dinner: Int, spare: Int, change: fn(edit Timetable)) -> BrokenRule? {
+  dishes = Menu { ..two_dishes(), dinner, spare }
+  var day = good_day()
+  change(edit day)
+  _ = Plan.checked(dishes, day) catch rule { return rule }
+  none
+}
+
+test "no step, washing or heat runs into the spare time" {
+  expect verdict_with_spare(125, 5, (edit day) => day.slots[4].start = 91) == :order
+  expect verdict_with_spare(125, 5, (edit day) => day.heats[1].end = 121) == :too_late
+  start = each(115, 116)
+  expect verdict_with_spare(125, 5, (edit day) => day.washes.push(Wash { start, bowl: 1 }))
+    == if start == 116 { :too_late } else { none }
+}
+
+test "a dish's last wait runs through the spare time" {
+  expect verdict_with_spare(126, 6, (edit _) => {}) == :wait
+}
+
 test "washing takes hands" {
   expect verdict((edit day) => day.washes[0].start = 76) == :hands
   expect verdict((edit day) => day.washes.push(Wash { start: 71, bowl: 1 })) == :hands

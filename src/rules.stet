@@ -8,7 +8,7 @@ pub spec fn all_hold(menu: Menu, day: Timetable) -> Bool {
   day.slots.size == menu.steps.size
     and steps_are_in_order(menu, day)
     and starts_late_enough(menu, day)
-    and chores_end_by_dinner(menu, day)
+    and chores_end_in_time(menu, day)
     and no_dish_waits_too_long(menu, day)
     and one_job_at_a_time(menu, day)
     and oven_is_preheated(menu, day)
@@ -22,7 +22,7 @@ pub spec fn all_hold(menu: Menu, day: Timetable) -> Bool {
 
 pub spec fn steps_are_in_order(menu: Menu, day: Timetable) -> Bool {
   every i, step in menu.steps {
-    end(menu, day, i) <= menu.dinner and every j in i + 1..menu.steps.size {
+    end(menu, day, i) <= deadline(menu) and every j in i + 1..menu.steps.size {
       if menu.steps[j].dish == step.dish { end(menu, day, i) <= start(day, j) }
     }
   }
@@ -38,10 +38,11 @@ pub spec fn starts_late_enough(menu: Menu, day: Timetable) -> Bool {
   }
 }
 
-// Nobody has to get up from the table to wash a bowl or to turn the oven off.
-pub spec fn chores_end_by_dinner(menu: Menu, day: Timetable) -> Bool {
-  (every wash in day.washes { wash.start + menu.kitchen.washing <= menu.dinner })
-    and (every heat in day.heats { heat.start < heat.end <= menu.dinner })
+// Nobody has to wash a bowl or turn the oven off in the spare time, or get up from the table for
+// it.
+pub spec fn chores_end_in_time(menu: Menu, day: Timetable) -> Bool {
+  (every wash in day.washes { wash.start + menu.kitchen.washing <= deadline(menu) })
+    and (every heat in day.heats { heat.start < heat.end <= deadline(menu) })
 }
 
 pub spec fn no_dish_waits_too_long(menu: Menu, day: Timetable) -> Bool {
@@ -209,6 +210,8 @@ pub spec fn covers(absence: Absence, minute: Int) -> Bool {
     :asleep => (minute - absence.start).floor_mod(24 * 60) < absence.end - absence.start
   }
 }
+
+pub spec fn deadline(menu: Menu) -> Int { menu.dinner - menu.spare }
 
 pub spec fn start(day: Timetable, step: Int) -> Int { day.slots[step].start }
 

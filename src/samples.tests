@@ -86,3 +86,16 @@ pub fn slow_menu(seed: u64, most_steps: Int) -> Menu {
     }),
   }
 }
+
+// Asks for up to `most` ticks of spare time. Most dishes are allowed to wait that much longer.
+pub fn with_spare(menu: Menu, seed: u64, most: Int = 4, tick: Int = 1) -> Menu {
+  var rng = random.new(seed ^ 0x5555), changed = copy menu
+  changed.spare = tick * rng.between(1, most)
+  for i, step in menu.steps {
+    if menu.next_step(i) is none and rng.chance(0.85) {
+      changed.steps[i].may_wait = step.may_wait.map(wait => wait + changed.spare)
+    }
+  }
+
+  changed
+}

@@ -284,3 +284,49 @@ test "of a fixed set of those, none is called impossible, and 96% get as short a
   known = List.filled_by(300, seed => dinners.real_dinner(u64(seed), with_absences: true))
   expect known.count(plan => matches_known_day(plan)) >= 288
 }
+
+fn outcome_with_spare(spare: Int, recipes: Str) -> Outcome {
+  shortest_day(Menu { ..reader.read_menu("dinner 10:00\n{recipes}"), spare })
+}
+
+test "even cooling is over before the spare time, and the dish has to be able to wait through it" {
+  bread = "recipe Bread\nCool: 30 min, wait 15 min"
+  expect outcome_with_spare(15, bread) is :found(found) and found.begins() == 555
+  expect outcome_with_spare(16, bread) is :impossible
+}
+
+test "a year of spare time ends the cooking on an evening, if it would begin at night" {
+  ham = "asleep 22:00 to 07:00\nrecipe Ham\nBoil: 1 h, hob, wait any"
+  days = each(1, 364)
+  expect outcome_with_spare((24 * days + 5) * 60, ham) is :found(found)
+    and found.begins() == -(24 * days + 3) * 60
+}
+
+test "agrees with the model when I ask for spare time" (seed: u64) {
+  _ = agrees_with_model(samples.with_spare(samples.small_menu(seed, most_steps: 7), seed))
+  _ = agrees_with_model(samples.with_spare(samples.interrupted_menu(seed, most_steps: 6), seed))
+}
+
+test "so it does on a fixed set in which the spare time often matters" {
+  set_time_limit(120s)
+  var moved = 0, spoiled = 0
+  for seed in 0..1500 {
+    menu = samples.with_spare(samples.interrupted_menu(u64(seed), most_steps: 6), u64(seed))
+    is_possible = agrees_with_model(menu)
+    if beginning(menu) == beginning(Menu { ..menu, spare: 0 }) { continue }
+    if is_possible { moved += 1 } else { spoiled += 1 }
+  }
+
+  expect moved > 150 and spoiled > 150
+}
+
+test "so it does when the spare time has nights in it" {
+  set_time_limit(120s)
+  found = List.filled_by(1000, seed => {
+    menu = samples.slow_menu(u64(seed), most_steps: 5)
+    agrees_over_days(samples.with_spare(menu, u64(seed), most: 24, tick: samples.slow_tick))
+  })
+
+  expect found.count(begins => begins is none) > 200
+  expect found.count(begins => begins is some(time) and time < -24 * 60) > 200
+}
