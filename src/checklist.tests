@@ -465,3 +465,171 @@ test "a soup is off the hob before I go out, and a step's title may begin with O
 
       """
 }
+
+test "the pie is out before my spare time, which is free time like any other" {
+  expect checklist_for("""
+    dinner 18:30
+    start 17:15
+    spare 15 min
+    recipe Pie
+      Fill: 15 min, hands, no wait
+      Bake: 45 min, oven 190, wait 45 min
+    """)
+    == """
+      Pie
+      Begin at 17:15 for dinner at 18:30.
+      That's 1 h 15 min, and your hands are busy for 15 min of it.
+
+      [ ] 17:15  Preheat the oven to 190°
+                 It's ready at 17:30.
+      [ ] 17:15  Pie: Fill
+                 15 min, hands on, until 17:30.
+
+      [ ] 17:30  Pie: Bake
+                 45 min, in the oven at 190°, until 18:15. Then it waits 15 min (45 min at most).
+                 -- You're free from 17:30 for 45 min. --
+
+      [ ] 18:15  Pie: Take it out of the oven
+      [ ] 18:15  Turn the oven off
+                 -- You're free from 18:15 for 15 min. --
+
+      [ ] 18:30  Dinner is ready. Sit down and enjoy it.
+
+      """
+}
+
+// The ticket's case has no blank line above dinner. See the open question in NOTES.md.
+test "a few spare minutes get no note" {
+  expect checklist_for("""
+    dinner 18:30
+    spare 5 min
+    recipe Scones
+      Mix: 10 min, hands, bowl, no wait
+      Bake: 20 min, oven 220, wait 1 h
+    recipe Salad
+      Toss: 15 min, hands, bowl, wait 10 min
+    """)
+    == """
+      Scones and Salad
+      Begin at 17:50 for dinner at 18:30.
+      That's 40 min, and your hands are busy for 30 min of it.
+
+      [ ] 17:50  Preheat the oven to 220°
+                 It's ready at 18:05.
+
+      [ ] 17:55  Scones: Mix
+                 10 min, hands on, in the bowl, until 18:05.
+
+      [ ] 18:05  Scones: Bake
+                 20 min, in the oven at 220°, until 18:25. Then it waits 5 min (1 h at most).
+      [ ] 18:05  Wash the bowl
+                 5 min, hands on.
+
+      [ ] 18:10  Salad: Toss
+                 15 min, hands on, in the bowl, until 18:25. Then it waits 5 min (10 min at most).
+
+      [ ] 18:25  Scones: Take it out of the oven
+      [ ] 18:25  Turn the oven off
+
+      [ ] 18:30  Dinner is ready. Sit down and enjoy it.
+
+      """
+}
+
+test "even cooling is over by then, and I may be out for some of it" {
+  expect checklist_for("""
+    dinner 13:00
+    spare 30 min
+    out 12:40 to 12:50
+    recipe Bread
+      Bake: 35 min, oven 220, no wait
+      Cool: 30 min, wait 3 h
+    """)
+    == """
+      Bread
+      Begin at 11:10 for dinner at 13:00.
+      That's 1 h 50 min, and your hands are busy for 0 min of it.
+
+      [ ] 11:10  Preheat the oven to 220°
+                 It's ready at 11:25.
+                 -- You're free from 11:10 for 15 min. --
+
+      [ ] 11:25  Bread: Bake
+                 35 min, in the oven at 220°, until 12:00.
+                 -- You're free from 11:25 for 35 min. --
+
+      [ ] 12:00  Bread: Take it out of the oven
+      [ ] 12:00  Turn the oven off
+      [ ] 12:00  Bread: Cool
+                 30 min, until 12:30. Then it waits 30 min (3 h at most).
+                 -- You're free from 12:00 for 40 min. --
+                 -- You're away from 12:40 until 12:50. --
+                 -- You're free from 12:50 for 10 min. --
+
+      [ ] 13:00  Dinner is ready. Sit down and enjoy it.
+
+      """
+}
+
+test "spare time can move the baking to the evening before" {
+  expect checklist_for("""
+    dinner 08:00
+    asleep 22:00 to 07:00
+    spare 30 min
+    recipe Muffins
+      Mix: 15 min, hands, bowl, no wait
+      Bake: 25 min, oven 190, wait any
+    """)
+    == """
+      Muffins
+      Begin at 21:20 the day before for dinner at 08:00.
+      That's 10 h 40 min, and your hands are busy for 15 min of it.
+
+      THE DAY BEFORE
+
+      [ ] 21:20  Preheat the oven to 190°
+                 It's ready at 21:35 the day before.
+      [ ] 21:20  Muffins: Mix
+                 15 min, hands on, in the bowl, until 21:35 the day before.
+
+      [ ] 21:35  Muffins: Bake
+                 25 min, in the oven at 190°, until 22:00 the day before. Then it waits 10 h.
+                 -- You're free from 21:35 for 25 min. --
+
+      [ ] 22:00  Muffins: Take it out of the oven
+      [ ] 22:00  Turn the oven off
+                 -- You're away from 22:00 until 07:00. --
+                 -- You're free from 07:00 for 1 h. --
+
+      ON THE DAY
+
+      [ ] 08:00  Dinner is ready. Sit down and enjoy it.
+
+      """
+}
+
+test "spare ribs aren't spare time" {
+  expect checklist_for("""
+    dinner 18:30
+    recipe Spare ribs
+      Spare ribs in the oven: 1 h, oven 180, no wait
+    """)
+    == """
+      Spare ribs
+      Begin at 17:15 for dinner at 18:30.
+      That's 1 h 15 min, and your hands are busy for 0 min of it.
+
+      [ ] 17:15  Preheat the oven to 180°
+                 It's ready at 17:30.
+                 -- You're free from 17:15 for 15 min. --
+
+      [ ] 17:30  Spare ribs: Spare ribs in the oven
+                 1 h, in the oven at 180°, until 18:30.
+                 -- You're free from 17:30 for 1 h. --
+
+      [ ] 18:30  Spare ribs: Take it out of the oven
+      [ ] 18:30  Turn the oven off
+      [ ] 18:30  Dinner is ready. Sit down and enjoy it.
+
+      """
+}

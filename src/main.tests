@@ -149,3 +149,25 @@ test "the overnight loaf is mixed before bed, and can be followed and watched" w
     audience.expect_same_day(reader.read_menu(overnight), result.stdout, saved("kitchen.svg"))
   })
 }
+
+const pie: Str =
+  "recipe Pie\n  Fill: 15 min, hands, no wait\n  Bake: 45 min, oven 190, wait 45 min\n"
+
+test "a start that leaves no room for the spare time makes the dinner impossible" with scenarios {
+  start = each("17:20", "18:15", "18:29")
+  with_tool(() => {
+    expect run_menu("dinner 18:30\nstart {start}\nspare 15 min\n{pie}") == CommandResult {
+      exit_code: 1,
+      stderr: "rehearse: Pie can't be made in this kitchen and time. Any one of these would do it:\n  - Start at 17:15.\n",
+    }
+  })
+}
+
+test "a second spare time, or one of no length, is refused with its line" with scenarios {
+  (settings, line) = each(("spare 15 min\nspare 10 min", 3), ("spare 0 min", 2))
+  with_tool(() => {
+    result = run_menu("dinner 18:30\n{settings}\n{pie}")
+    expect result.exit_code == 2 and result.stdout == ""
+    expect result.stderr.starts_with("rehearse: m.txt, line {line}: ")
+  })
+}

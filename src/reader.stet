@@ -10,7 +10,7 @@ pub data Mistake { line: Int?, message: Text }
 // A mistake whose line isn't known yet.
 type Problem { message: Text }
 
-type Setting = dinner | start | bowls | washing | preheating
+type Setting = dinner | start | spare | bowls | washing | preheating
 
 // What has been read so far.
 type Reader {
@@ -18,6 +18,7 @@ type Reader {
   dinner: TimeOfDay? = none,
   start: TimeOfDay? = none,
   start_as_typed: Text = "",
+  spare: Minutes = 0,
   absences: List<(Absence, Int)> = [],  // Each with the line that it's on.
   kitchen: Kitchen = Kitchen {},
   dishes: List<Text> = [],
@@ -79,7 +80,9 @@ fn Reader.add_line(edit self, typed: Str, number: Int) {
     return @add_recipe(rest)
   }
 
-  if Setting.from_name(word) is some(setting) and not looks_like_step(line) {
+  if Setting.from_name(word) is some(setting)
+      and not looks_like_step(line)
+      and not (setting == :spare and continues_name(rest)) {
     if has_only_length(line) and not @dishes.is_empty() {
       fail problem(
         "put a setting above the recipes, or if this is a step, say how long it may wait"
@@ -126,6 +129,12 @@ fn is_bare_number(text: Str) -> Bool {
 fn looks_like_step(line: Str) -> Bool {
   details = line.cut_last(':').1 else return false
   details.contains(",") and details.trim().get(0) is some(first) and first.is_digit()
+}
+
+// Tells "Spare ribs: 1 h" and "Spare 2 eggs: 5 min" from "spare 15 min", so that a step with a
+// mistake in it is still refused as a step. `rest` is what follows the first word.
+fn continues_name(rest: Str) -> Bool {
+  rest.contains(": ") or (rest.char_list().first() is some(c) and unicode.is_letter(c))
 }
 
 // Tells "Out of the tin: 5 min, no wait" from "out 10:00 to 11:30", even if the step has a mistake
@@ -186,6 +195,7 @@ fn Reader.set(edit self, setting: Setting, value: Str) {
       @start = read_time(value)
       @start_as_typed = value
     }
+    :spare => @spare = read_length(value)
     :washing => @kitchen.washing = read_length(value)
     :preheating => @kitchen.preheating = read_length(value)
     :bowls => @kitchen.bowls = read_bowl_count(value)
@@ -211,7 +221,15 @@ fn Reader.finish(self) -> Menu {
   }
 
   absences = @absences.map(((absence, _)) => absence)
-  Menu { dinner, earliest: @start, absences, kitchen: @kitchen, dishes: @dishes, steps: @steps }
+  Menu {
+    dinner,
+    earliest: @start,
+    spare: @spare,
+    absences,
+    kitchen: @kitchen,
+    dishes: @dishes,
+    steps: @steps,
+  }
 }
 
 // Between two temperatures, a dish either stays in, or may stand out until the oven is ready.

@@ -9,6 +9,7 @@ test "reads every part of the format" {
     # A comment
     Dinner: 6:30 PM
     start 9:00
+    spare 1 h 10 min
     bowls 2
     washing 3 min
     preheating 20 min
@@ -23,6 +24,7 @@ test "reads every part of the format" {
   expect read == Menu {
     dinner: 1110,
     earliest: 540,
+    spare: 70,
     kitchen: Kitchen { bowls: 2, washing: 3, preheating: 20 },
     dishes: ["Bread, brown", "Soup"],
     steps: [
@@ -70,6 +72,9 @@ const odd_titles: List<Text> = [
   "Out of the freezer",
   "out 10:00 to 11:30 or so",
   "Asleep",
+  "Spare",
+  "Spare ribs",
+  "spare 15 min",
   "recipes",
   "Read recipe 2",
   "hands",
@@ -86,6 +91,7 @@ test "so does a step with any numbers and an odd title" (
   kitchen: Kitchen,
   dinner: TimeOfDay,
   start: TimeOfDay,
+  spare: Minutes,
   seed: u64,
 ) {
   if drawn.is_empty() { return }
@@ -99,6 +105,7 @@ test "so does a step with any numbers and an odd title" (
   var meant = Menu {
     dinner,
     earliest: if start < dinner { start } else { none },
+    spare,
     kitchen,
     dishes,
     steps,
@@ -186,6 +193,7 @@ test "a line that could be either a step or something else is refused" {
     "recipe Gravy: 10 min, hands, hob, no wait",
     "recipe Soup Chop: 10 min, hands, no wait",
     "Washing: 10 min",
+    "Spare: 10 min",
   )
   expect complaint("dinner 18:00\nrecipe Pie\nBake: 15 min, oven 220, wait 5 min\n{line}")
     .starts_with("4: ")
@@ -311,7 +319,7 @@ fn compound_lengths() -> List<(Text, Int?)> {
 }
 
 test "wherever a length is written, it's refused just if it gives a unit twice" {
-  line = each("Mix: _, no wait", "Mix: 5 min, wait _", "washing _", "preheating _")
+  line = each("Mix: _, no wait", "Mix: 5 min, wait _", "washing _", "preheating _", "spare _")
   around = "dinner 18:00\nrecipe Soup\n{line}\nBoil: 5 min, no wait"
   for (length, meant) in compound_lengths() {
     if meant is some(minutes) {
@@ -430,4 +438,45 @@ test "a step with a mistake gets the same words, whether or not it begins with O
   )
   above = "dinner 18:00\nrecipe Bread"
   expect complaint("{above}\n{each("Out", "Asleep")}{rest}") == complaint("{above}\nMix{rest}")
+}
+
+test "spare time is from a minute to a year, above or below the recipes" {
+  (length, minutes) = each(("1 min", 1), ("365 days", 365 * 24 * 60))
+  soup = "dinner 18:00\nrecipe Soup\nSimmer: 40 min, hob, no wait"
+  text = each("spare _\n{soup}", "Spare: _\n{soup}", "{soup}\nspare _")
+  expect read_menu(text.replace("_", length)) == Menu { ..read_menu(soup), spare: minutes }
+}
+
+test "a mistake in the spare time is reported with its line, above or below the rest" {
+  (line, words) = each(
+    ("spare 0 min", "from 1 min to a year"),
+    ("spare 365 days 1 min", "from 1 min to a year"),
+    ("spare -5 min", "from 1 min to a year"),
+    ("spare 15", "from 1 min to a year"),
+    ("spare 1:30", "from 1 min to a year"),
+    ("spare 15 min, no wait", "from 1 min to a year"),
+    ("spare", "from 1 min to a year"),
+    ("spare 5 min 10 min", "only once"),
+    ("spare ten minutes", "expected a setting"),
+  )
+  soup = "dinner 18:00\nrecipe Soup\nSimmer: 40 min, hob, no wait"
+  for (text, number) in [("{line}\n{soup}", 1), ("{soup}\n{line}", 4)] {
+    expect complaint(text).starts_with("{number}: ") and complaint(text).contains(words)
+  }
+}
+
+test "a step with a mistake gets the same words, whether or not it begins with Spare" {
+  rest = each(
+    " ribs",
+    " ribs: 1 h",
+    " ribs:1 h oven 180",
+    " ribs: oven 180, 1 h, no wait",
+    " 2 eggs: 5 min",
+    " (if any): 5 min no wait",
+    ": hands, 5 min, no wait",
+    ": 5 mns, no wait",
+    ": 1:30 h, no wait",
+  )
+  above = "dinner 18:00" + each("", "\nrecipe Pork", "\nspare 5 min\nrecipe Pork")
+  expect complaint("{above}\nSpare{rest}") == complaint("{above}\nMix{rest}")
 }

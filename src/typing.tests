@@ -38,6 +38,8 @@ fn Typist.settings(edit self, menu: Menu) -> List<Text> {
     lines.push("{@keyword("start")} {@time(start, pm_is_possible: start + 720 < menu.dinner)}")
   }
 
+  if menu.spare > 0 { lines.push("{@keyword("spare")} {@length(menu.spare)}") }
+
   kitchen = menu.kitchen
   if kitchen.bowls != 1 or @rng.chance(0.5) { lines.push("{@keyword("bowls")} {kitchen.bowls}") }
   if kitchen.washing != 5 or @rng.chance(0.5) {
