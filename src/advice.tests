@@ -423,3 +423,33 @@ test "around my absences too, a suggestion gives a schedule however hard the din
 ) {
   _ = follow_with_little_effort(seed, with_absences: true)
 }
+
+test "a dish that can't wait through the spare time is told how long it has to" {
+  expect advice_for("spare 15 min\nrecipe Soup\nSimmer: 30 min, hob, wait 5 min") == """
+    Soup can't be made in this kitchen and time. Any one of these would do it:
+      - If it won't spoil, let Soup wait 15 min after "Simmer".
+    """
+  expect advice_for("spare 365 days\nrecipe Soup\nSimmer: 30 min, hob, no wait")
+    .contains("let Soup wait 8760 h after")
+}
+
+test "by the model, all advice leaves the spare time, and cuts an absence by the fewest minutes" {
+  set_time_limit(120s)
+  var given = List<Text>()
+  for seed in 0..800 {
+    menu = samples.with_spare(samples.interrupted_menu(u64(seed), most_steps: 5), u64(seed))
+    if model_can_cook(menu) { continue }
+    (_, suggestions) = judge(menu, model_can_cook)
+    given += suggestions
+    changes = suggestions.map(suggestion => following(menu, suggestion))
+    expect changes.filter(changed => changed.absences != menu.absences) == owed_changes(menu)
+  }
+
+  expect_every_kind(given)
+}
+
+test "advice works when the spare time has nights in it" (seed: u64) {
+  slow = samples.slow_menu(seed, most_steps: 6)
+  menu = samples.with_spare(slow, seed, most: 24, tick: samples.slow_tick)
+  if not search_can_cook(menu) { _ = judge(menu, search_can_cook) }
+}

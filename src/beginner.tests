@@ -167,8 +167,19 @@ fn Beginner.wait_until(edit self, time: Int) {
     @last_oven = none  // Turning it off wasn't needless.
   }
 
+  if time > @menu.dinner - @menu.spare { @expect_all_done() }
   @time = time
   @just_read = ""
+}
+
+// The cooking is over by the time that he wanted to spare.
+fn Beginner.expect_all_done(self) {
+  deadline = @menu.dinner - @menu.spare
+  expect @time <= deadline and @oven is none
+  if @job is some(job) { expect job.until <= deadline }
+  for dish in @dishes {
+    expect dish.to_do.is_empty() and dish.ends_at <= deadline and dish.place == :counter
+  }
 }
 
 fn Beginner.rest_before(self, until: Int) -> Text {

@@ -633,3 +633,22 @@ test "spare ribs aren't spare time" {
 
       """
 }
+
+test "a beginner who follows it has the time to spare that he asked for" (seed: u64) {
+  for plan in dinners.offered_with_spare(seed) { _ = beginner.follow(plan.menu, checklist(plan)) }
+}
+
+test "so he does with a fixed set that has plenty of ways to spend it" {
+  set_time_limit(120s)
+  var last_notes = List<Text>()
+  for seed in 0..200 {
+    for plan in dinners.offered_with_spare(u64(seed)) {
+      text = checklist(plan)
+      _ = beginner.follow(plan.menu, text)
+      last_notes.push(text.lines().reversed()[2])
+    }
+  }
+
+  kinds = ["You're away", "You're free", "ON THE DAY", "[ ] "]
+  expect kinds.filter(kind => last_notes.count(note => note.contains(kind)) < 10) == []
+}

@@ -76,6 +76,44 @@ pub fn offered_around_absences(seed: u64) -> List<Plan> {
   menus.filter_map(menu => offer(menu))
 }
 
+// Puts a real dinner off, and asks for just that much spare time. The cook may be out for some of
+// it.
+pub fn real_dinner_with_spare(seed: u64) -> Plan {
+  var rng = random.new(~seed)
+  known = real_dinner(seed, with_absences: rng.chance(0.5))
+  spare = rng.between(1, if rng.chance(0.5) { 20 } else { 300 })
+  var menu = copy known.menu
+  dinner = menu.dinner + spare
+  if dinner >= 24 * 60 { return known }  // It would fall on the next day.
+
+  menu.absences.retain(absence => absence.allows(dinner))
+  menu.dinner = dinner
+  menu.spare = spare
+  for i, step in known.menu.steps {
+    if menu.next_step(i) is none {
+      menu.steps[i].may_wait = step.may_wait.map(wait => wait + spare)
+    }
+  }
+
+  if rng.chance(0.5) {
+    start = dinner - rng.between(1, spare)
+    menu.absences.push(Absence { reason: :out, start, end: rng.between(start + 1, dinner) })
+  }
+
+  Plan.checked(menu, known.day) catch rule { panic("the later dinner breaks a rule: {rule.name}") }
+}
+
+// The schedules that the program offers for menus with spare time, which may have nights in it.
+pub fn offered_with_spare(seed: u64) -> List<Plan> {
+  slow = samples.slow_menu(seed, most_steps: 6)
+  menus = [
+    real_dinner_with_spare(seed).menu,
+    samples.with_spare(samples.interrupted_menu(seed, most_steps: 8), seed),
+    samples.with_spare(slow, seed, most: 24, tick: samples.slow_tick),
+  ]
+  menus.filter_map(menu => offer(menu))
+}
+
 fn offer(menu: Menu) -> Plan? {
   if search.shortest_day(menu, effort) is :found(plan) { plan } else { none }
 }
@@ -266,4 +304,14 @@ test "those with absences have plenty of both kinds" {
   menus = List.filled_by(200, seed => real_dinner(u64(seed), with_absences: true).menu)
   expect menus.count(menu => menu.absences.any(absence => absence.reason == :asleep)) > 80
   expect menus.count(menu => menu.absences.any(absence => absence.reason == :out)) > 80
+}
+
+test "most of those that are put off have spare time, and many have an outing in it" {
+  menus = List.filled_by(200, seed => real_dinner_with_spare(u64(seed)).menu)
+  expect menus.count(menu => menu.spare > 0) > 150
+  expect menus.count(
+    menu => menu.absences.last() is some(last)
+      and last.reason == :out
+      and last.end > menu.deadline()
+  ) > 50
 }

@@ -96,3 +96,22 @@ test "the dough goes on rising through a night that passes in a few seconds" {
     [night[0], night[night.size - 20], night[night.size - 1]].map(ms => film.scale("dish-0", ms))
   expect sizes[0] < sizes[1] < sizes[2]
 }
+
+fn watch_with_spare(seed: u64) {
+  for plan in dinners.offered_with_spare(seed) {
+    audience.expect_same_day(plan.menu, checklist.checklist(plan), svg(plan))
+  }
+}
+
+test "the picture and the checklist show the same spare time" (seed: u64) { watch_with_spare(seed) }
+
+test "so they do for a fixed set of dinners with spare time" {
+  set_time_limit(120s)
+  for seed in 0..20 { watch_with_spare(u64(seed)) }
+}
+
+test "the opening title keeps the time of dinner" {
+  film = Viewer.new(svg_for("dinner 6pm\nspare 15 min\nrecipe Pie\nMix: 5 min, wait any"))
+  expect film.text("captions", 0).ends_with("from 17:40 until dinner at 18:00.")
+  expect film.text("captions", film.length) == "18:00 Dinner is ready. Sit down and enjoy it."
+}

@@ -330,3 +330,7 @@ test "so it does when the spare time has nights in it" {
   expect found.count(begins => begins is none) > 200
   expect found.count(begins => begins is some(time) and time < -24 * 60) > 200
 }
+
+test "nor is a real dinner that leaves the spare time called impossible" (seed: u64) {
+  _ = matches_known_day(dinners.real_dinner_with_spare(seed))
+}
