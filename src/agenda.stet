@@ -55,6 +55,7 @@ pub fn agenda(plan: Plan) -> List<Entry> {
     duties.last_heat_turns_it_off(plan.menu, plan.day, result)
   }
 
+  claim duties.spare_time_is_left_free(plan.menu, result)
   claim duties.no_line_falls_while_away(plan.menu, result)
   claim duties.oven_is_off_while_away(plan.menu, result) by {
     duties.heats_end_before_leaving(plan.menu, plan.day, result)

@@ -64,7 +64,7 @@ pub spec fn has_to_precede(first: Action, second: Action) -> Bool {
     or (first is not :serve and second is :serve)
 }
 
-// The next five are the harms that the rules above are there to prevent.
+// The next six are the harms that the rules above are there to prevent.
 
 // Whatever else is listed below a hands-on job is for a later minute.
 pub spec fn no_job_buries_a_line(menu: Menu, entries: [Entry]) -> Bool {
@@ -98,8 +98,20 @@ pub spec fn oven_is_never_left_on(menu: Menu, entries: [Entry]) -> Bool {
   every setting in entries {
     if setting.action is :preheat(_) | :turn_dial(_) {
       any off in entries {
-        off.action == :turn_oven_off and setting.time < off.time <= menu.dinner
+        off.action == :turn_oven_off and setting.time < off.time <= rules.deadline(menu)
       }
+    }
+  }
+}
+
+// Once the spare time has begun, all that's left to do is to sit down, at the time that was
+// written.
+pub spec fn spare_time_is_left_free(menu: Menu, entries: [Entry]) -> Bool {
+  every entry in entries {
+    if entry.action == :serve {
+      entry.time == menu.dinner
+    } else {
+      entry.time + hands_on_minutes(menu, entry.action) + menu.spare <= menu.dinner
     }
   }
 }
