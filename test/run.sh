@@ -43,6 +43,14 @@ test "$(grep -cE '>: (Knead|Rise|Shape|Bake|Cool)$' out)" = 100
 test "$(grep -c "You're away" out)" = 2
 expect_xml spread/kitchen.svg
 
+# It can also be over a whole year before dinner, which doesn't move.
+printf 'spare 365 days\nasleep 22:00 to 07:00\n' | cat - feast.txt > spare.txt
+expect_exit 0 spare.txt spare
+test "$(grep -cE '>: (Knead|Rise|Shape|Bake|Cool)$' out)" = 100
+test "$(grep -E '^[0-9]+ DAYS BEFORE$' out | tail -n 1)" = '365 DAYS BEFORE'
+test "$(sed -n '/^ON THE DAY$/,$p' out | grep '^\[')" = '[ ] 19:00  Dinner is ready. Sit down and enjoy it.'
+expect_xml spare/kitchen.svg
+
 # The longest step has a night on each of its days.
 printf 'dinner 18:00\nasleep 22:00 to 07:00\nrecipe Ham\nCure: 365 days, no wait\n' > year.txt
 expect_exit 0 year.txt year
