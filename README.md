@@ -64,6 +64,21 @@ Say when you're away from the kitchen, in as many lines as you like. This loaf, 
 
 While you're away, no step begins, you have nothing to do, the oven is off and nothing is on the hob. A step such as a rise goes on, and may end, so give it a wait that's long enough. The checklist says `-- You're away from 22:00 until 07:00. --`, and the chart shows that time in gray.
 
+## A few minutes in hand
+
+To have time to lay the table or answer the door, add `spare`, once, with a length from 1 minute to a year:
+
+    dinner 18:30
+    spare 15 min
+
+    recipe Pie
+      Fill: 15 min, hands, no wait
+      Bake: 45 min, oven 190, wait 45 min
+
+By 18:15, every step has ended, even one such as cooling, the washing is done, nothing is on the hob and the oven is off. Dinner is still at 18:30. The minutes between are free time like any other, and you may be out for them.
+
+The dishes stand until dinner, so each recipe's last step has to allow a wait of at least the spare time. One that ends in `no wait` makes the dinner impossible, and so does a `start`, `asleep` or `out` that leaves no room. The advice never suggests less spare time, so try that yourself if nothing else suits.
+
 ## If there's no schedule
 
 If the dinner can't be cooked, you're told which dishes clash, and what would help, such as an earlier start, another bowl, a longer wait, or leaving later or coming back sooner. A few recipes take less than a second. With ten or more, or a very tight day, the search may give up after several seconds, and says that it did.
@@ -84,9 +99,9 @@ The exit code is 0 for a schedule, 1 for an impossible dinner, 2 for a mistake i
 - The cook never has two hands-on jobs at once, counting washing.
 - Dishes share the oven only at the same temperature, and no bake begins before the oven has reached it, unless that dish was kept in by `stays in` when the dial was turned.
 - Every step has exactly one time, in recipe order, between `start` and dinner.
-- No dish waits longer than allowed.
+- No dish waits longer than allowed, counting the spare time.
 - A step that needs a bowl has one of yours to itself, which was washed if it had been used and emptied.
-- The washing is over and the oven is off by dinner.
+- Every step has ended, the washing is over and the oven is off by dinner, or with `spare`, at least that long before it.
 - While you're asleep or out, no step begins, no hands-on job or washing goes on, the oven is off and nothing is on the hob. A step may begin in the very minute that you leave or come back.
 
 It's also proved that the check turns down no schedule that keeps the rules, and that a run which finds no schedule writes nothing.
@@ -98,14 +113,15 @@ It's also proved that the check turns down no schedule that keeps the rules, and
 - The minutes at which to break off from a hands-on job are just those of the lines that fall after it begins and before it ends, each once and in order.
 - The oven is set in time for each bake, is left alone until that bake ends, and is never left on.
 - No line falls in the middle of an absence, and no hands-on job runs into one. Whenever you set the oven, you're told to turn it off before you next leave.
+- Dinner is listed at the time that you wrote. No other line falls after the spare time has begun, and no hands-on job runs into it.
 
 These proofs begin after the menu has been read, and stop before the list is put into words or drawn.
 
 **Only tested,** mostly on generated menus. The "real dinners" among them have 15 to 40 steps, and many begin a day or more ahead.
 
-- **Reading the menu.** Menus are typed out in many ways, and have to read back the same. The refusals are tested too, including those about absences, `stays in` and too short a wait between two temperatures.
+- **Reading the menu.** Menus are typed out in many ways, and have to read back the same. The refusals are tested too, including those about absences, `spare`, `stays in` and too short a wait between two temperatures.
 - **The printed checklist.** A pretend cook follows it line by line, with nothing else but his recipes. That also tests that no chore is listed twice, that each warning to break off is printed under its job, that the notes of absences and free time are right, and that nothing is washed needlessly.
-- **That "impossible" is true.** Menus of up to 7 steps are compared with trying every timetable, and so are menus of up to 6 with absences, some of which take days. Real dinners are built around a schedule, with and without absences, and must never be called impossible.
+- **That "impossible" is true.** Menus of up to 7 steps are compared with trying every timetable, and so are menus of up to 6 with absences, some of which take days. Each kind is also tried with spare time. Real dinners are built around a schedule, with and without absences and spare time, and must never be called impossible.
 - **That the day is the shortest there is,** on those small menus. On a large one, or one with many hands-on jobs that could go in any order, it's just the shortest that was found.
 - **The advice.** Each suggestion is followed, and has to give a menu that's accepted and a schedule, even on dinners that the search can barely decide. The dishes that are named have to be impossible together. On small menus that's judged by trying every timetable, and on real dinners by the search itself. On small menus, every shorter absence is tried too, to check that the fewest minutes are suggested.
 - **The animation.** The tests play the SVG, and compare its clock, captions, dishes, bowls, cook, oven dial and chart with the pretend cook's day. They use a small viewer of their own, so how it looks in a browser, and pausing and jumping there, were only tried by hand, in Chromium. Rising, browning and how quickly a night passes have just a few examples.
