@@ -75,7 +75,7 @@ To have time to lay the table or answer the door, add `spare`, once, with a leng
       Fill: 15 min, hands, no wait
       Bake: 45 min, oven 190, wait 45 min
 
-By 18:15, every step has ended, even one such as cooling, the washing is done, nothing is on the hob and the oven is off. Dinner is still at 18:30. The minutes between are free time like any other, and you may be out for them.
+By 18:15, every step has ended, even one such as cooling, any washing on the checklist is done, nothing is on the hob and the oven is off. Dinner is still at 18:30. The minutes between are free time like any other, and you may be out for them. A bowl that isn't needed again stays in the sink until after dinner.
 
 The dishes stand until dinner, so each recipe's last step has to allow a wait of at least the spare time. One that ends in `no wait` makes the dinner impossible, and so does a `start`, `asleep` or `out` that leaves no room. The advice never suggests less spare time, so try that yourself if nothing else suits.
 
@@ -94,28 +94,28 @@ The exit code is 0 for a schedule, 1 for an impossible dinner, 2 for a mistake i
 
 ## How sure it is
 
-**Checked on every run.** The search itself isn't proved. Each schedule has to pass a check against the menu as it was read, and it's proved that in any schedule that passes (src/rules.stet):
+The proofs begin after your menu has been read, and stop before anything is put into words or drawn.
 
-- The cook never has two hands-on jobs at once, counting washing.
-- Dishes share the oven only at the same temperature, and no bake begins before the oven has reached it, unless that dish was kept in by `stays in` when the dial was turned.
+**Checked on every run.** The search for a schedule isn't proved. So each schedule has to pass a check before it's offered, and it's proved that in any schedule that passes (src/rules.stet):
+
+- You never have two hands-on jobs at once, counting washing. Moving a dish or the dial isn't counted as a job, so you may have to break off for it.
+- Dishes share the oven only at the same temperature. No bake begins before the oven has reached it, unless `stays in` kept that dish there while the dial was turned.
 - Every step has exactly one time, in recipe order, between `start` and dinner.
 - No dish waits longer than allowed, counting the spare time.
-- A step that needs a bowl has one of yours to itself, which was washed if it had been used and emptied.
-- Every step has ended, the washing is over and the oven is off by dinner, or with `spare`, at least that long before it.
+- A step that needs a bowl has one of yours to itself. An emptied bowl is washed before it's used again.
+- Every step and every planned wash has ended, and the oven is off, by dinner. With `spare`, that's so at least that long before dinner.
 - While you're asleep or out, no step begins, no hands-on job or washing goes on, the oven is off and nothing is on the hob. A step may begin in the very minute that you leave or come back.
 
-It's also proved that the check turns down no schedule that keeps the rules, and that a run which finds no schedule writes nothing.
+It's also proved that the check turns down no schedule that keeps the rules, and that a run which finds no schedule writes no files.
 
-**Proved** of the list of jobs behind the checklist and the captions (src/agenda.stet and src/duties.stet):
+**Proved** of the list of things to do, from which the checklist and the captions are written (src/agenda.stet and src/duties.stet):
 
 - It has every step exactly once, and every wash, preheating, turn of the dial, turning off and "take it out" that the schedule calls for. Each is at its scheduled time, and nothing is made up.
-- It's in order of time, and ends with dinner. Within a minute, dishes come off the heat, then the dial is set, and then steps begin. A hands-on job, counting washing, comes after everything else in its minute.
-- The minutes at which to break off from a hands-on job are just those of the lines that fall after it begins and before it ends, each once and in order.
-- The oven is set in time for each bake, is left alone until that bake ends, and is never left on.
-- No line falls in the middle of an absence, and no hands-on job runs into one. Whenever you set the oven, you're told to turn it off before you next leave.
-- Dinner is listed at the time that you wrote. No other line falls after the spare time has begun, and no hands-on job runs into it.
-
-These proofs begin after the menu has been read, and stop before the list is put into words or drawn.
+- It's in order of time, and ends with dinner, at the time that you wrote.
+- Within a minute, dishes come off the heat, then the dial is set, and then steps begin. A hands-on job or a wash comes last.
+- The times to break off from a hands-on job are just those at which something else is listed in the middle of it. Each is given once, in order.
+- The oven is set in time for each bake, and the dial is left alone until that bake ends. The oven is turned off before you next go out or to bed, and after the last bake.
+- Nothing is listed in the middle of an absence or of the spare time, and no hands-on job runs into either. You may have something to do as they begin, such as taking out a pie.
 
 **Only tested,** mostly on generated menus. The "real dinners" among them have 15 to 40 steps, and many begin a day or more ahead.
 
@@ -123,6 +123,7 @@ These proofs begin after the menu has been read, and stop before the list is put
 - **The printed checklist.** A pretend cook follows it line by line, with nothing else but his recipes. That also tests that no chore is listed twice, that each warning to break off is printed under its job, that the notes of absences and free time are right, and that nothing is washed needlessly.
 - **That "impossible" is true.** Menus of up to 7 steps are compared with trying every timetable, and so are menus of up to 6 with absences, some of which take days. Each kind is also tried with spare time. Real dinners are built around a schedule, with and without absences and spare time, and must never be called impossible.
 - **That the day is the shortest there is,** on those small menus. On a large one, or one with many hands-on jobs that could go in any order, it's just the shortest that was found.
+- **That an empty oven is turned off** in a long gap between bakes while you're at home. That's tested on examples.
 - **The advice.** Each suggestion is followed, and has to give a menu that's accepted and a schedule, even on dinners that the search can barely decide. The dishes that are named have to be impossible together. On small menus that's judged by trying every timetable, and on real dinners by the search itself. On small menus, every shorter absence is tried too, to check that the fewest minutes are suggested.
 - **The animation.** The tests play the SVG, and compare its clock, captions, dishes, bowls, cook, oven dial and chart with the pretend cook's day. They use a small viewer of their own, so how it looks in a browser, and pausing and jumping there, were only tried by hand, in Chromium. Rising, browning and how quickly a night passes have just a few examples.
 - **Saving.** After a simulated crash or disk failure, or two runs at once, the checklist is never left beside another day's picture.
