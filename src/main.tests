@@ -171,3 +171,21 @@ test "a second spare time, or one of no length, is refused with its line" with s
     expect result.stderr.starts_with("rehearse: m.txt, line {line}: ")
   })
 }
+
+test "a colon in a title or a recipe's name is refused with its line" with scenarios {
+  (recipe, line) = each(
+    (
+      "Bread\n  Mix: 10 min, hands, no wait\n  Rise: 2 h; knock back: 5 min, hands, no wait\n  Bake: 30 min, oven 220, wait 1 h",
+      4,
+    ),
+    ("Pie\n  Brown: oven 220, time: 10 min, wait any", 3),
+    ("Ham. Soak: 12 h.\n  Simmer: 1 h, hob, no wait", 2),
+    ("Bread\n  Step 1: Knead: 10 min, hands, no wait", 3),
+  )
+  with_tool(() => {
+    result = run_menu("dinner 18:30\nrecipe {recipe}\n")
+    expect result.exit_code == 2 and result.stdout == ""
+    expect result.stderr.starts_with("rehearse: m.txt, line {line}: ")
+    expect result.stderr.contains("take the colon out, or give each step its own line")
+  })
+}
