@@ -25,8 +25,16 @@ type Reader {
   steps: List<Step> = [],
   step_lines: List<Int> = [],  // The line that each step is on.
 }
+  claim names_have_no_colon(@dishes, @steps)
+
+// A colon comes before a step's length and needs, which would be lost if they were in a name.
+spec fn names_have_no_colon(dishes: [Text], steps: [Step]) -> Bool {
+  (every name in dishes { not name.has(':') }) and every step in steps { not step.title.has(':') }
+}
 
 pub fn read_menu(text: Str) -> Menu {
+  claim if succeeds { names_have_no_colon(result.dishes, result.steps) }
+
   var reader = Reader {}
   tidied = text.trim_prefix("\u{feff}").replace("\r\n", "\n")
   for index, line in unicode.split_where(tidied, ends_line) {
