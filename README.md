@@ -42,7 +42,7 @@ A step is a title, a colon and how long it takes, followed by these, with commas
 
 To turn the oven up or down with a dish still in it, write two oven steps, with `stays in` on the first, as in `Brown: 15 min, oven 220, stays in`. The second is timed from when you turn the dial. Otherwise the dish comes out until the oven has reached the new temperature, so the menu is refused unless it may wait for at least the preheating time.
 
-Give each step a line of its own, and write an hour and a half as `1 h 30 min`, not `1:30`. A line can't begin with `#` and a digit, as `#1 Chop` does, since that could be a step or a comment.
+Give each step a line of its own. A step's title or a recipe's name can't have a colon in it, not even `Step 1: Knead`, since part of a step could be lost in it. Such a line is refused, though `recipe: Ham` is fine, and names Ham. Write an hour and a half as `1 h 30 min`, not `1:30`. A line can't begin with `#` and a digit, as `#1 Chop` does, since that could be a step or a comment.
 
 ## When you're asleep or out
 

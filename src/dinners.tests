@@ -27,7 +27,7 @@ const titles: List<Text> = [
   "Mix",
   "Rise",
   "Bake",
-  "Stir: gently",
+  "Stir; gently",
   "Start the sauce",
   "Check the recipe",
   "Add 2 eggs, beaten",

@@ -82,7 +82,7 @@ fn Reader.add_line(edit self, typed: Str, number: Int) {
   (word, rest) = split_word(line)
   if word == "recipe" {
     if looks_like_step(line) or has_only_length(line) {
-      fail problem("give each step a line of its own, and don't begin its title with `recipe`")
+      fail problem("{colon_remedy}, and don't begin its title with `recipe`")
     }
 
     return @add_recipe(rest)
@@ -111,17 +111,17 @@ fn Reader.add_line(edit self, typed: Str, number: Int) {
     fail problem("a step needs a line such as `recipe Bread` above it")
   }
 
-  // "Rise: 1:30 h" would otherwise be a step called "Rise: 1" that takes 30 hours.
+  // "Rise 1:30 h" would otherwise be a step called "Rise 1" that takes 30 hours.
   if title.bytes.last()?.is_digit() == true and details.get(0)?.is_digit() == true {
     fail problem("write a length as `1 h 30 min`, with a space between it and the title's colon")
   }
 
-  // So would "Rise: 1: 30 h".
+  // So would "Rise: 1: 30 h", if the cook were only told to take a colon out.
   if title.cut_last(':').1 is some(ending) and is_bare_number(ending.trim()) {
-    fail problem("write a length as `1 h 30 min`, and don't end a title in a colon and a number")
+    fail problem("write a length as `1 h 30 min`, and if that isn't one, {colon_remedy}")
   }
 
-  refuse_hidden_step(title)
+  refuse_colon(title)
   @steps.push(read_step(@dishes.size - 1, title.trim(), details.lower_ascii()))
   @step_lines.push(number)
 }
@@ -162,14 +162,11 @@ fn has_only_length(line: Str) -> Bool {
   clock.looks_like_length(details.lower_ascii())
 }
 
-// A length after a colon belongs to a step, which would be lost if it were taken as part of a title
-// or of a recipe's name.
-fn refuse_hidden_step(name: Str) {
-  (_, some(rest)) = name.cut(':') else return
-  if rest.lower_ascii().split_in(ascii_set(":,")).any(part => begins_with_length(part)) {
-    fail problem(
-      "give each step a line of its own, such as `Knead: 10 min, hands, no wait`, and don't put a length after a colon in a name"
-    )
+const colon_remedy: Str = "take the colon out, or give each step its own line"
+
+fn refuse_colon(name: Str) {
+  if name.has(':') {
+    fail problem("a step's title or a recipe's name can't have a colon in it, so {colon_remedy}")
   }
 }
 
@@ -186,7 +183,7 @@ fn split_word(text: Str) -> (Text, Str) {
 
 fn Reader.add_recipe(edit self, name: Str) {
   if name.is_empty() { fail problem("a recipe needs a name, as in `recipe Bread`") }
-  refuse_hidden_step(name)
+  refuse_colon(name)
   if @dishes.any(other => unicode.equals_no_case(other, name)) {
     fail problem("there's already a recipe called {name}")
   }

@@ -16,7 +16,7 @@ test "reads every part of the format" {
 
     Recipe Bread, brown
     \tStart  the dough: 10 min, Hands, bowl, no wait
-      Bake: until hollow: 1 h, wait any, oven 220°
+      Bake until hollow: 1 h, wait any, oven 220°
     recipe Soup
       Simmer: 30 min, hob, wait 1 h 5 min
     """)
@@ -29,7 +29,7 @@ test "reads every part of the format" {
     dishes: ["Bread, brown", "Soup"],
     steps: [
       Step { dish: 0, title: "Start the dough", minutes: 10, may_wait: 0, hands: true, bowl: true },
-      Step { dish: 0, title: "Bake: until hollow", minutes: 60, may_wait: none, oven: 220 },
+      Step { dish: 0, title: "Bake until hollow", minutes: 60, may_wait: none, oven: 220 },
       Step { dish: 1, title: "Simmer", minutes: 30, may_wait: 65, hob: true },
     ],
   }
@@ -70,7 +70,7 @@ const odd_titles: List<Text> = [
   "Preheating",
   "Out",
   "Out of the freezer",
-  "out 10:00 to 11:30 or so",
+  "out 10 am to 11 am or so",
   "Asleep",
   "Spare",
   "Spare ribs",
@@ -80,8 +80,8 @@ const odd_titles: List<Text> = [
   "hands",
   "10 min",
   "No wait, oven 200",
-  "Mix: well",
-  "Add: 2 eggs, beaten",
+  "Mix; well",
+  "Add 2 eggs, beaten",
   "Rise 2",
   "焼く",
 ]
@@ -133,8 +133,9 @@ test "whatever ends a line on the screen ends it here" {
 test "any two lines that have run together are refused" (seed: u64) {
   text = typing.typed(dinners.real_dinner(seed).menu, seed)
   lines = text.lines().filter(line => not line.is_blank() and not line.starts_with("#"))
+  glue = each(" ", "; ", ". ")
   for i in 1..lines.size {
-    joined = "{lines[..i].join("\n")} {lines[i..].join("\n")}"
+    joined = "{lines[..i].join("\n")}{glue}{lines[i..].join("\n")}"
     expect complaint(joined).starts_with("{i}: ")
   }
 }
@@ -174,10 +175,11 @@ test "a mistake in a line is reported with its number" {
     ("Bake: 5m, oven 200, stays in\nrecipe Pie\nBake: 5m, oven 200, no wait", "next of its recipe"),
     ("Kn\u{1b}ead: 5 min, no wait", "control character"),
     ("Rise: 1:30 h, no wait", "as `1 h 30 min`"),
+    ("Rise: 1: 30 h, no wait", "as `1 h 30 min`"),
     ("Rise 1:30 min, no wait", "as `1 h 30 min`"),
-    ("Bake: 30 min, oven 200, no wait Cool: 10 min, no wait", "line of its own"),
-    ("Recipe check: 5 min no wait", "line of its own"),
-    ("Recipe check: hands, 5m, no wait", "line of its own"),
+    ("Bake: 30 min, oven 200, no wait Cool: 10 min, no wait", "its own line"),
+    ("Recipe check: 5 min no wait", "its own line"),
+    ("Recipe check: hands, 5m, no wait", "its own line"),
     ("recipe", "needs a name"),
     ("recipe BREAD", "already a recipe"),
     ("dinner 19:00", "given twice"),
@@ -354,8 +356,19 @@ test "however its colons are spaced, half of a length is never taken for the end
   }
 }
 
-test "a title may have a number anywhere else" {
-  title = each("Fold 1", "1", "Fold: turn 1", "Fold: 2nd", "Stage 1: fold", "Add: 2 eggs", "Fold:")
+test "wherever a colon is put in a title or a name, I'm told to take it out" {
+  name = each("Fold turn 1", "Add 2 eggs, beaten", "Out 1000 to 11 am", "Soak 12 h.", "Spare ribs")
+  line = each("_: 30 min, no wait", "recipe _", "recipe: _")
+  for at in 0..=name.size {
+    typed = line.replace("_", "{name[..at]}:{name[at..]}")
+    found = complaint("dinner 18:00\nrecipe Bread\n{typed}")
+    expect found.starts_with("3: ")
+    expect found.contains("take the colon out, or give each step its own line")
+  }
+}
+
+test "a title may have a number anywhere" {
+  title = each("Fold 1", "1", "Fold turn 1", "Fold 2nd", "Stage 1 fold", "Add 2 eggs", "Fold")
   read = read_menu("dinner 18:00\nrecipe Bread\n{title}: 30 min, no wait")
   expect read.steps == [Step { dish: 0, title, minutes: 30, may_wait: 0 }]
 }
