@@ -189,3 +189,24 @@ test "a colon in a title or a recipe's name is refused with its line" with scena
     expect result.stderr.contains("take the colon out, or give each step its own line")
   })
 }
+
+test "a time from 10:00 to 12:59 has to say am or pm, if the other one does" with scenarios {
+  (menu, question) = each(
+    (
+      "dinner 09:00\nasleep 10:30 to 7 am\nrecipe Loaf\n  Mix: 15 min, hands, no wait\n  Rise: 10 h, wait any\n  Bake: 40 min, oven 230, wait any\n",
+      "`asleep` is `10:30 am` or `10:30 pm`",
+    ),
+    (
+      "dinner 13:00\nout 10:00 to 11:30 pm the day before\nrecipe Ham\n  Brine: 20 h, no wait\n",
+      "`out` is `10:00 am` or `10:00 pm`",
+    ),
+    (
+      "dinner 13:00\nout 7 pm to 11:30 the day before\nrecipe Ham\n  Brine: 20 h, no wait\n",
+      "`out` is `11:30 am` or `11:30 pm`",
+    ),
+  )
+  with_tool(() => {
+    expect run_menu(menu)
+      == CommandResult { exit_code: 2, stderr: "rehearse: m.txt, line 2: say whether {question}\n" }
+  })
+}
