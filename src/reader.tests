@@ -225,6 +225,20 @@ test "whichever am or pm is left off, a day that ends before 10 pm is read as me
   }
 }
 
+test "whichever of an absence's am and pm is left off, it's read as meant or refused" {
+  line = each("asleep _", "out _", "out _ the day before")
+  around = "{line}\ndinner {each("09:00", "18:00", "23:59")}\nrecipe Stew\nSimmer: 1 h, no wait"
+  is_first_whole = each(false, true)
+  for leaves in 0..24 {
+    for returns in 0..24 {
+      meant = "{on_the_dial(leaves, true)} to {on_the_dial(returns, true)}"
+      typed = "{on_the_dial(leaves, is_first_whole)} to {on_the_dial(returns, not is_first_whole)}"
+      read = read_menu(around.replace("_", typed)) catch _ { continue }
+      expect read.absences == read_menu(around.replace("_", meant)).absences
+    }
+  }
+}
+
 fn on_the_dial(hour: Int, has_half: Bool) -> Text {
   half = if not has_half { "" } else if hour < 12 { " am" } else { " pm" }
   "{(hour + 11) % 12 + 1}:30{half}"
