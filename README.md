@@ -62,6 +62,8 @@ Say when you're away from the kitchen, in as many lines as you like. This loaf, 
 
 `asleep` holds every day. `out` holds once, and begins on the day of the dinner, unless you write it as `out 19:00 to 23:00 the day before`. If the second time is earlier than the first, it runs past midnight. You have to be back by dinner.
 
+If one of the two times has am or pm, and the other is from `10:00` to `12:59`, that needs its am or pm too. So `asleep 10:30 to 7 am` is refused, and `asleep 22:00 to 7 am` is fine. In `asleep 10:30 to 07:00`, both times are on the 24-hour clock, so that bedtime is in the morning. For the evening, write `22:30` or `10:30 pm`.
+
 While you're away, no step begins, you have nothing to do, the oven is off and nothing is on the hob. A step such as a rise goes on, and may end, so give it a wait that's long enough. The checklist says `-- You're away from 22:00 until 07:00. --`, and the chart shows that time in gray.
 
 ## A few minutes in hand

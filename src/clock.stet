@@ -51,7 +51,7 @@ fn add_up(text: Str) -> Sum? {
 // Reads lower-case text such as "18:30", "6:30 pm" or "6pm".
 pub fn parse_time(text: Str) -> TimeOfDay? {
   is_pm = text.ends_with("pm")
-  is_twelve_hour = is_pm or text.ends_with("am")
+  is_twelve_hour = has_am_or_pm(text)
   (hour_text, minute_text) = text.trim_suffix(if is_pm { "pm" } else { "am" }).trim().cut(':')
 
   // A bare "6" could be morning or evening.
@@ -64,6 +64,8 @@ pub fn parse_time(text: Str) -> TimeOfDay? {
   if not 1 <= hour <= 12 { return none }
   Int((hour % 12 + if is_pm { 12 } else { 0 }) * 60 + minute)
 }
+
+pub fn has_am_or_pm(text: Str) -> Bool { text.ends_with("am") or text.ends_with("pm") }
 
 // Whether a time is written like "6:30", which may be on the 24-hour clock or may lack its pm.
 pub fn may_lack_pm(text: Str) -> Bool { text.bytes is ['1'..='9', ':', _, _] }

@@ -310,11 +310,21 @@ fn read_absence(reason: Reason, text: Str) -> Absence {
   (from, some(until)) = times.cut_text(" to ") else fail problem(
     "expected two times, as in `asleep 22:00 to 07:00` or `out 19:00 to 23:00 the day before`"
   )
-  leaves = read_clear_time(reason.name, from)
-  returns = read_clear_time(reason.name, until)
+  leaves = read_absence_time(reason, from, other: until)
+  returns = read_absence_time(reason, until, other: from)
   if leaves == returns { fail problem("`{reason.name}` needs two different times") }
   start = if is_day_before { leaves - minutes_per_day } else { leaves }
   Absence { reason, start, end: start + (returns - leaves).floor_mod(minutes_per_day) }
+}
+
+// Beside an am or a pm, "22:30" and "09:30" are plainly on the 24-hour clock, but "10:30" isn't.
+fn read_absence_time(reason: Reason, text: Str, other: Str) -> TimeOfDay {
+  time = read_clear_time(reason.name, text)
+  if clock.has_am_or_pm(other) and not clock.has_am_or_pm(text) and 10 <= time / 60 <= 12 {
+    fail unclear_time(reason.name, text)
+  }
+
+  time
 }
 
 table misses_dinner(reason: Reason) -> Str {

@@ -228,13 +228,14 @@ test "whichever am or pm is left off, a day that ends before 10 pm is read as me
 test "whichever of an absence's am and pm is left off, it's read as meant or refused" {
   line = each("asleep _", "out _", "out _ the day before")
   around = "{line}\ndinner {each("09:00", "18:00", "23:59")}\nrecipe Stew\nSimmer: 1 h, no wait"
-  is_first_whole = each(false, true)
-  for leaves in 0..24 {
-    for returns in 0..24 {
-      meant = "{on_the_dial(leaves, true)} to {on_the_dial(returns, true)}"
-      typed = "{on_the_dial(leaves, is_first_whole)} to {on_the_dial(returns, not is_first_whole)}"
-      read = read_menu(around.replace("_", typed)) catch _ { continue }
-      expect read.absences == read_menu(around.replace("_", meant)).absences
+  order = each("BARE to WHOLE", "WHOLE to BARE")
+  is_24_hour = each(false, true)
+  for hour in 0..24 {
+    bare = if is_24_hour { "{hour.zero_pad(2)}:30" } else { on_the_dial(hour, false) }
+    for other in 0..24 {
+      text = around.replace("_", order).replace("WHOLE", on_the_dial(other, true))
+      read = read_menu(text.replace("BARE", bare)) catch _ { continue }
+      expect read.absences == read_menu(text.replace("BARE", on_the_dial(hour, true))).absences
     }
   }
 }
@@ -406,10 +407,26 @@ test "reads any number of absences, wherever they are" {
   ]
 }
 
+test "any other time of an absence that has no am or pm is on the 24-hour clock" {
+  (times, start, end) = each(
+    ("22:00 to 7 am", 1320, 1860),
+    ("09:00 to 9 pm", 540, 1260),
+    ("09:59 to 11 am", 599, 660),
+    ("11 am to 13:00", 660, 780),
+    ("11 pm to 0:30", 1380, 1470),
+    ("10:00 to 11:30", 600, 690),
+    ("10:30 to 07:00", 630, 1860),
+  )
+  expect read_menu("dinner 08:00\nasleep {times}\nrecipe Soup\nBoil: 5 min, no wait").absences
+    == [Absence { reason: :asleep, start, end }]
+}
+
 test "a mistake in an absence is reported with its line, above or below the rest" {
   (line, words) = each(
     ("asleep 22:00 to 7:00", "`7:00 am` or `7:00 pm`"),
     ("out 9:00 to 11:00", "`9:00 am` or `9:00 pm`"),
+    ("out 10:00 to 1pm", "`10:00 am` or `10:00 pm`"),
+    ("out 9 AM to 12:59", "`12:59 am` or `12:59 pm`"),
     ("asleep 22 to 7", "expected a time"),
     ("asleep 22:00-07:00", "expected two times"),
     ("out 10:00", "expected two times"),

@@ -64,8 +64,16 @@ fn Typist.settings(edit self, menu: Menu) -> List<Text> {
 }
 
 fn Typist.absence(edit self, absence: Absence) -> Text {
-  times =
-    [absence.start, absence.end].map(time => @time(time.floor_mod(1440), pm_is_possible: true))
+  ends = [absence.start, absence.end].map(time => time.floor_mod(1440))
+  var times = ends.map(time => @time(time, pm_is_possible: true))
+
+  // Beside an am or a pm, a time from 10:00 to 12:59 needs its own.
+  if times.any(time => time.lower_ascii().ends_with("m")) {
+    for i, time in ends {
+      if 600 <= time < 780 { times[i] = @twelve_hour_time(time) }
+    }
+  }
+
   day = if absence.reason == :out and absence.start < 0 { " the day before" } else { "" }
   "{@keyword(absence.reason.name)} {times[0]} {@any_case("to")} {times[1]}{@any_case(day)}"
 }
@@ -110,12 +118,17 @@ fn Typist.length(edit self, total: Int) -> Text {
 // "06:30" may only lose its zero if it couldn't then be meant for 6:30 pm.
 fn Typist.time(edit self, time: Int, pm_is_possible: Bool) -> Text {
   hour = time / 60
-  minute = (time % 60).zero_pad(2)
   fewest_digits = if pm_is_possible and hour > 0 { 2 } else { 1 }
   if @rng.chance(0.5) {
-    return "{hour.zero_pad(@rng.between(fewest_digits, 2))}:{minute}"
+    return "{hour.zero_pad(@rng.between(fewest_digits, 2))}:{(time % 60).zero_pad(2)}"
   }
 
+  @twelve_hour_time(time)
+}
+
+fn Typist.twelve_hour_time(edit self, time: Int) -> Text {
+  hour = time / 60
+  minute = (time % 60).zero_pad(2)
   half = @one_of(["", " "]) + @any_case(if hour < 12 { "am" } else { "pm" })
   on_the_dial = (hour + 11) % 12 + 1
   if minute == "00" { "{on_the_dial}{half}" } else { "{on_the_dial}:{minute}{half}" }
