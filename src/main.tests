@@ -210,3 +210,18 @@ test "a time from 10:00 to 12:59 has to say am or pm, if the other one does" wit
       == CommandResult { exit_code: 2, stderr: "rehearse: m.txt, line 2: say whether {question}\n" }
   })
 }
+
+test "I'm told of both dishes that can't wait through my spare time" with scenarios {
+  with_tool(() => {
+    result = run_menu(
+      "dinner 18:30\nspare 5 min\nrecipe Pie\n  Bake: 45 min, oven 190, no wait\nrecipe Soup\n  Simmer: 35 min, hob, no wait\n"
+    )
+    expect result.exit_code == 1 and result.stdout == ""
+    expect result.stderr == """
+      rehearse: Soup can't be made in this kitchen and time.
+      Pie can't wait through your 5 min of spare time after "Bake".
+      Soup can't wait through your 5 min of spare time after "Simmer".
+
+      """
+  })
+}
