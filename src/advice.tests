@@ -187,10 +187,31 @@ fn step_meant(menu: Menu, suggestion: Str, verb: Str) -> Size {
   meant[0]
 }
 
+// Returns the lines that the cook is owed about dishes that can't wait through his spare time.
+fn owed_reasons(menu: Menu) -> Text {
+  var owed = ""
+  for dish, name in menu.dishes {
+    recipe = menu.steps.filter(step => step.dish == dish)
+    last = recipe[recipe.size - 1]
+    wait = last.may_wait else continue
+    if wait >= menu.spare { continue }
+    is_repeated = recipe[..recipe.size - 1].any(step => step.title == last.title)
+    number = if is_repeated { " (step {recipe.size})" } else { "" }
+    owed.add("\n{name} can't wait through your {length_text(menu.spare)} of spare time")
+    owed.add(" after \"{last.title}\"{number}.")
+  }
+
+  owed
+}
+
 // Judges the advice for an impossible menu by `can_cook`. Returns the dishes that it names, and its
 // suggestions.
 fn judge(menu: Menu, can_cook: fn(Menu) -> Bool) -> (List<Text>, List<Text>) {
-  lines = explain(menu).lines().map(line => "{line}")
+  text = explain(menu)
+  reasons = owed_reasons(menu)
+  expect text.ends_with(reasons)
+
+  lines = text.trim_suffix(reasons).lines().map(line => "{line}")
   named = menu.dishes.filter(name => lines[0].contains(name))
   expect not can_cook(with_only(menu, named))
   for spared in named {
@@ -452,4 +473,16 @@ test "advice works when the spare time has nights in it" (seed: u64) {
   slow = samples.slow_menu(seed, most_steps: 6)
   menu = samples.with_spare(slow, seed, most: 24, tick: samples.slow_tick)
   if not search_can_cook(menu) { _ = judge(menu, search_can_cook) }
+}
+
+test "however many dishes of a real dinner can't wait through the spare time, I'm told of each" (
+  seed: u64,
+) {
+  menu = Menu { ..dinners.real_dinner(seed).menu, spare: random.new(~seed).between(1, 120) }
+  reasons = owed_reasons(menu)
+  if reasons.is_empty() { return }
+
+  // Even a search that has no effort to spend mustn't leave this undecided.
+  expect search.shortest_day(menu, effort: 0) is :impossible
+  expect explain(menu, effort: 0).ends_with("in this kitchen and time.{reasons}")
 }
