@@ -16,6 +16,7 @@
 10. Dinner is served at the time that I wrote, whatever the spare time.
 11. A menu without `spare` gets the answer that it got before there was such a setting, except for what rule 12 asks, and the refusal of a bare `10:30` beside an am or pm.
 12. No step or recipe is accepted with a colon in its title or name.
+13. I'm told of every dish that can't wait through my spare time.
 
 ## Other rules
 - A wait comes after its step: it's how long the dish may stand until its next step, or until dinner. The spare time counts toward it, so a dish whose last wait is shorter than that makes the dinner impossible.
@@ -42,7 +43,7 @@
 - A warning to break off gives bare clock times, so a job of more than a day can have one time twice. The captions have the checklist's order, but not its warnings.
 - The checklist points out free time of 10 minutes or more, and every absence between its first line and dinner, in order of time and with bare clock times. An absence splits the free time around it.
 - The animation shows those same absences, and each passes in a few seconds. The cook is gone from the minute that he leaves until the minute that he's back, and the caption says when that is. He's always there for the opening title.
-- Advice is only given if a schedule was found with that one change. If it's about a step whose title comes twice in its recipe, it gives the step's number too.
+- Advice is only given if a schedule was found with that one change. If it's about a step whose title comes twice in its recipe, it gives the step's number too, and so does the line about a dish that can't wait through the spare time.
 - The advice keeps the spare time as I wrote it, and never suggests less.
 - The advice tries each `asleep` and `out` line by itself. It suggests leaving later and coming back sooner, each by the fewest minutes that would do, and removing the line only if neither would. Lines are quoted on the 24-hour clock, and an `out` that no longer begins before midnight loses `the day before`.
 - A run that finds no schedule writes nothing, so files from an earlier run stay as they were. A run that finds one replaces them, but never the menu itself.

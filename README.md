@@ -79,7 +79,7 @@ To have time to lay the table or answer the door, add `spare`, once, with a leng
 
 By 18:15, every step has ended, even one such as cooling, any washing on the checklist is done, nothing is on the hob and the oven is off. Dinner is still at 18:30. The minutes between are free time like any other, and you may be out for them. A bowl that isn't needed again stays in the sink until after dinner.
 
-The dishes stand until dinner, so each recipe's last step has to allow a wait of at least the spare time. One that ends in `no wait` makes the dinner impossible, and so does a `start`, `asleep` or `out` that leaves no room. The advice never suggests less spare time, so try that yourself if nothing else suits.
+The dishes stand until dinner, so each recipe's last step has to allow a wait of at least the spare time. One that ends in `no wait` makes the dinner impossible, and so does a `start`, `asleep` or `out` that leaves no room. Below any advice, you're told of every dish that can't wait that long. The advice never suggests less spare time, so try that yourself if nothing else suits.
 
 ## If there's no schedule
 

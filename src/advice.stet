@@ -3,6 +3,7 @@
 import ./absence { Cut, Reason }
 import ./clock { length_text, moment_text }
 import ./menu { Kitchen, Menu, Step }
+import ./rules
 import ./search { Outcome }
 import ./wording
 
@@ -30,7 +31,29 @@ pub fn explain(menu: Menu, effort: Int = search.usual_effort) -> Text {
     + adviser.longer_waits(culprits)
     + adviser.omissions(culprits)
   ending = if changes.is_empty() { "" } else { " Any one of these would do it:" }
-  "{trouble} in this kitchen and time.{ending}" + changes.map(change => "\n  - {change}").join("")
+  reasons = steps_that_cannot_wait(menu).map(
+    step => "\n{menu.dish_name(step)} can't wait through your {length_text(menu.spare)} of spare time after {step_name(menu, step)}."
+  )
+  "{trouble} in this kitchen and time.{ending}"
+    + changes.map(change => "\n  - {change}").join("")
+    + reasons.join("")
+}
+
+// Returns the last step of each dish that can't wait through the spare time, in the menu's order.
+fn steps_that_cannot_wait(menu: Menu) -> List<Size> {
+  claim every i, step in menu.steps {
+    result.has(i)
+      == (not rules.has_next(menu, i) and step.may_wait is some(wait) and wait < menu.spare)
+  }
+
+  var found = List<Size>()
+  for i, step in menu.steps {
+    if menu.next_step(i) is none and step.may_wait is some(wait) and wait < menu.spare {
+      found.push(i)
+    }
+  }
+
+  found
 }
 
 // For a dinner that the search could neither schedule nor rule out.

@@ -449,9 +449,29 @@ test "a dish that can't wait through the spare time is told how long it has to" 
   expect advice_for("spare 15 min\nrecipe Soup\nSimmer: 30 min, hob, wait 5 min") == """
     Soup can't be made in this kitchen and time. Any one of these would do it:
       - If it won't spoil, let Soup wait 15 min after "Simmer".
+    Soup can't wait through your 15 min of spare time after "Simmer".
     """
   expect advice_for("spare 365 days\nrecipe Soup\nSimmer: 30 min, hob, no wait")
     .contains("let Soup wait 8760 h after")
+}
+
+test "only a last wait that's shorter than the spare time gets a line" {
+  expect advice_for("""
+    spare 90 min
+    recipe Soup
+      Simmer: 30 min, hob, wait 89 min
+    recipe Bread
+      Bake: 30 min, oven 200, no wait
+      Cool: 10 min, wait 90 min
+    recipe Pie
+      Bake: 10 min, oven 200, wait any
+      Bake: 20 min, oven 200, no wait
+    """)
+    == """
+      Pie can't be made in this kitchen and time.
+      Soup can't wait through your 1 h 30 min of spare time after "Simmer".
+      Pie can't wait through your 1 h 30 min of spare time after "Bake" (step 2).
+      """
 }
 
 test "by the model, all advice leaves the spare time, and cuts an absence by the fewest minutes" {

@@ -250,3 +250,11 @@ pub proof fn heats_warm_bakes(menu: Menu, day: Timetable, count: Int) {
 
   if count > 0 { heats_warm_bakes(menu, day, count - 1) }
 }
+
+// A dish that can't wait through the spare time is enough to make the dinner impossible.
+pub proof fn dishes_wait_through_spare_time(menu: Menu, day: Timetable) {
+  require all_hold(menu, day)
+  claim every i, step in menu.steps {
+    if not has_next(menu, i) and step.may_wait is some(wait) { wait >= menu.spare }
+  }
+}
