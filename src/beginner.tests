@@ -5,6 +5,9 @@ import ./clock { length_text, moment_text, time_text }
 import ./menu { Menu, Step }
 import ./model { is_away }
 
+pub const shorter_day_note: Str =
+  "A shorter day may be possible. Try a later `start`, or the recipes in another order."
+
 // A box to tick, and what's printed under it.
 data Item { time: Int, headline: Text, details: Text = "", warning: Text = "", rest: Text = "" }
 
@@ -99,7 +102,9 @@ fn number(text: Str) -> Int { text.to_int() else panic("`{text}` isn't a number"
 // Every line below the summary has to mean something.
 fn read_items(checklist: Str) -> List<Item> {
   var items = List<Item>(), days_before = 0
-  for line in checklist.lines()[3..] {
+  lines = checklist.lines()
+  summary_size = if lines[3] == shorter_day_note { 4 } else { 3 }
+  for line in lines[summary_size..] {
     if line.strip_prefix("[ ] ") is some(box) {
       time = 60 * number(box[..2]) + number(box[3..5]) - 24 * 60 * days_before
       items.push(Item { time, headline: box[7..] })

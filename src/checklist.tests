@@ -1,5 +1,7 @@
 import ./beginner
 import ./dinners
+import ./menu { Menu }
+import ./model
 import ./reader
 import ./samples
 import ./search
@@ -651,4 +653,45 @@ test "so he does with a fixed set that has plenty of ways to spend it" {
 
   kinds = ["You're away", "You're free", "ON THE DAY", "[ ] "]
   expect kinds.filter(kind => last_notes.count(note => note.contains(kind)) < 10) == []
+}
+
+// Returns when the day that's offered begins, and whether the checklist doubts that it's the
+// shortest. With little effort, the search stops at every stage of shortening it.
+fn offer_with(menu: Menu, effort: Int) -> (Int, Bool)? {
+  :found(plan) = search.shortest_day(menu, effort) else return none
+  (plan.begins(), checklist(plan).lines()[3] == beginner.shorter_day_note)
+}
+
+test "by the model, a day begins as late as any could, or the checklist says that it may not" {
+  set_time_limit(120s)
+  var too_long = 0
+  for seed in 0..1000 {
+    interrupted = samples.interrupted_menu(u64(seed), most_steps: 6)
+    small = samples.small_menu(u64(seed), most_steps: 7)
+    for menu in [small, interrupted, samples.with_spare(interrupted, u64(seed))] {
+      latest = model.latest_beginning(menu) else continue
+      expect offer_with(menu, search.usual_effort) == (latest, false)
+      for doublings in 0..8 {
+        (begins, is_warned) = offer_with(menu, 100 * 2.pow(doublings)) else continue
+        expect begins == latest or is_warned
+        if begins < latest { too_long += 1 }
+      }
+    }
+  }
+
+  expect too_long >= 20
+}
+
+test "nor does a real dinner begin before a day that's known to work, unless it says so" {
+  set_time_limit(120s)
+  var too_long = 0, unwarned = 0
+  for seed in 0..1000 {
+    known = dinners.real_dinner(u64(seed), with_absences: seed % 2 == 0)
+    (begins, is_warned) = offer_with(known.menu, 10_000 * 2.pow(seed % 9)) else continue
+    expect begins >= known.begins() or is_warned
+    if begins < known.begins() { too_long += 1 }
+    if not is_warned { unwarned += 1 }
+  }
+
+  expect too_long >= 20 and unwarned >= 200
 }
