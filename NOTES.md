@@ -14,9 +14,10 @@
 8. Before I begin a hands-on job, the checklist has shown me everything else for that minute, and it warns me of every minute at which I must break off.
 9. While I'm asleep or out, I have nothing to do, the oven is off and nothing is on the hob.
 10. Dinner is served at the time that I wrote, whatever the spare time.
-11. A menu without `spare` gets the answer that it got before there was such a setting, except for what rule 12 asks, and the refusal of a bare `10:30` beside an am or pm.
+11. A menu without `spare` gets the answer that it got before there was such a setting, except for what rules 12 and 14 ask, and the refusal of a bare `10:30` beside an am or pm.
 12. No step or recipe is accepted with a colon in its title or name.
 13. I'm told of every dish that can't wait through my spare time.
+14. The day that I'm offered begins as late as any could, or the checklist says that it may not.
 
 ## Other rules
 - A wait comes after its step: it's how long the dish may stand until its next step, or until dinner. The spare time counts toward it, so a dish whose last wait is shorter than that makes the dinner impossible.
@@ -28,7 +29,7 @@
 - A line that begins with "Out" or "Asleep" and reads as a step is a step, even if its title has times in it.
 - A line that begins with "Spare" is only the setting if no word comes next and it doesn't go on as a step does. So `spare ten minutes` is refused as any unknown line is.
 - A step that needs no hands, hob or oven may go on and end while I'm away, and its wait counts from that end.
-- The schedule that's offered is the one that begins latest, and the same menu always gets the same one. It leaves no slack between jobs.
+- The schedule that's offered is the one that begins latest of those that were found, and the same menu always gets the same one. It leaves no slack between jobs.
 - If the schedule that's found without `start` begins late enough, then adding `start` never leaves the cook without one.
 - A dish keeps its bowl while it waits, and gives it up as its next step without a bowl begins. If its last step is in a bowl, it's served in it.
 - A bowl is only washed if it's needed again and no unused one is left. The rest stay in the sink until after dinner.

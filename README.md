@@ -9,6 +9,12 @@ That prints the checklist, and saves `checklist.txt` and `kitchen.svg` in tmp/su
 
 Follow the checklist from the top. If something has to be done in the middle of a hands-on job, you're warned under that job: `-- Break off at 17:40. --`.
 
+The day begins as late as it can. On a large menu, the search may stop before it has ruled out a later beginning, and then the checklist says so under its summary:
+
+    A shorter day may be possible. Try a later `start`, or the recipes in another order.
+
+That can save hours, or the day may be the shortest already.
+
 ## Writing a menu
 
     # Lines like this one are ignored.
@@ -124,7 +130,7 @@ It's also proved that the check turns down no schedule that keeps the rules, and
 - **Reading the menu.** Menus are typed out in many ways, and have to read back the same. The refusals are tested too, including those about absences, `spare`, `stays in` and too short a wait between two temperatures.
 - **The printed checklist.** A pretend cook follows it line by line, with nothing else but his recipes. That also tests that no chore is listed twice, that each warning to break off is printed under its job, that the notes of absences and free time are right, and that nothing is washed needlessly.
 - **That "impossible" is true.** Menus of up to 7 steps are compared with trying every timetable, and so are menus of up to 6 with absences, some of which take days. Each kind is also tried with spare time. Real dinners are built around a schedule, with and without absences and spare time, and must never be called impossible.
-- **That the day is the shortest there is,** on those small menus. On a large one, or one with many hands-on jobs that could go in any order, it's just the shortest that was found.
+- **That the day is the shortest there is, unless the checklist says that it may not be.** Small menus are compared with trying every timetable, and real dinners with the schedule that they were built around. Both are also tried with the search cut short.
 - **That an empty oven is turned off** in a long gap between bakes while you're at home. That's tested on examples.
 - **The advice.** Each suggestion is followed, and has to give a menu that's accepted and a schedule, even on dinners that the search can barely decide. The dishes that are named have to be impossible together. On small menus that's judged by trying every timetable, and on real dinners by the search itself. On small menus, every shorter absence is tried too, to check that the fewest minutes are suggested.
 - **The animation.** The tests play the SVG, and compare its clock, captions, dishes, bowls, cook, oven dial and chart with the pretend cook's day. They use a small viewer of their own, so how it looks in a browser, and pausing and jumping there, were only tried by hand, in Chromium. Rising, browning and how quickly a night passes have just a few examples.

@@ -11,7 +11,7 @@ const shortest_rest = 10
 const indent = "           "
 
 pub fn checklist(plan: Plan) -> Text {
-  var text = summary(plan)
+  var text = summary(plan) + shorter_day_line(plan)
   entries = agenda.agenda(plan)
   away = Away.new(plan.menu)
   for i, entry in entries {
@@ -38,6 +38,11 @@ fn summary(plan: Plan) -> Text {
     That's {whole}, and your hands are busy for {busy} of it.
 
     """
+}
+
+fn shorter_day_line(plan: Plan) -> Text {
+  if plan.is_known_shortest { return "" }
+  "A shorter day may be possible. Try a later `start`, or the recipes in another order.\n"
 }
 
 fn break_off_line(times: [Int]) -> Text {

@@ -16,6 +16,7 @@ test "prints the checklist, and saves it with the animation" with scenarios {
     result = run_command("sunday.txt day")
     expect result.exit_code == 0 and result.stderr == ""
     expect result.stdout.contains("Begin at 14:35 for dinner at 18:30.")
+    expect not result.stdout.contains("A shorter day")
     expect read_file("day/checklist.txt") == result.stdout
     expect read_file("day/kitchen.svg") is some(drawn) and drawn.starts_with("<svg ")
   })

@@ -3,7 +3,12 @@ import ./menu { Menu }
 import ./rules
 import ./timetable { Span, Timetable }
 
-pub type Plan { pub readonly menu: Menu, pub readonly day: Timetable }
+pub type Plan {
+  pub readonly menu: Menu,
+  pub readonly day: Timetable,
+  // The search sets this once it has ruled out a later beginning, which the check can't do.
+  pub is_known_shortest: Bool = false,
+}
   claim rules.all_hold(@menu, @day)
 
 pub type BrokenRule =

@@ -41,7 +41,9 @@ pub fn shortest_day(menu: Menu, effort: Int = usual_effort) -> Outcome {
   earliest = menu.earliest else return :undecided
   if find_and_shorten(Menu { ..menu, earliest: none }, effort) is :found(plan)
       and plan.begins() >= earliest {
-    return :found(offer(menu, plan.day))
+    var offered = offer(menu, plan.day)
+    offered.is_known_shortest = plan.is_known_shortest
+    return :found(offered)
   }
 
   :undecided
@@ -56,8 +58,16 @@ fn find_and_shorten(menu: Menu, effort: Int) -> Outcome {
 
   var best = first_plan
   effort_left = effort / shortening_share
-  while find(menu, best.begins() + 1, edit effort_left) is :found(shorter) { best = shorter }
-  :found(best)
+  loop {
+    match find(menu, best.begins() + 1, edit effort_left) {
+      :found(shorter) => best = shorter
+      :undecided => return :found(best)
+      :impossible => {
+        best.is_known_shortest = true
+        return :found(best)
+      }
+    }
+  }
 }
 
 // A clash, and the ways of settling it that are still to be tried.
