@@ -695,3 +695,72 @@ test "nor does a real dinner begin before a day that's known to work, unless it 
 
   expect too_long >= 20 and unwarned >= 200
 }
+
+test "an absence of 33 hours doesn't read as one night" {
+  expect checklist_for("""
+    dinner 13:00
+    asleep 22:00 to 07:00
+    out 07:00 to 22:00 the day before
+    recipe Ham
+      Brine: 20 h, wait any
+      Glaze: 10 min, hands, no wait
+    """)
+    == """
+      Ham
+      Begin at 22:00 2 days before for dinner at 13:00.
+      That's 39 h, and your hands are busy for 10 min of it.
+
+      2 DAYS BEFORE
+
+      [ ] 22:00  Ham: Brine
+                 20 h, until 18:00 the day before. Then it waits 18 h 50 min.
+                 -- You're away from 22:00 2 days before until 07:00 on the day. --
+                 -- You're free from 07:00 for 5 h 50 min. --
+
+      ON THE DAY
+
+      [ ] 12:50  Ham: Glaze
+                 10 min, hands on, until 13:00.
+
+      [ ] 13:00  Dinner is ready. Sit down and enjoy it.
+
+      """
+}
+
+test "two outings that make just 24 hours get their days, and a shorter one doesn't" {
+  expect checklist_for("""
+    dinner 13:00
+    out 09:00 to 9 pm the day before
+    out 21:00 to 9 am the day before
+    out 10:00 to 11:30
+    recipe: Ham
+      Rub: 10 min, hands, no wait
+      Brine: 20 h, wait any
+      Glaze: 10 min, hands, no wait
+    """)
+    == """
+      Ham
+      Begin at 08:50 the day before for dinner at 13:00.
+      That's 28 h 10 min, and your hands are busy for 20 min of it.
+
+      THE DAY BEFORE
+
+      [ ] 08:50  Ham: Rub
+                 10 min, hands on, until 09:00 the day before.
+
+      [ ] 09:00  Ham: Brine
+                 20 h, until 05:00. Then it waits 7 h 50 min.
+                 -- You're away from 09:00 the day before until 09:00 on the day. --
+                 -- You're free from 09:00 for 1 h. --
+                 -- You're away from 10:00 until 11:30. --
+                 -- You're free from 11:30 for 1 h 20 min. --
+
+      ON THE DAY
+
+      [ ] 12:50  Ham: Glaze
+                 10 min, hands on, until 13:00.
+
+      [ ] 13:00  Dinner is ready. Sit down and enjoy it.
+
+      """
+}
