@@ -1,7 +1,7 @@
 // A pretend cook, who has his recipes and the printed checklist, and does just what each line says,
 // from the top. The test fails if he can't, or if anything spoils. He never sees the plan, and all
 // that he shares with the program is how clock writes a time.
-import ./clock { length_text, moment_text, time_text }
+import ./clock { day_text, length_text, moment_text, time_text }
 import ./menu { Menu, Step }
 import ./model { is_away }
 
@@ -192,7 +192,10 @@ fn Beginner.rest_before(self, until: Int) -> Text {
   for end in from + 1..=until {
     is_gone = is_away(@menu, from)
     if end < until and is_away(@menu, end) == is_gone { continue }
-    if is_gone {
+    if is_gone and end - from >= 24 * 60 {
+      notes.add("-- You're away from {time_text(from)} {day_text(from)}")
+      notes.add(" until {time_text(end)} {day_text(end)}. --")
+    } else if is_gone {
       notes.add("-- You're away from {time_text(from)} until {time_text(end)}. --")
     } else if end - from >= 10 {
       notes.add("-- You're free from {time_text(from)} for {length_text(end - from)}. --")

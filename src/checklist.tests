@@ -1,3 +1,5 @@
+import random
+import ./absence { Absence }
 import ./beginner
 import ./dinners
 import ./menu { Menu }
@@ -763,4 +765,35 @@ test "two outings that make just 24 hours get their days, and a shorter one does
       [ ] 13:00  Dinner is ready. Sit down and enjoy it.
 
       """
+}
+
+test "a beginner knows which day he's back, however his nights and outings run together" {
+  set_time_limit(120s)
+  var notes = List<Text>()
+  for seed in 0..400 {
+    var rng = random.new(u64(seed))
+    var menu = reader.read_menu("dinner 18:00\nrecipe Ham\nCure: 3 days, wait any")
+    bedtime = 60 * rng.between(19, 23)
+    menu.absences.push(Absence {
+      reason: :asleep,
+      start: bedtime,
+      end: bedtime + 60 * rng.between(1, 18),
+    })
+
+    for _ in 0..2 {
+      start = -60 * rng.between(6, 24)
+      end = start + 60 * rng.between(1, 23) + rng.between(-1, 1)
+      menu.absences.push(Absence { reason: :out, start, end })
+    }
+
+    :found(plan) = search.shortest_day(menu) else panic("no schedule was found")
+    text = checklist(plan)
+    _ = beginner.follow(menu, text)
+    for line in text.lines() {
+      if line.contains("You're away") { notes.push(line) }
+    }
+  }
+
+  kinds = ["days before until", "day before until", "day before. --", "on the day. --"]
+  expect kinds.filter(kind => notes.count(note => note.contains(kind)) < 10) == []
 }
