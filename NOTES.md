@@ -14,7 +14,7 @@
 8. Before I begin a hands-on job, the checklist has shown me everything else for that minute, and it warns me of every minute at which I must break off.
 9. While I'm asleep or out, I have nothing to do, the oven is off and nothing is on the hob.
 10. Dinner is served at the time that I wrote, whatever the spare time.
-11. A menu without `spare` gets the answer that it got before there was such a setting, except for what rules 12 and 14 ask, and the refusal of a bare `10:30` beside an am or pm.
+11. A menu without `spare` gets the answer that it got before there was such a setting, except for what rules 12 and 14 ask, the refusal of a bare `10:30` beside an am or pm, and the days in the note of a long absence.
 12. No step or recipe is accepted with a colon in its title or name.
 13. I'm told of every dish that can't wait through my spare time.
 14. The day that I'm offered begins as late as any could, or the checklist says that it may not.
@@ -42,7 +42,7 @@
 - A line that could be misread is refused: a length written as `1:30`; a step whose title begins with the word "recipe"; and `Washing: 10 min` or the like inside a recipe, which could be a step or a setting.
 - A time from `1:00` to `9:59` with no am, pm or leading zero is refused, unless it's a `start` that would be too late for dinner if it were pm. So is one from `10:00` to `12:59` in an absence whose other time has am or pm. Any other time without am or pm is on the 24-hour clock.
 - A warning to break off gives bare clock times, so a job of more than a day can have one time twice. The captions have the checklist's order, but not its warnings.
-- The checklist points out free time of 10 minutes or more, and every absence between its first line and dinner, in order of time and with bare clock times. An absence splits the free time around it.
+- The checklist points out free time of 10 minutes or more, and every absence between its first line and dinner, in order of time and with bare clock times, unless an absence lasts 24 hours or more. An absence splits the free time around it.
 - The animation shows those same absences, and each passes in a few seconds. The cook is gone from the minute that he leaves until the minute that he's back, and the caption says when that is. He's always there for the opening title.
 - Advice is only given if a schedule was found with that one change. If it's about a step whose title comes twice in its recipe, it gives the step's number too, and so does the line about a dish that can't wait through the spare time.
 - The advice keeps the spare time as I wrote it, and never suggests less.

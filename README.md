@@ -70,7 +70,7 @@ Say when you're away from the kitchen, in as many lines as you like. This loaf, 
 
 If one of the two times has am or pm, and the other is from `10:00` to `12:59`, that needs its am or pm too. So `asleep 10:30 to 7 am` is refused, and `asleep 22:00 to 7 am` is fine. In `asleep 10:30 to 07:00`, both times are on the 24-hour clock, so that bedtime is in the morning. For the evening, write `22:30` or `10:30 pm`.
 
-While you're away, no step begins, you have nothing to do, the oven is off and nothing is on the hob. A step such as a rise goes on, and may end, so give it a wait that's long enough. The checklist says `-- You're away from 22:00 until 07:00. --`, and the chart shows that time in gray.
+While you're away, no step begins, you have nothing to do, the oven is off and nothing is on the hob. A step such as a rise goes on, and may end, so give it a wait that's long enough. The checklist says `-- You're away from 22:00 until 07:00. --`, and the chart shows that time in gray. If absences overlap or touch, and come to 24 hours or more, it gives both days: `-- You're away from 22:00 2 days before until 07:00 on the day. --`.
 
 ## A few minutes in hand
 

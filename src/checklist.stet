@@ -56,13 +56,17 @@ fn pause_lines(plan: Plan, away: Away, from: Int, until: Int) -> Text {
   var text = "", free_from = plan.hands_on().first_where(job => job.has(from))?.end else from
   for absence in away.between(from, until) {
     text.add(rest_line(free_from, absence.start))
-    text.add(
-      "{indent}-- You're away from {time_text(absence.start)} until {time_text(absence.end)}. --\n"
-    )
+    text.add(away_line(absence.start, absence.end))
     free_from = absence.end
   }
 
   text + rest_line(free_from, until)
+}
+
+fn away_line(from: Int, until: Int) -> Text {
+  is_long = until - from >= clock.minutes_per_day
+  ends = [from, until].map(time => time_text(time) + if is_long { " {day_text(time)}" } else { "" })
+  "{indent}-- You're away from {ends[0]} until {ends[1]}. --\n"
 }
 
 fn rest_line(from: Int, until: Int) -> Text {

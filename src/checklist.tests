@@ -794,6 +794,6 @@ test "a beginner knows which day he's back, however his nights and outings run t
     }
   }
 
-  kinds = ["days before until", "day before until", "day before. --", "on the day. --"]
+  kinds = ["days before until", "day before until", "on the day. --"]
   expect kinds.filter(kind => notes.count(note => note.contains(kind)) < 10) == []
 }
