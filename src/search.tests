@@ -334,3 +334,22 @@ test "so it does when the spare time has nights in it" {
 test "nor is a real dinner that leaves the spare time called impossible" (seed: u64) {
   _ = matches_known_day(dinners.real_dinner_with_spare(seed))
 }
+
+test "a day that was only found without its `start` is as sure to be the shortest as it was there" {
+  set_time_limit(120s)
+  var answers = List<Bool>()
+  for seed in 0..1000 {
+    menu = Menu { ..dinners.real_dinner(u64(seed)).menu, earliest: none }
+    for doublings in 0..9 {
+      effort = 10_000 * 2.pow(doublings)
+      :found(loose) = shortest_day(menu, effort) else continue
+      tight = Menu { ..menu, earliest: loose.begins() }
+      if find_and_shorten(tight, effort) is not :undecided { continue }
+      expect shortest_day(tight, effort) is :found(found)
+        and found.is_known_shortest == loose.is_known_shortest
+      answers.push(loose.is_known_shortest)
+    }
+  }
+
+  expect answers.count(is_known => not is_known) >= 10
+}
