@@ -1,7 +1,7 @@
 # Notes
 
 ## Open questions about the spec
-- Should there be a blank line above dinner when the spare time is under 10 minutes? The `spare` ticket's second case (Scones and Salad) has none between 18:25 and 18:30. But every other new minute gets one, in that case too, and the ticket says that the spare minutes are free time like any other. So it's taken for a slip, and the blank line is printed.
+None.
 
 ## Rules that must always hold
 1. I never have two hands-on jobs at once, and washing a bowl is one.
@@ -41,6 +41,7 @@
 - A temperature is just the number on the dial, from 1 to 999, and is never converted. A length is whole minutes, up to a year, and may give days, hours and minutes once each, in any order. Clock changes are ignored.
 - A line that could be misread is refused: a length written as `1:30`; a step whose title begins with the word "recipe"; and `Washing: 10 min` or the like inside a recipe, which could be a step or a setting.
 - A time from `1:00` to `9:59` with no am, pm or leading zero is refused, unless it's a `start` that would be too late for dinner if it were pm. So is one from `10:00` to `12:59` in an absence whose other time has am or pm. Any other time without am or pm is on the 24-hour clock.
+- Each new minute of the checklist has a blank line above it, and so has dinner, however short the spare time.
 - A warning to break off gives bare clock times, so a job of more than a day can have one time twice. The captions have the checklist's order, but not its warnings.
 - The checklist points out free time of 10 minutes or more, and every absence between its first line and dinner, in order of time and with bare clock times, unless an absence lasts 24 hours or more. An absence splits the free time around it.
 - The animation shows those same absences, and each passes in a few seconds. The cook is gone from the minute that he leaves until the minute that he's back, and the caption says when that is. He's always there for the opening title.

@@ -102,7 +102,7 @@ The exit code is 0 for a schedule, 1 for an impossible dinner, 2 for a mistake i
 
 ## How sure it is
 
-The proofs begin after your menu has been read, and stop before anything is put into words or drawn.
+It's proved that no menu is accepted with a colon in a step's title or a recipe's name. The other proofs begin after your menu has been read, and stop before anything is put into words or drawn.
 
 **Checked on every run.** The search for a schedule isn't proved. So each schedule has to pass a check before it's offered, and it's proved that in any schedule that passes (src/rules.stet):
 
@@ -125,9 +125,11 @@ It's also proved that the check turns down no schedule that keeps the rules, and
 - The oven is set in time for each bake, and the dial is left alone until that bake ends. The oven is turned off before you next go out or to bed, and after the last bake.
 - Nothing is listed in the middle of an absence or of the spare time, and no hands-on job runs into either. You may have something to do as they begin, such as taking out a pie.
 
+**Proved** of an impossible dinner (src/advice.stet): the dishes that are picked out as unable to wait through the spare time are just those whose last wait is shorter than it, and any one of them rules out every schedule. That each gets its line, in the menu's order, is only tested.
+
 **Only tested,** mostly on generated menus. The "real dinners" among them have 15 to 40 steps, and many begin a day or more ahead.
 
-- **Reading the menu.** Menus are typed out in many ways, and have to read back the same. The refusals are tested too, including those about absences, `spare`, `stays in` and too short a wait between two temperatures.
+- **Reading the menu.** Menus are typed out in many ways, and have to read back the same. The refusals are tested too, including those about am and pm, absences, `spare`, `stays in` and too short a wait between two temperatures.
 - **The printed checklist.** A pretend cook follows it line by line, with nothing else but his recipes. That also tests that no chore is listed twice, that each warning to break off is printed under its job, that the notes of absences and free time are right, and that nothing is washed needlessly.
 - **That "impossible" is true.** Menus of up to 7 steps are compared with trying every timetable, and so are menus of up to 6 with absences, some of which take days. Each kind is also tried with spare time. Real dinners are built around a schedule, with and without absences and spare time, and must never be called impossible.
 - **That the day is the shortest there is, unless the checklist says that it may not be.** Small menus are compared with trying every timetable, and real dinners with the schedule that they were built around. Both are also tried with the search cut short.

@@ -35,7 +35,7 @@ README.md or NOTES.md allows each of these, but they could hurt a user. The wors
 
 ## 2027-01-08, at 2c7946c (a second look, at the same code)
 
-**One bug found.**
+**One bug found.** It has since been fixed.
 
 ### The bug: two steps on one line can be taken for one, and the first is lost
 

@@ -502,7 +502,6 @@ test "the pie is out before my spare time, which is free time like any other" {
       """
 }
 
-// The ticket's case has no blank line above dinner. See the open question in NOTES.md.
 test "a few spare minutes get no note" {
   expect checklist_for("""
     dinner 18:30
