@@ -796,3 +796,90 @@ test "a beginner knows which day he's back, however his nights and outings run t
   kinds = ["days before until", "day before until", "on the day. --"]
   expect kinds.filter(kind => notes.count(note => note.contains(kind)) < 10) == []
 }
+
+test "titles that begin with the format's own words are steps, and a setting may follow them" {
+  expect checklist_for("""
+    dinner 6 pm
+    start 9:00
+    recipe Dinner rolls
+      Start the dough: 10 min, hands, bowl, no wait
+      Washing: 5 min, hands, no wait
+      Spare 2 eggs: 5 min, no wait
+      Out: 20 min, no wait
+    Bowls: 2
+    """)
+    == """
+      Dinner rolls
+      Begin at 17:20 for dinner at 18:00.
+      That's 40 min, and your hands are busy for 15 min of it.
+
+      [ ] 17:20  Dinner rolls: Start the dough
+                 10 min, hands on, in bowl 1, until 17:30.
+
+      [ ] 17:30  Dinner rolls: Washing
+                 5 min, hands on, until 17:35.
+
+      [ ] 17:35  Dinner rolls: Spare 2 eggs
+                 5 min, until 17:40.
+
+      [ ] 17:40  Dinner rolls: Out
+                 20 min, until 18:00.
+                 -- You're free from 17:40 for 20 min. --
+
+      [ ] 18:00  Dinner is ready. Sit down and enjoy it.
+
+      """
+}
+
+test "the oven stays on through a gap of twice its preheating, and is off in a longer one" {
+  expect checklist_for("""
+    dinner 18:00
+    recipe Biscotti
+      Bake: 10 min, oven 160, no wait
+      Cool: 30 min, no wait
+      Toast: 10 min, oven 160, no wait
+      Rest: 31 min, no wait
+      Crisp: 10 min, oven 160, no wait
+    """)
+    == """
+      Biscotti
+      Begin at 16:14 for dinner at 18:00.
+      That's 1 h 46 min, and your hands are busy for 0 min of it.
+
+      [ ] 16:14  Preheat the oven to 160°
+                 It's ready at 16:29.
+                 -- You're free from 16:14 for 15 min. --
+
+      [ ] 16:29  Biscotti: Bake
+                 10 min, in the oven at 160°, until 16:39.
+                 -- You're free from 16:29 for 10 min. --
+
+      [ ] 16:39  Biscotti: Take it out of the oven
+      [ ] 16:39  Biscotti: Cool
+                 30 min, until 17:09.
+                 -- You're free from 16:39 for 30 min. --
+
+      [ ] 17:09  Biscotti: Toast
+                 10 min, in the oven at 160°, until 17:19.
+                 -- You're free from 17:09 for 10 min. --
+
+      [ ] 17:19  Biscotti: Take it out of the oven
+      [ ] 17:19  Turn the oven off
+      [ ] 17:19  Biscotti: Rest
+                 31 min, until 17:50.
+                 -- You're free from 17:19 for 16 min. --
+
+      [ ] 17:35  Preheat the oven to 160°
+                 It's ready at 17:50.
+                 -- You're free from 17:35 for 15 min. --
+
+      [ ] 17:50  Biscotti: Crisp
+                 10 min, in the oven at 160°, until 18:00.
+                 -- You're free from 17:50 for 10 min. --
+
+      [ ] 18:00  Biscotti: Take it out of the oven
+      [ ] 18:00  Turn the oven off
+      [ ] 18:00  Dinner is ready. Sit down and enjoy it.
+
+      """
+}

@@ -226,3 +226,49 @@ test "I'm told of both dishes that can't wait through my spare time" with scenar
       """
   })
 }
+
+test "a line that could be misread is refused, with how to write it" with scenarios {
+  (lines, words) = each(
+    (
+      "Pie\n  Bake: 30 min, oven 200, wait 1 h\n  Washing: 10 min",
+      "line 4: put a setting above the recipes",
+    ),
+    (
+      "Pie\n  Bake: 30 min, oven 200, wait 1 h\n  Recipe check: 5 min, hands, no wait",
+      "don't begin its title with `recipe`",
+    ),
+    ("Bread\n  Rise: 1:30 h, no wait", "line 3: write a length as `1 h 30 min`, with a space"),
+  )
+  with_tool(() => {
+    result = run_menu("dinner 18:00\nrecipe {lines}\n")
+    expect result.exit_code == 2 and result.stdout == ""
+    expect result.stderr.contains(words)
+  })
+}
+
+test "I'm told if another bowl or `stays in` would make the dinner possible" with scenarios {
+  (lines, suggestion) = each(
+    (
+      "recipe Salad\n  Toss: 5 min, hands, bowl, wait any\nrecipe Trifle\n  Layer: 15 min, hands, bowl, wait any",
+      "Borrow another bowl, and write `bowls 2`.",
+    ),
+    (
+      "start 17:00\nrecipe Pie\n  Brown: 15 min, oven 220, wait 15 min\n  Bake: 30 min, oven 180, wait 1 h",
+      "Write `stays in`, if you can let Pie stay in the oven after \"Brown\".",
+    ),
+  )
+  with_tool(() => {
+    result = run_menu("dinner 18:00\n{lines}\n")
+    expect result.exit_code == 1 and result.stdout == ""
+    expect result.stderr.contains(suggestion)
+  })
+}
+
+test "I'm told which file would replace the menu" with scenarios {
+  with_tool(() => {
+    write_file("checklist.txt", toast)
+    result = run_command("checklist.txt .")
+    expect result.exit_code == 3 and result.stdout == ""
+    expect result.stderr.contains("checklist.txt would replace the menu")
+  })
+}
