@@ -2,6 +2,7 @@
 import unicode
 import ./absence { Absence, Reason }
 import ./clock { Minutes, TimeOfDay, minutes_per_day }
+import ./line { Setting, Slip, classify, split_word }
 import ./menu { BowlCount, Degrees, Kitchen, Length, Menu, Step }
 
 // `line` is none if the mistake is in the file as a whole.
@@ -9,8 +10,6 @@ pub data Mistake { line: Int?, message: Text }
 
 // A mistake whose line isn't known yet.
 type Problem { message: Text }
-
-type Setting = dinner | start | spare | bowls | washing | preheating
 
 // What has been read so far.
 type Reader {
@@ -67,123 +66,36 @@ fn ends_line(c: Char) -> Bool { c is '\n'..='\r' | '\u{85}' | '\u{2028}' | '\u{2
 fn problem(message: Str) -> Problem { Problem { message } }
 
 fn Reader.add_line(edit self, typed: Str, number: Int) {
-  line = unicode.words(typed).join(" ")
-  if line.strip_prefix("#") is some(comment)
-      and comment.char_list().first() is some(c)
-      and unicode.is_digit(c) {
-    fail problem("take the `#` off if this is a step, or put a space after it if it's a comment")
-  }
-
-  if line.is_empty() or line.starts_with("#") { return }
-  if line.chars.any(c => c.is_unsafe_to_print()) {
-    fail problem("this line has a hidden control character, so please type it again")
-  }
-
-  (word, rest) = split_word(line)
-  if word == "recipe" {
-    if looks_like_step(line) or has_only_length(line) {
-      fail problem("{colon_remedy}, and don't begin its title with `recipe`")
+  text = unicode.words(typed).join(" ")
+  match classify(text, is_in_recipe: not @dishes.is_empty()) {
+    :ignored => {}
+    :refused(slip) => fail problem(remedy(slip))
+    :recipe(name) => @add_recipe(name)
+    :setting(setting, value) => @set(setting, value.lower_ascii())
+    :absence(reason, times) => @absences.push((read_absence(reason, times.lower_ascii()), number))
+    :step(title, details) => {
+      @steps.push(read_step(@dishes.size - 1, title, details.lower_ascii()))
+      @step_lines.push(number)
     }
-
-    return @add_recipe(rest)
   }
-
-  if Setting.from_name(word) is some(setting)
-      and not looks_like_step(line)
-      and not (setting == :spare and continues_name(rest)) {
-    if has_only_length(line) and not @dishes.is_empty() {
-      fail problem(
-        "put a setting above the recipes, or if this is a step, say how long it may wait"
-      )
-    }
-
-    return @set(setting, rest.lower_ascii())
-  }
-
-  if Reason.from_name(word) is some(reason) and not @may_be_step(line, rest) {
-    return @absences.push((read_absence(reason, rest.lower_ascii()), number))
-  }
-
-  (title, some(details)) = line.cut_last(':') else fail problem(
-    "expected a setting, a recipe, or a step such as `Knead: 10 min, hands, no wait`"
-  )
-  if @dishes.is_empty() {
-    fail problem("a step needs a line such as `recipe Bread` above it")
-  }
-
-  // "Rise 1:30 h" would otherwise be a step called "Rise 1" that takes 30 hours.
-  if title.bytes.last()?.is_digit() == true and details.get(0)?.is_digit() == true {
-    fail problem("write a length as `1 h 30 min`, with a space between it and the title's colon")
-  }
-
-  // So would "Rise: 1: 30 h", if the cook were only told to take a colon out.
-  if title.cut_last(':').1 is some(ending) and is_bare_number(ending.trim()) {
-    fail problem("write a length as `1 h 30 min`, and if that isn't one, {colon_remedy}")
-  }
-
-  refuse_colon(title)
-  @steps.push(read_step(@dishes.size - 1, title.trim(), details.lower_ascii()))
-  @step_lines.push(number)
-}
-
-fn is_bare_number(text: Str) -> Bool {
-  (whole, fraction) = text.cut('.')
-  [whole, fraction else "0"].all(
-    part => not part.is_empty() and part.chars.all(c => unicode.is_digit(c))
-  )
-}
-
-// A step's title may begin with a setting's name, as in "Start the dough: 5 min, no wait".
-fn looks_like_step(line: Str) -> Bool {
-  details = line.cut_last(':').1 else return false
-  details.contains(",") and details.trim().get(0) is some(first) and first.is_digit()
-}
-
-// Tells "Spare ribs: 1 h" and "Spare 2 eggs: 5 min" from "spare 15 min", so that a step with a
-// mistake in it is still refused as a step. `rest` is what follows the first word.
-fn continues_name(rest: Str) -> Bool {
-  rest.contains(": ") or (rest.char_list().first() is some(c) and unicode.is_letter(c))
-}
-
-// Tells "Out of the tin: 5 min, no wait" from "out 10:00 to 11:30", even if the step has a mistake
-// in it. `rest` is what follows the first word.
-fn Reader.may_be_step(self, line: Str, rest: Str) -> Bool {
-  if looks_like_step(line) { return true }
-  if line.cut_last(':').1 is some(details) and begins_with_length(details.lower_ascii()) {
-    return true
-  }
-
-  not @dishes.is_empty() and rest.get(0)?.is_digit() != true
-}
-
-// "Washing: 10 min" could be a step whose wait was forgotten.
-fn has_only_length(line: Str) -> Bool {
-  details = line.cut_last(':').1 else return false
-  clock.looks_like_length(details.lower_ascii())
 }
 
 const colon_remedy: Str = "take the colon out, or give each step its own line"
 
-fn refuse_colon(name: Str) {
-  if name.has(':') {
-    fail problem("a step's title or a recipe's name can't have a colon in it, so {colon_remedy}")
-  }
-}
-
-fn begins_with_length(text: Str) -> Bool {
-  words = text.words().list()
-  [1, 2, words.size].any(count => clock.looks_like_length(words.first_items(count).join(" ")))
-}
-
-// Returns the first word, in lower case and without a colon after it, and the rest of the text.
-fn split_word(text: Str) -> (Text, Str) {
-  (word, rest) = text.cut(' ')
-  (word.trim_suffix(":").lower_ascii(), rest else "")
+table remedy(slip: Slip) -> Text {
+  :comment_or_step          => "take the `#` off if this is a step, or put a space after it if it's a comment"
+  :hidden_character         => "this line has a hidden control character, so please type it again"
+  :recipe_or_step           => "{colon_remedy}, and don't begin its title with `recipe`"
+  :setting_or_step          => "put a setting above the recipes, or if this is a step, say how long it may wait"
+  :unknown                  => "expected a setting, a recipe, or a step such as `Knead: 10 min, hands, no wait`"
+  :step_without_recipe      => "a step needs a line such as `recipe Bread` above it"
+  :colon_in_length          => "write a length as `1 h 30 min`, with a space between it and the title's colon"
+  :colon_in_length_or_title => "write a length as `1 h 30 min`, and if that isn't one, {colon_remedy}"
+  :colon_in_name            => "a step's title or a recipe's name can't have a colon in it, so {colon_remedy}"
 }
 
 fn Reader.add_recipe(edit self, name: Str) {
   if name.is_empty() { fail problem("a recipe needs a name, as in `recipe Bread`") }
-  refuse_colon(name)
   if @dishes.any(other => unicode.equals_no_case(other, name)) {
     fail problem("there's already a recipe called {name}")
   }
