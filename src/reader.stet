@@ -11,6 +11,9 @@ pub data Mistake { line: Int?, message: Text }
 // A mistake whose line isn't known yet.
 type Problem { message: Text }
 
+// Some mistakes only show once the whole menu has been read, and are reported with their line.
+type OnLine<T> { line: Int, item: T }
+
 // What has been read so far.
 type Reader {
   settings_seen: List<Setting> = [],
@@ -18,13 +21,12 @@ type Reader {
   start: TimeOfDay? = none,
   start_as_typed: Text = "",
   spare: Minutes = 0,
-  absences: List<(Absence, Int)> = [],  // Each with the line that it's on.
+  absences: List<OnLine<Absence>> = [],
   kitchen: Kitchen = Kitchen {},
   dishes: List<Text> = [],
-  steps: List<Step> = [],
-  step_lines: List<Int> = [],  // The line that each step is on.
+  steps: List<OnLine<Step>> = [],
 }
-  claim names_have_no_colon(@dishes, @steps)
+  claim names_have_no_colon(@dishes, @steps.map(step => step.item))
 
 // A colon comes before a step's length and needs, which would be lost if they were in a name.
 spec fn names_have_no_colon(dishes: [Text], steps: [Step]) -> Bool {
@@ -36,16 +38,16 @@ pub fn read_menu(text: Str) -> Menu {
 
   var reader = Reader {}
   tidied = text.trim_prefix("\u{feff}").replace("\r\n", "\n")
-  for index, line in unicode.split_where(tidied, ends_line) {
-    reader.add_line(line, number: index + 1) catch problem {
+  for index, typed in unicode.split_where(tidied, ends_line) {
+    reader.add_line(typed, line: index + 1) catch problem {
       fail Mistake { line: index + 1, message: problem.message }
     }
   }
 
   if reader.dinner is some(dinner) {
-    for (absence, line) in reader.absences {
-      if not absence.allows(dinner) {
-        fail Mistake { line, message: misses_dinner(absence.reason) }
+    for absence in reader.absences {
+      if not absence.item.allows(dinner) {
+        fail Mistake { line: absence.line, message: misses_dinner(absence.item.reason) }
       }
     }
   }
@@ -53,8 +55,10 @@ pub fn read_menu(text: Str) -> Menu {
   menu = reader.finish() catch problem { fail Mistake { line: none, message: problem.message } }
 
   // This needs the next step, and the preheating time, which may be set further down.
-  for step, line in reader.step_lines {
-    check_oven_wait(menu, step) catch problem { fail Mistake { line, message: problem.message } }
+  for index, step in reader.steps {
+    check_oven_wait(menu, index) catch problem {
+      fail Mistake { line: step.line, message: problem.message }
+    }
   }
 
   menu
@@ -65,18 +69,17 @@ fn ends_line(c: Char) -> Bool { c is '\n'..='\r' | '\u{85}' | '\u{2028}' | '\u{2
 
 fn problem(message: Str) -> Problem { Problem { message } }
 
-fn Reader.add_line(edit self, typed: Str, number: Int) {
+fn Reader.add_line(edit self, typed: Str, line: Int) {
   text = unicode.words(typed).join(" ")
   match classify(text, is_in_recipe: not @dishes.is_empty()) {
     :ignored => {}
     :refused(slip) => fail problem(remedy(slip))
     :recipe(name) => @add_recipe(name)
     :setting(setting, value) => @set(setting, value.lower_ascii())
-    :absence(reason, times) => @absences.push((read_absence(reason, times.lower_ascii()), number))
-    :step(title, details) => {
-      @steps.push(read_step(@dishes.size - 1, title, details.lower_ascii()))
-      @step_lines.push(number)
-    }
+    :absence(reason, times) =>
+      @absences.push(OnLine { line, item: read_absence(reason, times.lower_ascii()) })
+    :step(title, details) =>
+      @steps.push(OnLine { line, item: read_step(@dishes.size - 1, title, details.lower_ascii()) })
   }
 }
 
@@ -134,18 +137,17 @@ fn Reader.finish(self) -> Menu {
   }
 
   for dish, name in @dishes {
-    if not @steps.any(step => step.dish == dish) { fail problem("{name} has no steps") }
+    if not @steps.any(step => step.item.dish == dish) { fail problem("{name} has no steps") }
   }
 
-  absences = @absences.map(((absence, _)) => absence)
   Menu {
     dinner,
     earliest: @start,
     spare: @spare,
-    absences,
+    absences: @absences.map(absence => absence.item),
     kitchen: @kitchen,
     dishes: @dishes,
-    steps: @steps,
+    steps: @steps.map(step => step.item),
   }
 }
 
