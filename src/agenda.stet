@@ -159,7 +159,7 @@ fn comes_off_heat(plan: Plan, step: Size) -> Bool {
   claim result == duties.has_to_come_off(plan.menu, plan.day, step)
 
   this = plan.menu.steps[step]
-  if not this.hob and this.oven is none { return false }
+  if not this.is_on_heat() { return false }
   next = plan.menu.next_step(step) else return true
   if plan.wait_after(step) > 0 { return true }
   if this.hob { not plan.menu.steps[next].hob } else { plan.menu.steps[next].oven is none }

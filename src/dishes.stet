@@ -61,9 +61,8 @@ fn form(plan: Plan, dish: Size, time: Int) -> Form {
 fn is_hot(plan: Plan, dish: Size, time: Int) -> Bool {
   if scene.station(plan, dish, time) == :oven { return false }  // The steam wouldn't fit.
   plan.menu.steps_of(dish).any(i => {
-    step = plan.menu.steps[i]
-    (step.hob or step.oven is not none)
-      and plan.span(i).start <= time < plan.span(i).end + minutes_hot
+    span = plan.span(i)
+    plan.menu.steps[i].is_on_heat() and span.start <= time < span.end + minutes_hot
   })
 }
 

@@ -18,7 +18,7 @@ pub fn Jobs.lay_out(menu: Menu, earliest: Int?, edit network: Network) -> Jobs {
     preheating = menu.preheating_for(i)
     floor = earliest.map(time => time + preheating)
     if floor is some(time) and time > menu.dinner { fail Contradiction { choices: [] } }
-    is_attended = step.hands or step.hob or step.oven is not none
+    is_attended = step.hands or step.is_on_heat()
     needs = Span { start: -preheating, end: if is_attended { step.minutes } else { 0 } }
     event = network.add_event(menu.dinner, floor, needs)
     if step.hands { hands.push(Job { event, minutes: step.minutes }) }

@@ -19,6 +19,9 @@ pub data Step {
   stays_in: Bool = false,  // The dish is left in the oven while the dial is set for its next step.
 } where not stays_in or may_wait == 0
 
+// Whether the dish is on the hob or in the oven.
+pub fn Step.is_on_heat(self) -> Bool { @hob or @oven is not none }
+
 pub data Kitchen {
   bowls: BowlCount = 1,
   washing: Length = 5,      // For one bowl.

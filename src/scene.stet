@@ -21,7 +21,7 @@ pub fn turning_points(plan: Plan) -> List<Int> {
   spans = List.filled_by(plan.menu.steps.size, step => plan.span(step)) + plan.hands_on()
   for span in spans + absences(plan) { times.extend([span.start, span.end]) }
   for heat in plan.day.heats {
-    times.extend([heat.start, min(heat.start + plan.menu.kitchen.preheating, heat.end), heat.end])
+    times.extend([heat.start, heat.ready_at(plan.menu), heat.end])
   }
 
   times.sort()
@@ -83,11 +83,7 @@ pub fn cook_state(plan: Plan, time: Int) -> CookState {
 
 pub fn oven_state(plan: Plan, time: Int) -> OvenState {
   heat = plan.day.heats.first_where(heat => heat.span().has(time)) else return :off
-  if time < heat.start + plan.menu.kitchen.preheating {
-    :heating(heat.degrees)
-  } else {
-    :ready(heat.degrees)
-  }
+  if time < heat.ready_at(plan.menu) { :heating(heat.degrees) } else { :ready(heat.degrees) }
 }
 
 const unrisen = 0.6
@@ -126,7 +122,7 @@ pub fn doneness(plan: Plan, dish: Size, time: Int) -> F64 {
   var done = 0.0, total = 0.0
   for i in plan.menu.steps_of(dish) {
     step = plan.menu.steps[i]
-    if not step.hob and step.oven is none { continue }
+    if not step.is_on_heat() { continue }
     done += F64(step.minutes) * progress(plan.span(i), time)
     total += F64(step.minutes)
   }

@@ -79,7 +79,7 @@ pub fn Timeline.draw(self, plan: Plan, film: Film) -> Html {
   }
 
   for heat in plan.day.heats {
-    ready = min(heat.start + plan.menu.kitchen.preheating, heat.end)
+    ready = heat.ready_at(plan.menu)
     html.add(
       @bar(oven_row, Span { start: heat.start, end: ready }, "#fbdfae", "to {heat.degrees}°")
     )

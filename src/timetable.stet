@@ -29,6 +29,10 @@ pub fn Wash.span(self, menu: Menu) -> Span {
 
 pub fn Heat.span(self) -> Span { Span { start: @start, end: @end } }
 
+// Returns when the oven has reached this temperature. If the dish stayed in for a short step, the
+// heat may end first, and then it returns that end.
+pub fn Heat.ready_at(self, menu: Menu) -> Int { min(@start + menu.kitchen.preheating, @end) }
+
 pub fn Timetable.span(self, menu: Menu, step: Size) -> Span {
   Span { start: @slots[step].start, end: @slots[step].start + menu.steps[step].minutes }
 }
