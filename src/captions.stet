@@ -5,8 +5,7 @@ import unicode/wrapping
 import ./agenda
 import ./clock
 import ./film { Film }
-import ./plan { Plan }
-import ./scene
+import ./scene { Scene }
 import ./wording
 
 const left = 190
@@ -21,7 +20,8 @@ type Caption { time: Int, rows: List<Row> }
 pub type Captions { all: List<Caption> }
 
 // The first caption introduces the film at `opening`, which is before anything begins.
-pub fn Captions.new(plan: Plan, opening: Int, picture_width: Int) -> Captions {
+pub fn Captions.new(scene: Scene, opening: Int, picture_width: Int) -> Captions {
+  plan = scene.plan
   width = picture_width - left - 24
   introduction = "A rehearsal of the day, from {clock.moment_text(plan.begins())} until dinner at {clock.time_text(plan.menu.dinner)}."
   var all: List<Caption> = [
@@ -37,7 +37,7 @@ pub fn Captions.new(plan: Plan, opening: Int, picture_width: Int) -> Captions {
     all.push(Caption { time: entries[0].time, rows })
   }
 
-  for absence in scene.absences(plan) {
+  for absence in scene.absences {
     rows = rows_for("You're away until {clock.moment_text(absence.end)}.", "", width)
     caption_at(edit all, absence.start).rows += rows
     edit back = caption_at(edit all, absence.end)

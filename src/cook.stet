@@ -2,27 +2,29 @@
 import markup
 import ./film { Film, Point }
 import ./layout { Layout, sink_x, tea_x, worktop }
-import ./plan { Plan }
-import ./scene
+import ./scene { Scene }
 
-pub fn cook(plan: Plan, film: Film, layout: Layout) -> Html {
+pub fn cook(scene: Scene, film: Film, layout: Layout) -> Html {
   var figure: Html = """
     <g id='cook'>{body()}</g>
-    {film.show(busy_arms(), time => scene.cook_state(plan, time) is :working(_) | :washing)}
-    {film.show(tea_arms(), time => scene.cook_state(plan, time) == :resting)}
-    {film.show(open_arms(), time => scene.cook_state(plan, time) == :dining)}
+    {film.show(busy_arms(), time => scene.cook_state(time) is :working(_) | :washing)}
+    {film.show(tea_arms(), time => scene.cook_state(time) == :resting)}
+    {film.show(open_arms(), time => scene.cook_state(time) == :dining)}
     """
-  if not plan.menu.absences.is_empty() {
-    figure = film.show(figure, time => scene.cook_state(plan, time) != :away)
+
+  // This asks the menu and not the scene, so that the same menu keeps the same picture, byte for
+  // byte. If no absence falls in the day, it only adds a group that's always shown.
+  if not scene.plan.menu.absences.is_empty() {
+    figure = film.show(figure, time => scene.cook_state(time) != :away)
   }
 
-  film.place(figure, hop: 6, time => Point { x: position(plan, layout, time), y: worktop })
+  film.place(figure, hop: 6, time => Point { x: position(scene, layout, time), y: worktop })
 }
 
-fn position(plan: Plan, layout: Layout, time: Int) -> Int {
-  match scene.cook_state(plan, time) {
+fn position(scene: Scene, layout: Layout, time: Int) -> Int {
+  match scene.cook_state(time) {
     :resting | :away => tea_x - 16
-    :working(dish) => layout.spot(dish, scene.station(plan, dish, time)).x
+    :working(dish) => layout.spot(dish, scene.station(dish, time)).x
     :washing => sink_x + 16
     :dining => layout.table.middle()
   }

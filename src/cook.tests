@@ -10,7 +10,8 @@ test "the cook goes to whatever needs his hands" {
       Stir: 10 min, hands, hob, bowl, no wait
     """)
   :found(plan) = search.shortest_day(menu) else panic("no schedule was found")
+  scene = Scene.new(plan)
   layout = Layout.new(menu)
-  expect [575, 585, 590, 600].map(time => position(plan, layout, time))
+  expect [575, 585, 590, 600].map(time => position(scene, layout, time))
     == [layout.counter.middle(), sink_x + 16, layout.cooker.middle(), layout.table.middle()]
 }

@@ -16,12 +16,13 @@ test "a dish goes from its ingredients to the table" {
       Cool: 30 min, no wait
     """)
   :found(plan) = search.shortest_day(menu) else panic("no schedule was found")
+  scene = Scene.new(plan)
   times = [509, 510, 520, 530, 535, 540, 570, 600]
-  expect times.map(time => form(plan, 0, time))
+  expect times.map(time => form(scene, 0, time))
     == [:ingredients, :ingredients, :mixed, :pastry, :shaped, :shaped, :shaped, :shaped]
-  expect times.map(time => status(plan, 0, time))
+  expect times.map(time => status(scene, 0, time))
     == ["not begun", "Peel", "Mix", "Chill", "Roll", "Bake", "Cool", "on the table"]
-  expect times.filter(time => is_hot(plan, 0, time)) == [570]
+  expect times.filter(time => is_hot(scene, 0, time)) == [570]
 }
 
 test "a long title is wrapped and then cut off" {

@@ -7,7 +7,7 @@ import ./film { Film }
 import ./layout { Layout, room_height }
 import ./plan { Plan }
 import ./room
-import ./scene
+import ./scene { Scene }
 import ./timeline { Timeline }
 import ./wording
 
@@ -22,9 +22,10 @@ pub const placeholder: Str = """
 
 pub fn svg(plan: Plan) -> Text {
   layout = Layout.new(plan.menu)
-  times = scene.turning_points(plan)
-  captions = Captions.new(plan, opening: times[0], picture_width: layout.width())
-  film = Film.new(times.map(time => (time, captions.new_rows_at(time))), scene.absences(plan))
+  scene = Scene.new(plan)
+  times = scene.turning_points()
+  captions = Captions.new(scene, opening: times[0], picture_width: layout.width())
+  film = Film.new(times.map(time => (time, captions.new_rows_at(time))), scene.absences)
   dish_count = plan.menu.dishes.size
   timeline = Timeline.new(times[1..], dish_count, picture_width: layout.width())
   height = captions.height() + room_height + timeline.height()
@@ -36,16 +37,16 @@ pub fn svg(plan: Plan) -> Text {
     <g id='captions'>{captions.draw(film)}</g>
     <g transform='translate(0 {captions.height()})'>
     {room.wall(film, layout)}
-    {cook.cook(plan, film, layout)}
-    {room.furniture(plan, film, layout)}
-    {List.filled_by(dish_count, dish => dishes.card(plan, film, layout, dish))}
-    {List.filled_by(dish_count, dish => dishes.dish(plan, film, layout, dish))}
-    {dishes.bowls(plan, film, layout)}
+    {cook.cook(scene, film, layout)}
+    {room.furniture(scene, film, layout)}
+    {List.filled_by(dish_count, dish => dishes.card(scene, film, layout, dish))}
+    {List.filled_by(dish_count, dish => dishes.dish(scene, film, layout, dish))}
+    {dishes.bowls(scene, film, layout)}
     {room.sink_front()}
     </g>
     <g id='chart' transform='translate(0 {captions.height() + room_height})'>
-    {timeline.draw(plan, film)}
-    {timeline.footer(plan)}
+    {timeline.draw(scene, film)}
+    {timeline.footer(scene)}
     </g>
     {controls}
     </svg>

@@ -2,8 +2,7 @@
 import markup
 import ./film { Film }
 import ./layout { Bay, Layout, room_height, sink_x, tea_x, worktop }
-import ./plan { Plan }
-import ./scene
+import ./scene { Scene }
 
 pub fn wall(film: Film, layout: Layout) -> Html {
   width = layout.width()
@@ -75,7 +74,7 @@ fn wall_clock(film: Film) -> Html {
     """
 }
 
-pub fn furniture(plan: Plan, film: Film, layout: Layout) -> Html {
+pub fn furniture(scene: Scene, film: Film, layout: Layout) -> Html {
   """
     <rect x='16' y='{worktop}' width='{layout.counter.right() - 16}' height='188' fill='#7fa8a0'/>
     <rect id='counter' x='10' y='{worktop}' width='{layout.counter.right() - 10}' height='16' rx='4' fill='#b98550'/>
@@ -90,7 +89,7 @@ pub fn furniture(plan: Plan, film: Film, layout: Layout) -> Html {
       <path d='M-16-12q-10-2-13-15M17-23q17 2 0 16' fill='none' stroke-width='5'/>
     </g>
     <path d='M{sink_x - 88} {worktop}v-72q0-20 20-20t20 22' fill='none' stroke='#98a4ab' stroke-width='9' stroke-linecap='round'/>
-    {cooker(plan, film, layout)}
+    {cooker(scene, film, layout)}
     {table(layout.table)}
     """
 }
@@ -103,12 +102,11 @@ pub fn sink_front() -> Html {
     """
 }
 
-fn cooker(plan: Plan, film: Film, layout: Layout) -> Html {
+fn cooker(scene: Scene, film: Film, layout: Layout) -> Html {
   Bay { left, width } = layout.cooker
   glow = film.fade(
     "<rect x='{left + 14}' y='368' width='{width - 28}' height='100' rx='10' fill='#f0822e'/>",
-    time => if scene.oven_state(plan, time) is :ready(_)
-        or scene.oven_state(plan, time - 1) is :ready(_) {
+    time => if scene.oven_state(time) is :ready(_) or scene.oven_state(time - 1) is :ready(_) {
       0.85
     } else {
       0.0
@@ -118,19 +116,19 @@ fn cooker(plan: Plan, film: Film, layout: Layout) -> Html {
     <rect x='{left}' y='{worktop}' width='{width}' height='188' rx='6' fill='#f4eee0' stroke='#b9ae98' stroke-width='3'/>
     <rect id='hob' x='{left}' y='{worktop - 2}' width='{width}' height='10' rx='3' fill='#4a4542'/>
     <rect id='oven' x='{left + 14}' y='368' width='{width - 28}' height='100' rx='10' fill='#3a3230'/>
-    {film.show(glow, time => scene.oven_state(plan, time) != :off)}
+    {film.show(glow, time => scene.oven_state(time) != :off)}
     <path d='M{left + 20} 458h{width - 40}M{left + 30} 482h{width - 60}' stroke='#8f8a84' stroke-width='5' stroke-linecap='round'/>
     <path d='M{left + 26} 339h0M{left + width - 26} 339h0' stroke='#4a4542' stroke-width='20' stroke-linecap='round'/>
     <g id='dial' transform='translate({layout.cooker.middle()} 346)' text-anchor='middle' font-size='18' font-weight='bold'>
       <rect x='-84' y='-23' width='168' height='33' rx='6' fill='#2b2624'/>
-      {oven_display(plan, film)}
+      {oven_display(scene, film)}
     </g>
-    {layout.hob_dishes().map(dish => burner(plan, film, layout, dish))}
+    {layout.hob_dishes().map(dish => burner(scene, film, layout, dish))}
     """
 }
 
-fn oven_display(plan: Plan, film: Film) -> List<Html> {
-  states = Set.of(film.beats.map(beat => scene.oven_state(plan, beat.time)))
+fn oven_display(scene: Scene, film: Film) -> List<Html> {
+  states = Set.of(film.beats.map(beat => scene.oven_state(beat.time)))
   states.map(state => {
     label: Html = match state {
       :off => "<text fill='#a9a29a'>oven off</text>"
@@ -138,14 +136,14 @@ fn oven_display(plan: Plan, film: Film) -> List<Html> {
       :ready(degrees) => "<text fill='#ff9d5c'>{degrees}°</text>"
     }
 
-    film.show(label, time => scene.oven_state(plan, time) == state)
+    film.show(label, time => scene.oven_state(time) == state)
   })
 }
 
-fn burner(plan: Plan, film: Film, layout: Layout, dish: Size) -> Html {
+fn burner(scene: Scene, film: Film, layout: Layout, dish: Size) -> Html {
   flames = film.show(
     "<path d='M-30 0q-3-9 5-15q8 8 5 15q0-9 7-15q8 8 5 15q1-9 8-15q7 6 8 15q-3-7 5-15q7 6 7 15q-3-7 5-15q8 6 5 15z' fill='#4aa3f0'/>",
-    time => scene.station(plan, dish, time) == :hob,
+    time => scene.station(dish, time) == :hob,
   )
   """
     <g transform='translate({layout.spot(dish, :hob).x} {worktop - 1})'>

@@ -20,9 +20,10 @@ fn bread() -> Plan {
 
 test "dough rises, is knocked back, rises again and browns" {
   plan = bread()
-  expect [510, 530, 550, 560, 580, 600].map(time => size(plan, 0, time).to_fixed(1))
+  scene = Scene.new(plan)
+  expect [510, 530, 550, 560, 580, 600].map(time => scene.size(0, time).to_fixed(1))
     == ["0.6", "0.8", "1.0", "0.6", "1.0", "1.0"]
-  expect [580, 590, 600].map(time => doneness(plan, 0, time)) == [0.0, 0.5, 1.0]
+  expect [580, 590, 600].map(time => scene.doneness(0, time)) == [0.0, 0.5, 1.0]
 }
 
 expect mentions("Let it RISE, covered", rising_words)
@@ -30,66 +31,84 @@ expect not mentions("Improve the surprise", rising_words)
 
 test "the oven heats, is ready and goes off" {
   plan = bread()
-  expect [564, 565, 580, 600].map(time => oven_state(plan, time))
+  scene = Scene.new(plan)
+  expect [564, 565, 580, 600].map(time => scene.oven_state(time))
     == [:off, :heating(220), :ready(220), :off]
+}
+
+test "the cook is there for the opening title, even if the day begins as he gets up" {
+  menu = reader.read_menu("""
+    dinner 10:00
+    asleep 22:00 to 09:00
+    out 09:10 to 09:20
+    recipe Jelly
+      Set: 1 h, no wait
+    """)
+  :found(plan) = search.shortest_day(menu) else panic("no schedule was found")
+  scene = Scene.new(plan)
+  expect [539, 540, 549, 550, 559, 560].filter(time => scene.cook_state(time) == :away)
+    == [550, 559]
 }
 
 test "the scene shows each thing that the checklist says, when it says it" {
   for seed in 0..500 {
     menu = samples.small_menu(u64(seed), most_steps: 10)
     :found(plan) = search.shortest_day(menu) else continue
+    scene = Scene.new(plan)
     for entry in agenda.agenda(plan) {
-      expect turning_points(plan).has(entry.time)
-      expect_shown(plan, entry.action, entry.time)
+      expect scene.turning_points().has(entry.time)
+      expect_shown(scene, entry.action, entry.time)
     }
   }
 }
 
-fn expect_shown(plan: Plan, action: agenda.Action, time: Int) {
+fn expect_shown(scene: Scene, action: agenda.Action, time: Int) {
+  plan = scene.plan
   match action {
     :begin(i) => {
       step = plan.menu.steps[i]
-      expect current_step(plan, step.dish, time) == i
-      expect (cook_state(plan, time) == :working(step.dish)) == step.hands
-      expect (station(plan, step.dish, time) == :hob) == step.hob
-      expect (station(plan, step.dish, time) == :oven) == (step.oven is not none)
+      expect scene.current_step(step.dish, time) == i
+      expect (scene.cook_state(time) == :working(step.dish)) == step.hands
+      expect (scene.station(step.dish, time) == :hob) == step.hob
+      expect (scene.station(step.dish, time) == :oven) == (step.oven is not none)
       if step.oven is some(degrees) and not plan.menu.stays_in_oven(i) {
-        expect oven_state(plan, time) == :ready(degrees)
+        expect scene.oven_state(time) == :ready(degrees)
       }
 
       if plan.day.slots[i].bowl is some(bowl) {
-        expect bowl_state(plan, bowl, time) == :holding(step.dish)
-        before = bowl_state(plan, bowl, time - 1)
+        expect scene.bowl_state(bowl, time) == :holding(step.dish)
+        before = scene.bowl_state(bowl, time - 1)
         if plan.menu.takes_bowl(i) { expect before is :clean | :being_washed }
       }
     }
     :take_off_heat(i) => {
       dish = plan.menu.steps[i].dish
-      expect station(plan, dish, time - 1) is :oven | :hob
-      expect station(plan, dish, time) != station(plan, dish, time - 1)
+      expect scene.station(dish, time - 1) is :oven | :hob
+      expect scene.station(dish, time) != scene.station(dish, time - 1)
     }
     :wash(bowl) =>
-      expect bowl_state(plan, bowl, time) == :being_washed and cook_state(plan, time) == :washing
-    :preheat(degrees) | :turn_dial(degrees) => expect oven_state(plan, time) == :heating(degrees)
-    :turn_oven_off => expect oven_state(plan, time) == :off
-    :serve => expect cook_state(plan, time) == :dining and station(plan, 0, time) == :table
+      expect scene.bowl_state(bowl, time) == :being_washed and scene.cook_state(time) == :washing
+    :preheat(degrees) | :turn_dial(degrees) => expect scene.oven_state(time) == :heating(degrees)
+    :turn_oven_off => expect scene.oven_state(time) == :off
+    :serve => expect scene.cook_state(time) == :dining and scene.station(0, time) == :table
   }
 }
 
 test "nothing moves between turning points" (seed: u64) {
   menu = samples.small_menu(seed, most_steps: 10)
   :found(plan) = search.shortest_day(menu) else return
-  points = turning_points(plan)
+  scene = Scene.new(plan)
+  points = scene.turning_points()
   for time in plan.begins()..=menu.dinner {
     if points.has(time) { continue }
-    expect cook_state(plan, time) == cook_state(plan, time - 1)
-    expect oven_state(plan, time) == oven_state(plan, time - 1)
+    expect scene.cook_state(time) == scene.cook_state(time - 1)
+    expect scene.oven_state(time) == scene.oven_state(time - 1)
     for bowl in 1..=2 {
-      expect bowl_state(plan, bowl, time) == bowl_state(plan, bowl, time - 1)
+      expect scene.bowl_state(bowl, time) == scene.bowl_state(bowl, time - 1)
     }
 
     for dish in 0..menu.dishes.size {
-      expect station(plan, dish, time) == station(plan, dish, time - 1)
+      expect scene.station(dish, time) == scene.station(dish, time - 1)
     }
   }
 }

@@ -5,8 +5,7 @@ import ./captions
 import ./clock
 import ./dishes
 import ./film { Film, number }
-import ./plan { Plan }
-import ./scene
+import ./scene { Scene }
 import ./timetable { Span }
 
 const left = 190
@@ -52,7 +51,8 @@ fn Timeline.x(self, time: Int) -> F64 {
   within.x + within.minute_width * F64(time - within.span.start)
 }
 
-pub fn Timeline.draw(self, plan: Plan, film: Film) -> Html {
+pub fn Timeline.draw(self, scene: Scene, film: Film) -> Html {
+  plan = scene.plan
   hands_row = @rows - 2
   oven_row = @rows - 1
   var html = Html.join(@tick_times().map(time => @tick(time)))
@@ -62,7 +62,7 @@ pub fn Timeline.draw(self, plan: Plan, film: Film) -> Html {
     )
   }
 
-  for i, absence in scene.absences(plan) {
+  for i, absence in scene.absences {
     html.add(@band("away-{i}", absence))
     html.add(@bar(hands_row, absence, away_color, "Away"))
   }
@@ -155,8 +155,8 @@ fn Timeline.click_targets(self, film: Film) -> Html {
   }))
 }
 
-pub fn Timeline.footer(self, plan: Plan) -> Html {
-  key = if scene.absences(plan).is_empty() {
+pub fn Timeline.footer(self, scene: Scene) -> Html {
+  key = if scene.absences.is_empty() {
     "A dotted line is a dish waiting, and pale blue is washing a bowl."
   } else {
     "A dotted line is a dish waiting, pale blue is washing, and gray is when you're away."
