@@ -27,7 +27,7 @@ pub fn explain(menu: Menu, effort: Int = search.usual_effort) -> Text {
 
   changes = [adviser.earlier_start(), adviser.another_bowl()].filter_map(change => change)
     + adviser.shorter_absences()
-    + adviser.stays_in_oven(culprits)
+    + adviser.stay_in_suggestions(culprits)
     + adviser.longer_waits(culprits)
     + adviser.omissions(culprits)
   ending = if changes.is_empty() { "" } else { " Any one of these would do it:" }
@@ -157,7 +157,7 @@ fn Adviser.cut_needed(edit self, index: Size, cut: Cut) -> Int? {
 }
 
 // A dish that stays in needn't wait for the oven, so that can help where a longer wait wouldn't.
-fn Adviser.stays_in_oven(edit self, dishes: [Size]) -> List<Text> {
+fn Adviser.stay_in_suggestions(edit self, dishes: [Size]) -> List<Text> {
   var found = List<Text>()
   for i, step in copy @menu.steps {
     if not dishes.has(step.dish) or not @menu.can_stay_in(i) or @menu.stays_in_oven(i + 1) {

@@ -9,7 +9,13 @@ pub const shorter_day_note: Str =
   "A shorter day may be possible. Try a later `start`, or the recipes in another order."
 
 // A box to tick, and what's printed under it.
-data Item { time: Int, headline: Text, details: Text = "", warning: Text = "", rest: Text = "" }
+data Item {
+  time: Int,
+  headline: Text,
+  details: Text = "",
+  warning: Text = "",
+  gap_notes: Text = "",
+}
 
 pub type Place = counter | hob | oven | table
 
@@ -66,7 +72,7 @@ pub fn follow(menu: Menu, checklist: Str) -> List<Beginner> {
     }
 
     until = items.get(i + 1)?.time else item.time
-    expect item.rest == cook.rest_before(until)
+    expect item.gap_notes == cook.gap_notes_before(until)
     if until != item.time or cook.has_served { day.push(cook) }
     cook.wait_until(until)
   }
@@ -111,10 +117,10 @@ fn read_items(checklist: Str) -> List<Item> {
     } else if line.starts_with(" ") {
       edit item = items.last() else panic("there's no box above `{line}`")
       if line.starts_with("           -- Break off ") {
-        expect item.details != "" and item.rest == ""
+        expect item.details != "" and item.gap_notes == ""
         item.warning.add(line.trim())
       } else {
-        edit note = if line.trim().starts_with("--") { item.rest } else { item.details }
+        edit note = if line.trim().starts_with("--") { item.gap_notes } else { item.details }
         note.add(line.trim())
       }
     } else if not line.is_empty() {
@@ -177,7 +183,7 @@ fn Beginner.wait_until(edit self, time: Int) {
   @just_read = ""
 }
 
-// The cooking is over by the time that he wanted to spare.
+// The cooking is over when his spare time begins.
 fn Beginner.expect_all_done(self) {
   deadline = @menu.dinner - @menu.spare
   expect @time <= deadline and @oven is none
@@ -187,7 +193,7 @@ fn Beginner.expect_all_done(self) {
   }
 }
 
-fn Beginner.rest_before(self, until: Int) -> Text {
+fn Beginner.gap_notes_before(self, until: Int) -> Text {
   var notes = "", from = max(@time, @job?.until else @time)
   for end in from + 1..=until {
     is_gone = is_away(@menu, from)

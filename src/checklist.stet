@@ -5,8 +5,8 @@ import ./clock { day_text, length_text, moment_text, time_text }
 import ./plan { Plan }
 import ./wording
 
-// A shorter pause isn't worth sitting down for.
-const shortest_rest = 10
+// Any less isn't worth sitting down for.
+const shortest_free_time = 10
 
 const indent = "           "
 
@@ -23,7 +23,9 @@ pub fn checklist(plan: Plan) -> Text {
     details = wording.details(plan, entry)
     if not details.is_empty() { text.add("{indent}{details}\n") }
     text.add(break_off_line(agenda.break_offs(plan.menu, entries, entry)))
-    if entries.get(i + 1) is some(next) { text.add(pause_lines(plan, away, entry.time, next.time)) }
+    if entries.get(i + 1) is some(next) {
+      text.add(free_and_away_lines(plan, away, entry.time, next.time))
+    }
   }
 
   text
@@ -50,17 +52,16 @@ fn break_off_line(times: [Int]) -> Text {
   "{indent}-- Break off at {wording.listed(times.map(time => time_text(time)))}. --\n"
 }
 
-// Points out the cook's absences between two entries, and the time that he has to spare around
-// them.
-fn pause_lines(plan: Plan, away: Away, from: Int, until: Int) -> Text {
+// Points out the cook's absences between two entries, and the free time around them.
+fn free_and_away_lines(plan: Plan, away: Away, from: Int, until: Int) -> Text {
   var text = "", free_from = plan.hands_on().first_where(job => job.has(from))?.end else from
   for absence in away.between(from, until) {
-    text.add(rest_line(free_from, absence.start))
+    text.add(free_line(free_from, absence.start))
     text.add(away_line(absence.start, absence.end))
     free_from = absence.end
   }
 
-  text + rest_line(free_from, until)
+  text + free_line(free_from, until)
 }
 
 fn away_line(from: Int, until: Int) -> Text {
@@ -69,7 +70,7 @@ fn away_line(from: Int, until: Int) -> Text {
   "{indent}-- You're away from {ends[0]} until {ends[1]}. --\n"
 }
 
-fn rest_line(from: Int, until: Int) -> Text {
-  if until - from < shortest_rest { return "" }
+fn free_line(from: Int, until: Int) -> Text {
+  if until - from < shortest_free_time { return "" }
   "{indent}-- You're free from {time_text(from)} for {length_text(until - from)}. --\n"
 }

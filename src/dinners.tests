@@ -1,5 +1,5 @@
 // Generated dinners of a real size, which are known to be possible. A day is cooked forward at
-// random, and the menu is then written to fit it, with hardly a minute to spare.
+// random, and the menu is then written to fit it, with hardly any slack.
 import random { Rng }
 import ./absence { Absence }
 import ./menu { Degrees, Kitchen, Menu, Step }

@@ -83,7 +83,7 @@ test "a bowl is washed between dishes, but not within one or after the last" {
   expect day.washes == [Wash { start: 580, bowl: 1 }]
 }
 
-test "nothing is washed while there's a bowl to spare" {
+test "nothing is washed while there's an unused bowl" {
   expect planned("bowls 2\n{two_mixes}").day.washes.is_empty()
 }
 

@@ -1,5 +1,6 @@
 #!/bin/sh
-# Runs the built program, $PROGRAM, in an empty folder, on menus that are too large for the tests.
+# Runs the built program, $PROGRAM, in an empty folder, on menus that are too large or too hard for
+# the tests in src/.
 set -eu
 
 expect_exit() {
