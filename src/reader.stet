@@ -98,6 +98,8 @@ table remedy(slip: Slip) -> Text {
 }
 
 fn Reader.add_recipe(edit self, name: Str) {
+  proved require not name.has(':')
+
   if name.is_empty() { fail problem("a recipe needs a name, as in `recipe Bread`") }
   if @dishes.any(other => unicode.equals_no_case(other, name)) {
     fail problem("there's already a recipe called {name}")
