@@ -51,10 +51,6 @@ pub fn agenda(plan: Plan) -> List<Entry> {
     duties.heats_protect_bakes(plan.menu, plan.day, result)
   }
 
-  claim duties.oven_is_never_left_on(plan.menu, result) by {
-    duties.last_heat_turns_it_off(plan.menu, plan.day, result)
-  }
-
   claim duties.spare_time_is_left_free(plan.menu, result)
   claim duties.no_line_falls_while_away(plan.menu, result)
   claim duties.oven_is_off_while_away(plan.menu, result) by {

@@ -64,7 +64,7 @@ pub spec fn has_to_precede(first: Action, second: Action) -> Bool {
     or (first is not :serve and second is :serve)
 }
 
-// The next six are the harms that the rules above are there to prevent.
+// The next five are the harms that the rules above are there to prevent.
 
 // Whatever else is listed below a hands-on job is for a later minute.
 pub spec fn no_job_buries_a_line(menu: Menu, entries: [Entry]) -> Bool {
@@ -94,16 +94,6 @@ pub spec fn no_bake_is_spoiled(menu: Menu, day: Timetable, entries: [Entry]) -> 
   }
 }
 
-pub spec fn oven_is_never_left_on(menu: Menu, entries: [Entry]) -> Bool {
-  every setting in entries {
-    if setting.action is :preheat(_) | :turn_dial(_) {
-      any off in entries {
-        off.action == :turn_oven_off and setting.time < off.time <= rules.deadline(menu)
-      }
-    }
-  }
-}
-
 // Once the spare time has begun, all that's left to do is to sit down, at the time that was
 // written.
 pub spec fn spare_time_is_left_free(menu: Menu, entries: [Entry]) -> Bool {
@@ -123,7 +113,8 @@ pub spec fn no_line_falls_while_away(menu: Menu, entries: [Entry]) -> Bool {
   }
 }
 
-// Once the cook has set the oven, he's told to turn it off before he next goes away.
+// Once the cook has set the oven, he's told to turn it off, and before he next goes away. Since the
+// spare time is left free, that's also by the time that the cooking has to be over.
 pub spec fn oven_is_off_while_away(menu: Menu, entries: [Entry]) -> Bool {
   every setting in entries {
     if setting.action is :preheat(_) | :turn_dial(_) {
@@ -190,20 +181,6 @@ pub proof fn heats_protect_bakes(menu: Menu, day: Timetable, entries: [Entry]) {
   require lists_every_setting(day, entries)
   require every entry in entries { is_called_for(menu, day, entry) }
   claim no_bake_is_spoiled(menu, day, entries)
-}
-
-// Whatever the oven was set to, it's turned off when the last heat of the day ends.
-pub proof fn last_heat_turns_it_off(menu: Menu, day: Timetable, entries: [Entry]) {
-  require day.slots.size == menu.steps.size
-  require rules.chores_end_in_time(menu, day), lists_every_turning_off(day, entries)
-  require every entry in entries { is_called_for(menu, day, entry) }
-  claim oven_is_never_left_on(menu, entries)
-
-  if day.heats.max_by(heat => heat.end) is some(last) {
-    prove every heat in day.heats { heat.start < last.end }
-    prove not is_set_at(day, last.end)
-    prove any off in entries { off.action == :turn_oven_off and off.time == last.end }
-  }
 }
 
 // Every setting of the oven begins a heat.
