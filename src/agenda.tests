@@ -1,10 +1,8 @@
-import ./reader
-import ./search
+import ./schedules
 
 fn listed(recipes: Str) -> List<(Int, Action)> {
-  :found(found) = search.shortest_day(reader.read_menu("dinner 10:00\n{recipes}"))
-    else panic("no schedule was found")
-  agenda(found).map(entry => (entry.time, entry.action))
+  plan = schedules.for_text("dinner 10:00\n{recipes}")
+  agenda(plan).map(entry => (entry.time, entry.action))
 }
 
 test "a dish comes out before the oven is set for the next" {

@@ -6,12 +6,10 @@ import ./menu { Menu }
 import ./model
 import ./reader
 import ./samples
+import ./schedules
 import ./search
 
-fn checklist_for(text: Str) -> Text {
-  :found(plan) = search.shortest_day(reader.read_menu(text)) else panic("no schedule was found")
-  checklist(plan)
-}
+fn checklist_for(text: Str) -> Text { checklist(schedules.for_text(text)) }
 
 test "a day that begins the night before" {
   expect checklist_for("""
@@ -785,8 +783,7 @@ test "a beginner knows which day he's back, however his nights and outings run t
       menu.absences.push(Absence { reason: :out, start, end })
     }
 
-    :found(plan) = search.shortest_day(menu) else panic("no schedule was found")
-    text = checklist(plan)
+    text = checklist(schedules.for_menu(menu))
     _ = beginner.follow(menu, text)
     for line in text.lines() {
       if line.contains("You're away") { notes.push(line) }

@@ -1,11 +1,10 @@
-import ./reader
-import ./search
+import ./schedules
 
 expect ["Margaret's PIE", "Pea soup", "Bread rolls", "Roast"].map(name => food.look_of(name))
   == [:pie, :soup, :bread, :casserole]
 
 test "a dish goes from its ingredients to the table" {
-  menu = reader.read_menu("""
+  plan = schedules.for_text("""
     dinner 10:00
     recipe Pie
       Peel: 10 min, hands, no wait
@@ -15,7 +14,6 @@ test "a dish goes from its ingredients to the table" {
       Bake: 30 min, oven 200, no wait
       Cool: 30 min, no wait
     """)
-  :found(plan) = search.shortest_day(menu) else panic("no schedule was found")
   scene = Scene.new(plan)
   times = [509, 510, 520, 530, 535, 540, 570, 600]
   expect times.map(time => form(scene, 0, time))

@@ -2,15 +2,12 @@ import ./agenda
 import ./audience
 import ./checklist
 import ./dinners
-import ./reader
 import ./samples
+import ./schedules
 import ./search
 import ./viewer { Viewer }
 
-fn svg_for(text: Str) -> Text {
-  :found(plan) = search.shortest_day(reader.read_menu(text)) else panic("no schedule was found")
-  svg(plan)
-}
+fn svg_for(text: Str) -> Text { svg(schedules.for_text(text)) }
 
 test "names can't break the picture" {
   drawn = svg_for("dinner 6pm\nrecipe Mac & <b>cheese\nStir </svg>: 5 min, hands, no wait")

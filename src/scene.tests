@@ -1,11 +1,11 @@
 import ./agenda
-import ./reader
 import ./samples
+import ./schedules
 import ./search
 
 // Kneading begins at minute 500.
 fn bread() -> Plan {
-  menu = reader.read_menu("""
+  schedules.for_text("""
     dinner 10:00
     recipe Bread
       Knead: 10 min, hands, bowl, no wait
@@ -14,8 +14,6 @@ fn bread() -> Plan {
       Prove: 20 min, no wait
       Bake: 20 min, oven 220, no wait
     """)
-  :found(plan) = search.shortest_day(menu) else panic("no schedule was found")
-  plan
 }
 
 test "dough rises, is knocked back, rises again and browns" {
@@ -37,14 +35,13 @@ test "the oven heats, is ready and goes off" {
 }
 
 test "the cook is there for the opening title, even if the day begins as he gets up" {
-  menu = reader.read_menu("""
+  plan = schedules.for_text("""
     dinner 10:00
     asleep 22:00 to 09:00
     out 09:10 to 09:20
     recipe Jelly
       Set: 1 h, no wait
     """)
-  :found(plan) = search.shortest_day(menu) else panic("no schedule was found")
   scene = Scene.new(plan)
   expect [539, 540, 549, 550, 559, 560].filter(time => scene.cook_state(time) == :away)
     == [550, 559]

@@ -3,15 +3,13 @@ import ./menu { Step }
 import ./model
 import ./reader
 import ./samples
+import ./schedules
 import ./timetable { Heat, Wash }
 
 // Dinner is at 10:00, which is minute 600.
 fn outcome(recipes: Str) -> Outcome { shortest_day(reader.read_menu("dinner 10:00\n{recipes}")) }
 
-fn planned(recipes: Str) -> Plan {
-  :found(found) = outcome(recipes) else panic("no schedule was found")
-  found
-}
+fn planned(recipes: Str) -> Plan { schedules.for_text("dinner 10:00\n{recipes}") }
 
 fn starts(recipes: Str) -> List<Int> { planned(recipes).day.slots.map(slot => slot.start) }
 
