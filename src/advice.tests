@@ -490,8 +490,7 @@ test "by the model, all advice leaves the spare time, and cuts an absence by the
 }
 
 test "advice works when the spare time has nights in it" (seed: u64) {
-  slow = samples.slow_menu(seed, most_steps: 6)
-  menu = samples.with_spare(slow, seed, most: 24, tick: samples.slow_tick)
+  menu = samples.slow_menu_with_spare(seed, most_steps: 6)
   if not search_can_cook(menu) { _ = judge(menu, search_can_cook) }
 }
 

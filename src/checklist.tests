@@ -6,7 +6,7 @@ import ./menu { Menu }
 import ./model
 import ./reader
 import ./samples
-import ./schedules
+import ./schedules { Kind }
 import ./search
 
 fn checklist_for(text: Str) -> Text { checklist(schedules.for_text(text)) }
@@ -232,21 +232,26 @@ test "each step has one line, at its time, in recipe order" (seed: u64) {
   }
 }
 
+// Has the beginner follow each checklist for this seed, and returns them.
+fn followed(kind: Kind, seed: u64) -> List<Text> {
+  schedules.offered(kind, seed).map(plan => {
+    text = checklist(plan)
+    _ = beginner.follow(plan.menu, text)
+    text
+  })
+}
+
+fn followed_set(kind: Kind, seed_count: Int) -> List<Text> {
+  List.filled_by(seed_count, seed => followed(kind, u64(seed))).join([])
+}
+
 test "a beginner who does just what it says gets dinner on the table" (seed: u64) {
-  for plan in dinners.offered(seed) { _ = beginner.follow(plan.menu, checklist(plan)) }
+  _ = followed(:plain, seed)
 }
 
 test "so he does with a fixed set that has plenty of every kind of line" {
   set_time_limit(120s)
-  var printed = ""
-  for seed in 0..400 {
-    for plan in dinners.offered(u64(seed)) {
-      text = checklist(plan)
-      _ = beginner.follow(plan.menu, text)
-      printed.add(text)
-    }
-  }
-
+  printed = followed_set(:plain, seed_count: 400).join("")
   kinds = [
     "Wash the bowl", "Wash bowl 2", "Preheat", "Turn the oven to", "oven off", "out of the oven",
     "off the hob", "at most", "You're free", "THE DAY BEFORE", "DAYS BEFORE", "Break off",
@@ -254,23 +259,11 @@ test "so he does with a fixed set that has plenty of every kind of line" {
   expect kinds.filter(kind => printed.count(kind) < 20) == []
 }
 
-test "so he does around his absences" (seed: u64) {
-  for plan in dinners.offered_around_absences(seed) {
-    _ = beginner.follow(plan.menu, checklist(plan))
-  }
-}
+test "so he does around his absences" (seed: u64) { _ = followed(:with_absences, seed) }
 
 test "so he does with a fixed set that has plenty of absences among the free time" {
   set_time_limit(120s)
-  var printed = ""
-  for seed in 0..400 {
-    for plan in dinners.offered_around_absences(u64(seed)) {
-      text = checklist(plan)
-      _ = beginner.follow(plan.menu, text)
-      printed.add(text)
-    }
-  }
-
+  printed = followed_set(:with_absences, seed_count: 400).join("")
   kinds = [
     "oven off\n{indent}-- You're away",
     "hands on.\n{indent}-- You're away",
@@ -636,20 +629,13 @@ test "spare ribs aren't spare time" {
 }
 
 test "a beginner who follows it has the time to spare that he asked for" (seed: u64) {
-  for plan in dinners.offered_with_spare(seed) { _ = beginner.follow(plan.menu, checklist(plan)) }
+  _ = followed(:with_spare, seed)
 }
 
 test "so he does with a fixed set that has plenty of ways to spend it" {
   set_time_limit(120s)
-  var last_notes = List<Text>()
-  for seed in 0..200 {
-    for plan in dinners.offered_with_spare(u64(seed)) {
-      text = checklist(plan)
-      _ = beginner.follow(plan.menu, text)
-      last_notes.push(text.lines().reversed()[2])
-    }
-  }
-
+  last_notes =
+    followed_set(:with_spare, seed_count: 200).map(text => "{text.lines().reversed()[2]}")
   kinds = ["You're away", "You're free", "ON THE DAY", "[ ] "]
   expect kinds.filter(kind => last_notes.count(note => note.contains(kind)) < 10) == []
 }

@@ -4,7 +4,6 @@ import random { Rng }
 import ./absence { Absence }
 import ./menu { Degrees, Kitchen, Menu, Step }
 import ./plan { Plan }
-import ./samples
 import ./search
 import ./timetable { Heat, Slot, Span, Timetable, Wash }
 
@@ -60,22 +59,6 @@ pub fn real_dinner(seed: u64, with_absences: Bool = false) -> Plan {
   day.finish()
 }
 
-// Returns the schedules that the program offers for a real dinner and for a small, crowded one.
-// It leaves out a small one that's impossible, and a real one on which the effort runs out.
-pub fn offered(seed: u64) -> List<Plan> {
-  [real_dinner(seed).menu, samples.small_menu(seed, most_steps: 10)].filter_map(menu => offer(menu))
-}
-
-// The same for menus in which the cook is asleep or out.
-pub fn offered_around_absences(seed: u64) -> List<Plan> {
-  menus = [
-    real_dinner(seed, with_absences: true).menu,
-    samples.interrupted_menu(seed, most_steps: 8),
-    samples.slow_menu(seed, most_steps: 6),
-  ]
-  menus.filter_map(menu => offer(menu))
-}
-
 // Puts a real dinner off, and asks for just that much spare time. The cook may be out for some of
 // it.
 pub fn real_dinner_with_spare(seed: u64) -> Plan {
@@ -101,21 +84,6 @@ pub fn real_dinner_with_spare(seed: u64) -> Plan {
   }
 
   Plan.checked(menu, known.day) catch rule { panic("the later dinner breaks a rule: {rule.name}") }
-}
-
-// The schedules that the program offers for menus with spare time, which may have nights in it.
-pub fn offered_with_spare(seed: u64) -> List<Plan> {
-  slow = samples.slow_menu(seed, most_steps: 6)
-  menus = [
-    real_dinner_with_spare(seed).menu,
-    samples.with_spare(samples.interrupted_menu(seed, most_steps: 8), seed),
-    samples.with_spare(slow, seed, most: 24, tick: samples.slow_tick),
-  ]
-  menus.filter_map(menu => offer(menu))
-}
-
-fn offer(menu: Menu) -> Plan? {
-  if search.shortest_day(menu, effort) is :found(plan) { plan } else { none }
 }
 
 type Done { step: Step, slot: Slot }

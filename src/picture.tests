@@ -1,9 +1,8 @@
 import ./agenda
 import ./audience
 import ./checklist
-import ./dinners
 import ./samples
-import ./schedules
+import ./schedules { Kind }
 import ./search
 import ./viewer { Viewer }
 
@@ -51,30 +50,24 @@ test "the saved picture can be played, and has the parts that the tests look for
   }
 }
 
-fn watch(seed: u64) {
-  for plan in dinners.offered(seed) {
+fn watch(kind: Kind, seed: u64) {
+  for plan in schedules.offered(kind, seed) {
     audience.expect_same_day(plan.menu, checklist.checklist(plan), svg(plan))
   }
 }
 
-test "the picture and the checklist show the same day" (seed: u64) { watch(seed) }
+test "the picture and the checklist show the same day" (seed: u64) { watch(:plain, seed) }
 
 test "so they do for a fixed set of dinners" {
   set_time_limit(120s)
-  for seed in 0..60 { watch(u64(seed)) }
+  for seed in 0..60 { watch(:plain, u64(seed)) }
 }
 
-fn watch_around_absences(seed: u64) {
-  for plan in dinners.offered_around_absences(seed) {
-    audience.expect_same_day(plan.menu, checklist.checklist(plan), svg(plan))
-  }
-}
-
-test "so they do around the cook's absences" (seed: u64) { watch_around_absences(seed) }
+test "so they do around the cook's absences" (seed: u64) { watch(:with_absences, seed) }
 
 test "so they do for a fixed set of dinners with absences" {
   set_time_limit(120s)
-  for seed in 0..30 { watch_around_absences(u64(seed)) }
+  for seed in 0..30 { watch(:with_absences, u64(seed)) }
 }
 
 test "the dough goes on rising through a night that passes in a few seconds" {
@@ -94,17 +87,13 @@ test "the dough goes on rising through a night that passes in a few seconds" {
   expect sizes[0] < sizes[1] < sizes[2]
 }
 
-fn watch_with_spare(seed: u64) {
-  for plan in dinners.offered_with_spare(seed) {
-    audience.expect_same_day(plan.menu, checklist.checklist(plan), svg(plan))
-  }
+test "the picture and the checklist show the same spare time" (seed: u64) {
+  watch(:with_spare, seed)
 }
-
-test "the picture and the checklist show the same spare time" (seed: u64) { watch_with_spare(seed) }
 
 test "so they do for a fixed set of dinners with spare time" {
   set_time_limit(120s)
-  for seed in 0..20 { watch_with_spare(u64(seed)) }
+  for seed in 0..20 { watch(:with_spare, u64(seed)) }
 }
 
 test "the opening title keeps the time of dinner" {

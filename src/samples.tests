@@ -99,3 +99,8 @@ pub fn with_spare(menu: Menu, seed: u64, most: Int = 4, tick: Int = 1) -> Menu {
 
   changed
 }
+
+// A slow menu whose spare time may have nights in it.
+pub fn slow_menu_with_spare(seed: u64, most_steps: Int) -> Menu {
+  with_spare(slow_menu(seed, most_steps), seed, most: 24, tick: slow_tick)
+}

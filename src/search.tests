@@ -320,11 +320,10 @@ test "so it does on a fixed set in which the spare time often matters" {
 
 test "so it does when the spare time has nights in it" {
   set_time_limit(120s)
-  found = List.filled_by(1000, seed => {
-    menu = samples.slow_menu(u64(seed), most_steps: 5)
-    agrees_over_days(samples.with_spare(menu, u64(seed), most: 24, tick: samples.slow_tick))
-  })
-
+  found = List.filled_by(
+    1000,
+    seed => agrees_over_days(samples.slow_menu_with_spare(u64(seed), most_steps: 5)),
+  )
   expect found.count(begins => begins is none) > 200
   expect found.count(begins => begins is some(time) and time < -24 * 60) > 200
 }
