@@ -416,11 +416,11 @@ fn owed_changes(menu: Menu) -> List<Menu> {
   owed
 }
 
-test "by the model, all advice works around my absences, and each is cut by the fewest minutes" {
-  set_time_limit(120s)
+// Judges the advice for each menu that's impossible, and expects its absences to be cut by the
+// fewest minutes. Returns all of the suggestions.
+fn judge_around_absences(menus: [Menu]) -> List<Text> {
   var given = List<Text>()
-  for seed in 0..800 {
-    menu = samples.interrupted_menu(u64(seed), most_steps: 5)
+  for menu in menus {
     if model_can_cook(menu) { continue }
     (_, suggestions) = judge(menu, model_can_cook)
     given += suggestions
@@ -428,6 +428,13 @@ test "by the model, all advice works around my absences, and each is cut by the 
     expect changes.filter(changed => changed.absences != menu.absences) == owed_changes(menu)
   }
 
+  given
+}
+
+test "by the model, all advice works around my absences, and each is cut by the fewest minutes" {
+  set_time_limit(120s)
+  menus = List.filled_by(800, seed => samples.interrupted_menu(u64(seed), most_steps: 5))
+  given = judge_around_absences(menus)
   expect_every_kind(given)
   for kind in ["Go to bed", "Get up", "Go out", "Come back", "Remove the line"] {
     expect given.count(suggestion => suggestion.starts_with(kind)) >= 10
@@ -476,17 +483,11 @@ test "only a last wait that's shorter than the spare time gets a line" {
 
 test "by the model, all advice leaves the spare time, and cuts an absence by the fewest minutes" {
   set_time_limit(120s)
-  var given = List<Text>()
-  for seed in 0..800 {
-    menu = samples.with_spare(samples.interrupted_menu(u64(seed), most_steps: 5), u64(seed))
-    if model_can_cook(menu) { continue }
-    (_, suggestions) = judge(menu, model_can_cook)
-    given += suggestions
-    changes = suggestions.map(suggestion => following(menu, suggestion))
-    expect changes.filter(changed => changed.absences != menu.absences) == owed_changes(menu)
-  }
-
-  expect_every_kind(given)
+  menus = List.filled_by(
+    800,
+    seed => samples.with_spare(samples.interrupted_menu(u64(seed), most_steps: 5), u64(seed)),
+  )
+  expect_every_kind(judge_around_absences(menus))
 }
 
 test "advice works when the spare time has nights in it" (seed: u64) {

@@ -31,13 +31,17 @@ fn good_day() -> Timetable {
   }
 }
 
-fn verdict(change: fn(edit Timetable)) -> BrokenRule? {
-  dishes = two_dishes()
-  var day = good_day()
+fn verdict(
+  change: fn(edit Timetable),
+  menu: Menu = two_dishes(),
+  take day: Timetable = good_day(),
+) -> BrokenRule? {
   change(edit day)
-  _ = Plan.checked(dishes, day) catch rule { return rule }
+  _ = Plan.checked(menu, day) catch rule { return rule }
   none
 }
+
+fn unchanged(edit _day: Timetable) {}
 
 test "a day that only just keeps the rules is accepted" {
   expect verdict((edit day) => day.slots[0].start = 25) is none
@@ -61,24 +65,18 @@ test "the washing is done and the oven is off by dinner" {
 }
 
 // The good day ends at minute 120, and its pie may then wait 5 minutes.
-fn verdict_with_spare(dinner: Int, spare: Int, change: fn(edit Timetable)) -> BrokenRule? {
-  dishes = Menu { ..two_dishes(), dinner, spare }
-  var day = good_day()
-  change(edit day)
-  _ = Plan.checked(dishes, day) catch rule { return rule }
-  none
-}
+fn put_off(spare: Int) -> Menu { Menu { ..two_dishes(), dinner: 120 + spare, spare } }
 
 test "no step, washing or heat runs into the spare time" {
-  expect verdict_with_spare(125, 5, (edit day) => day.slots[4].start = 91) == :order
-  expect verdict_with_spare(125, 5, (edit day) => day.heats[1].end = 121) == :too_late
+  expect verdict((edit day) => day.slots[4].start = 91, put_off(spare: 5)) == :order
+  expect verdict((edit day) => day.heats[1].end = 121, put_off(spare: 5)) == :too_late
   start = each(115, 116)
-  expect verdict_with_spare(125, 5, (edit day) => day.washes.push(Wash { start, bowl: 1 }))
+  expect verdict((edit day) => day.washes.push(Wash { start, bowl: 1 }), put_off(spare: 5))
     == if start == 116 { :too_late } else { none }
 }
 
 test "a dish's last wait runs through the spare time" {
-  expect verdict_with_spare(126, 6, (edit _) => {}) == :wait
+  expect verdict(unchanged, put_off(spare: 6)) == :wait
 }
 
 test "washing takes hands" {
@@ -100,8 +98,8 @@ test "a bowl has to be owned, free and clean" {
   expect verdict((edit day) => day.washes.clear()) == :washing
 }
 
-fn verdict_with(lines: Str) -> BrokenRule? {
-  dishes = reader.read_menu("""
+fn soup_with(lines: Str) -> Menu {
+  reader.read_menu("""
     dinner 02:00
     preheating 10 min
     {lines}
@@ -111,7 +109,10 @@ fn verdict_with(lines: Str) -> BrokenRule? {
       Boil: 10 min, hob, wait any
       Bake: 10 min, oven 200, bowl, wait any
     """)
-  day = Timetable {
+}
+
+fn soup_day() -> Timetable {
+  Timetable {
     slots: [
       Slot { start: 0, bowl: 1 },
       Slot { start: 20 },
@@ -121,23 +122,28 @@ fn verdict_with(lines: Str) -> BrokenRule? {
     washes: [Wash { start: 60, bowl: 1 }],
     heats: [Heat { start: 80, end: 100, degrees: 200 }],
   }
-
-  _ = Plan.checked(dishes, day) catch rule { return rule }
-  none
 }
 
 test "I may be away for every minute in which nothing needs me, and for no other" {
   reason = each("asleep", "out")
   for minute in 0..120 {
     is_needed = minute is 0..=9 | 40..=49 | 60..=64 | 80..=99
-    expect verdict_with("{reason} {time_text(minute)} to {time_text(minute + 1)}")
-      == if is_needed { :away } else { none }
+    expect verdict(
+      unchanged,
+      soup_with("{reason} {time_text(minute)} to {time_text(minute + 1)}"),
+      soup_day(),
+    ) == if is_needed { :away } else { none }
   }
 }
 
 test "a step can't begin in an absence, or where two of them touch" {
-  expect verdict_with("out 00:19 to 00:21") == :away
-  expect verdict_with("out 00:10 to 00:20\nasleep 00:20 to 00:30") == :away
-  expect verdict_with("asleep 23:00 to 00:01") == :away
-  expect verdict_with("asleep 23:00 to 00:00\nout 00:10 to 00:59 the day before") is none
+  expect verdict(unchanged, soup_with("out 00:19 to 00:21"), soup_day()) == :away
+  expect verdict(unchanged, soup_with("out 00:10 to 00:20\nasleep 00:20 to 00:30"), soup_day())
+    == :away
+  expect verdict(unchanged, soup_with("asleep 23:00 to 00:01"), soup_day()) == :away
+  expect verdict(
+    unchanged,
+    soup_with("asleep 23:00 to 00:00\nout 00:10 to 00:59 the day before"),
+    soup_day(),
+  ) is none
 }

@@ -236,16 +236,23 @@ test "agrees with the model when I'm away for a few minutes" (seed: u64) {
   _ = agrees_with_model(samples.interrupted_menu(seed, most_steps: 6))
 }
 
-test "so it does on a fixed set in which my absences often matter" {
-  set_time_limit(120s)
+// Compares each menu with the model. Returns how many begin at another time than they do `without`
+// the setting that's being tested, and how many that setting makes impossible.
+fn agrees_on_all(menus: [Menu], without: fn(Menu) -> Menu) -> (Int, Int) {
   var moved = 0, spoiled = 0
-  for seed in 0..1500 {
-    menu = samples.interrupted_menu(u64(seed), most_steps: 6)
+  for menu in menus {
     is_possible = agrees_with_model(menu)
-    if beginning(menu) == beginning(Menu { ..menu, absences: [] }) { continue }
+    if beginning(menu) == beginning(without(menu)) { continue }
     if is_possible { moved += 1 } else { spoiled += 1 }
   }
 
+  (moved, spoiled)
+}
+
+test "so it does on a fixed set in which my absences often matter" {
+  set_time_limit(120s)
+  menus = List.filled_by(1500, seed => samples.interrupted_menu(u64(seed), most_steps: 6))
+  (moved, spoiled) = agrees_on_all(menus, menu => Menu { ..menu, absences: [] })
   expect moved > 150 and spoiled > 150
 }
 
@@ -307,14 +314,11 @@ test "agrees with the model when I ask for spare time" (seed: u64) {
 
 test "so it does on a fixed set in which the spare time often matters" {
   set_time_limit(120s)
-  var moved = 0, spoiled = 0
-  for seed in 0..1500 {
-    menu = samples.with_spare(samples.interrupted_menu(u64(seed), most_steps: 6), u64(seed))
-    is_possible = agrees_with_model(menu)
-    if beginning(menu) == beginning(Menu { ..menu, spare: 0 }) { continue }
-    if is_possible { moved += 1 } else { spoiled += 1 }
-  }
-
+  menus = List.filled_by(
+    1500,
+    seed => samples.with_spare(samples.interrupted_menu(u64(seed), most_steps: 6), u64(seed)),
+  )
+  (moved, spoiled) = agrees_on_all(menus, menu => Menu { ..menu, spare: 0 })
   expect moved > 150 and spoiled > 150
 }
 
