@@ -11,7 +11,23 @@ import ./search
 
 fn checklist_for(text: Str) -> Text { checklist(schedules.for_text(text)) }
 
-test "a day that begins the night before" {
+// ---- Steps and days ----
+
+test "each step has one line, at its time, in recipe order" (seed: u64) {
+  menu = samples.small_menu(seed, most_steps: 7)
+  :found(plan) = search.shortest_day(menu) else return
+  lines = checklist(plan).lines().map(line => "{line}")
+  var previous = -1
+  for i, step in menu.steps {
+    expect lines.count(line => line.contains(step.title)) == 1
+    expected = "[ ] 00:{plan.day.slots[i].start.zero_pad(2)}  Dish {step.dish}: {step.title}"
+    at = lines.find(expected) else panic("no line says {expected}")
+    if i > 0 and menu.steps[i - 1].dish == step.dish { expect at > previous }
+    previous = at
+  }
+}
+
+test "a day that begins the night before has a heading for each day" {
   expect checklist_for("""
     dinner 09:00
     bowls 2
@@ -61,6 +77,70 @@ test "a day that begins the night before" {
 
       """
 }
+
+// ---- Titles that begin with a keyword ----
+
+test "titles that begin with the format's own words are steps, and a setting may follow them" {
+  expect checklist_for("""
+    dinner 6 pm
+    start 9:00
+    recipe Dinner rolls
+      Start the dough: 10 min, hands, bowl, no wait
+      Washing: 5 min, hands, no wait
+      Spare 2 eggs: 5 min, no wait
+      Out: 20 min, no wait
+    Bowls: 2
+    """)
+    == """
+      Dinner rolls
+      Begin at 17:20 for dinner at 18:00.
+      That's 40 min, and your hands are busy for 15 min of it.
+
+      [ ] 17:20  Dinner rolls: Start the dough
+                 10 min, hands on, in bowl 1, until 17:30.
+
+      [ ] 17:30  Dinner rolls: Washing
+                 5 min, hands on, until 17:35.
+
+      [ ] 17:35  Dinner rolls: Spare 2 eggs
+                 5 min, until 17:40.
+
+      [ ] 17:40  Dinner rolls: Out
+                 20 min, until 18:00.
+                 -- You're free from 17:40 for 20 min. --
+
+      [ ] 18:00  Dinner is ready. Sit down and enjoy it.
+
+      """
+}
+
+test "spare ribs aren't spare time" {
+  expect checklist_for("""
+    dinner 18:30
+    recipe Spare ribs
+      Spare ribs in the oven: 1 h, oven 180, no wait
+    """)
+    == """
+      Spare ribs
+      Begin at 17:15 for dinner at 18:30.
+      That's 1 h 15 min, and your hands are busy for 0 min of it.
+
+      [ ] 17:15  Preheat the oven to 180°
+                 It's ready at 17:30.
+                 -- You're free from 17:15 for 15 min. --
+
+      [ ] 17:30  Spare ribs: Spare ribs in the oven
+                 1 h, in the oven at 180°, until 18:30.
+                 -- You're free from 17:30 for 1 h. --
+
+      [ ] 18:30  Spare ribs: Take it out of the oven
+      [ ] 18:30  Turn the oven off
+      [ ] 18:30  Dinner is ready. Sit down and enjoy it.
+
+      """
+}
+
+// ---- The oven ----
 
 test "a dish that stays in is left there while the dial is turned" {
   expect checklist_for("""
@@ -129,6 +209,102 @@ test "a dish that doesn't stay in comes out until the oven is ready" {
 
       """
 }
+
+test "the oven stays on through a gap of twice its preheating, and is off in a longer one" {
+  expect checklist_for("""
+    dinner 18:00
+    recipe Biscotti
+      Bake: 10 min, oven 160, no wait
+      Cool: 30 min, no wait
+      Toast: 10 min, oven 160, no wait
+      Rest: 31 min, no wait
+      Crisp: 10 min, oven 160, no wait
+    """)
+    == """
+      Biscotti
+      Begin at 16:14 for dinner at 18:00.
+      That's 1 h 46 min, and your hands are busy for 0 min of it.
+
+      [ ] 16:14  Preheat the oven to 160°
+                 It's ready at 16:29.
+                 -- You're free from 16:14 for 15 min. --
+
+      [ ] 16:29  Biscotti: Bake
+                 10 min, in the oven at 160°, until 16:39.
+                 -- You're free from 16:29 for 10 min. --
+
+      [ ] 16:39  Biscotti: Take it out of the oven
+      [ ] 16:39  Biscotti: Cool
+                 30 min, until 17:09.
+                 -- You're free from 16:39 for 30 min. --
+
+      [ ] 17:09  Biscotti: Toast
+                 10 min, in the oven at 160°, until 17:19.
+                 -- You're free from 17:09 for 10 min. --
+
+      [ ] 17:19  Biscotti: Take it out of the oven
+      [ ] 17:19  Turn the oven off
+      [ ] 17:19  Biscotti: Rest
+                 31 min, until 17:50.
+                 -- You're free from 17:19 for 16 min. --
+
+      [ ] 17:35  Preheat the oven to 160°
+                 It's ready at 17:50.
+                 -- You're free from 17:35 for 15 min. --
+
+      [ ] 17:50  Biscotti: Crisp
+                 10 min, in the oven at 160°, until 18:00.
+                 -- You're free from 17:50 for 10 min. --
+
+      [ ] 18:00  Biscotti: Take it out of the oven
+      [ ] 18:00  Turn the oven off
+      [ ] 18:00  Dinner is ready. Sit down and enjoy it.
+
+      """
+}
+
+test "the oven is off for even a short absence, between bakes at one temperature" {
+  expect checklist_for("""
+    dinner 18:00
+    out 17:00 to 17:05
+    recipe Pie
+      Bake: 35 min, oven 200, no wait
+    recipe Tart
+      Bake: 45 min, oven 200, wait 1 h
+    """)
+    == """
+      Pie and Tart
+      Begin at 16:00 for dinner at 18:00.
+      That's 2 h, and your hands are busy for 0 min of it.
+
+      [ ] 16:00  Preheat the oven to 200°
+                 It's ready at 16:15.
+                 -- You're free from 16:00 for 15 min. --
+
+      [ ] 16:15  Tart: Bake
+                 45 min, in the oven at 200°, until 17:00. Then it waits 1 h (1 h at most).
+                 -- You're free from 16:15 for 45 min. --
+
+      [ ] 17:00  Tart: Take it out of the oven
+      [ ] 17:00  Turn the oven off
+                 -- You're away from 17:00 until 17:05. --
+
+      [ ] 17:10  Preheat the oven to 200°
+                 It's ready at 17:25.
+                 -- You're free from 17:10 for 15 min. --
+
+      [ ] 17:25  Pie: Bake
+                 35 min, in the oven at 200°, until 18:00.
+                 -- You're free from 17:25 for 35 min. --
+
+      [ ] 18:00  Pie: Take it out of the oven
+      [ ] 18:00  Turn the oven off
+      [ ] 18:00  Dinner is ready. Sit down and enjoy it.
+
+      """
+}
+
+// ---- Hands-on jobs, and breaking off ----
 
 test "a hands-on job comes last in its minute, and says when to break off" {
   expect checklist_for("""
@@ -218,60 +394,7 @@ test "the cook isn't called free while a job that began earlier goes on" {
   expect not text.contains("free")
 }
 
-test "each step has one line, at its time, in recipe order" (seed: u64) {
-  menu = samples.small_menu(seed, most_steps: 7)
-  :found(plan) = search.shortest_day(menu) else return
-  lines = checklist(plan).lines().map(line => "{line}")
-  var previous = -1
-  for i, step in menu.steps {
-    expect lines.count(line => line.contains(step.title)) == 1
-    expected = "[ ] 00:{plan.day.slots[i].start.zero_pad(2)}  Dish {step.dish}: {step.title}"
-    at = lines.find(expected) else panic("no line says {expected}")
-    if i > 0 and menu.steps[i - 1].dish == step.dish { expect at > previous }
-    previous = at
-  }
-}
-
-// Has the beginner follow each checklist for this seed, and returns them.
-fn followed(kind: Kind, seed: u64) -> List<Text> {
-  schedules.offered(kind, seed).map(plan => {
-    text = checklist(plan)
-    _ = beginner.follow(plan.menu, text)
-    text
-  })
-}
-
-fn followed_set(kind: Kind, seed_count: Int) -> List<Text> {
-  List.filled_by(seed_count, seed => followed(kind, u64(seed))).join([])
-}
-
-test "a beginner who does just what it says gets dinner on the table" (seed: u64) {
-  _ = followed(:plain, seed)
-}
-
-test "so he does with a fixed set that has plenty of every kind of line" {
-  set_time_limit(120s)
-  printed = followed_set(:plain, seed_count: 400).join("")
-  kinds = [
-    "Wash the bowl", "Wash bowl 2", "Preheat", "Turn the oven to", "oven off", "out of the oven",
-    "off the hob", "at most", "You're free", "THE DAY BEFORE", "DAYS BEFORE", "Break off",
-  ]
-  expect kinds.filter(kind => printed.count(kind) < 20) == []
-}
-
-test "so he does around his absences" (seed: u64) { _ = followed(:with_absences, seed) }
-
-test "so he does with a fixed set that has plenty of absences among the free time" {
-  set_time_limit(120s)
-  printed = followed_set(:with_absences, seed_count: 400).join("")
-  kinds = [
-    "oven off\n{indent}-- You're away",
-    "hands on.\n{indent}-- You're away",
-    "--\n{indent}-- You're away",
-    "--\n{indent}-- You're free",
-  ]
-  expect kinds.filter(kind => printed.count(kind) < 10) == []
-}
+// ---- Absences ----
 
 test "a loaf rises overnight, and an absence isn't free time" {
   expect checklist_for("""
@@ -317,42 +440,32 @@ test "a loaf rises overnight, and an absence isn't free time" {
       """
 }
 
-test "the oven is off for even a short absence, between bakes at one temperature" {
+test "a soup is off the hob before I go out, and a step's title may begin with Out" {
   expect checklist_for("""
     dinner 18:00
-    out 17:00 to 17:05
-    recipe Pie
-      Bake: 35 min, oven 200, no wait
-    recipe Tart
-      Bake: 45 min, oven 200, wait 1 h
+    start 12:00
+    asleep 22:00 to 07:00
+    out 17:00 to 17:30
+    recipe Soup
+      Out of the freezer: 5 min, hands, no wait
+      Simmer: 40 min, hob, wait 2 h
     """)
     == """
-      Pie and Tart
-      Begin at 16:00 for dinner at 18:00.
-      That's 2 h, and your hands are busy for 0 min of it.
+      Soup
+      Begin at 16:15 for dinner at 18:00.
+      That's 1 h 45 min, and your hands are busy for 5 min of it.
 
-      [ ] 16:00  Preheat the oven to 200°
-                 It's ready at 16:15.
-                 -- You're free from 16:00 for 15 min. --
+      [ ] 16:15  Soup: Out of the freezer
+                 5 min, hands on, until 16:20.
 
-      [ ] 16:15  Tart: Bake
-                 45 min, in the oven at 200°, until 17:00. Then it waits 1 h (1 h at most).
-                 -- You're free from 16:15 for 45 min. --
+      [ ] 16:20  Soup: Simmer
+                 40 min, on the hob, until 17:00. Then it waits 1 h (2 h at most).
+                 -- You're free from 16:20 for 40 min. --
 
-      [ ] 17:00  Tart: Take it out of the oven
-      [ ] 17:00  Turn the oven off
-                 -- You're away from 17:00 until 17:05. --
+      [ ] 17:00  Soup: Take it off the hob
+                 -- You're away from 17:00 until 17:30. --
+                 -- You're free from 17:30 for 30 min. --
 
-      [ ] 17:10  Preheat the oven to 200°
-                 It's ready at 17:25.
-                 -- You're free from 17:10 for 15 min. --
-
-      [ ] 17:25  Pie: Bake
-                 35 min, in the oven at 200°, until 18:00.
-                 -- You're free from 17:25 for 35 min. --
-
-      [ ] 18:00  Pie: Take it out of the oven
-      [ ] 18:00  Turn the oven off
       [ ] 18:00  Dinner is ready. Sit down and enjoy it.
 
       """
@@ -430,36 +543,76 @@ test "each night is shown, and one that runs on from an outing is joined to it" 
       """
 }
 
-test "a soup is off the hob before I go out, and a step's title may begin with Out" {
+test "an absence of 33 hours doesn't read as one night" {
   expect checklist_for("""
-    dinner 18:00
-    start 12:00
+    dinner 13:00
     asleep 22:00 to 07:00
-    out 17:00 to 17:30
-    recipe Soup
-      Out of the freezer: 5 min, hands, no wait
-      Simmer: 40 min, hob, wait 2 h
+    out 07:00 to 22:00 the day before
+    recipe Ham
+      Brine: 20 h, wait any
+      Glaze: 10 min, hands, no wait
     """)
     == """
-      Soup
-      Begin at 16:15 for dinner at 18:00.
-      That's 1 h 45 min, and your hands are busy for 5 min of it.
+      Ham
+      Begin at 22:00 2 days before for dinner at 13:00.
+      That's 39 h, and your hands are busy for 10 min of it.
 
-      [ ] 16:15  Soup: Out of the freezer
-                 5 min, hands on, until 16:20.
+      2 DAYS BEFORE
 
-      [ ] 16:20  Soup: Simmer
-                 40 min, on the hob, until 17:00. Then it waits 1 h (2 h at most).
-                 -- You're free from 16:20 for 40 min. --
+      [ ] 22:00  Ham: Brine
+                 20 h, until 18:00 the day before. Then it waits 18 h 50 min.
+                 -- You're away from 22:00 2 days before until 07:00 on the day. --
+                 -- You're free from 07:00 for 5 h 50 min. --
 
-      [ ] 17:00  Soup: Take it off the hob
-                 -- You're away from 17:00 until 17:30. --
-                 -- You're free from 17:30 for 30 min. --
+      ON THE DAY
 
-      [ ] 18:00  Dinner is ready. Sit down and enjoy it.
+      [ ] 12:50  Ham: Glaze
+                 10 min, hands on, until 13:00.
+
+      [ ] 13:00  Dinner is ready. Sit down and enjoy it.
 
       """
 }
+
+test "two outings that make just 24 hours get their days, and a shorter one doesn't" {
+  expect checklist_for("""
+    dinner 13:00
+    out 09:00 to 9 pm the day before
+    out 21:00 to 9 am the day before
+    out 10:00 to 11:30
+    recipe: Ham
+      Rub: 10 min, hands, no wait
+      Brine: 20 h, wait any
+      Glaze: 10 min, hands, no wait
+    """)
+    == """
+      Ham
+      Begin at 08:50 the day before for dinner at 13:00.
+      That's 28 h 10 min, and your hands are busy for 20 min of it.
+
+      THE DAY BEFORE
+
+      [ ] 08:50  Ham: Rub
+                 10 min, hands on, until 09:00 the day before.
+
+      [ ] 09:00  Ham: Brine
+                 20 h, until 05:00. Then it waits 7 h 50 min.
+                 -- You're away from 09:00 the day before until 09:00 on the day. --
+                 -- You're free from 09:00 for 1 h. --
+                 -- You're away from 10:00 until 11:30. --
+                 -- You're free from 11:30 for 1 h 20 min. --
+
+      ON THE DAY
+
+      [ ] 12:50  Ham: Glaze
+                 10 min, hands on, until 13:00.
+
+      [ ] 13:00  Dinner is ready. Sit down and enjoy it.
+
+      """
+}
+
+// ---- Spare time ----
 
 test "the pie is out before my spare time, which is free time like any other" {
   expect checklist_for("""
@@ -530,7 +683,7 @@ test "a few spare minutes get no note" {
       """
 }
 
-test "even cooling is over by then, and I may be out for some of it" {
+test "even cooling is over before my spare time, and I may be out for some of that time" {
   expect checklist_for("""
     dinner 13:00
     spare 30 min
@@ -602,43 +755,7 @@ test "spare time can move the baking to the evening before" {
       """
 }
 
-test "spare ribs aren't spare time" {
-  expect checklist_for("""
-    dinner 18:30
-    recipe Spare ribs
-      Spare ribs in the oven: 1 h, oven 180, no wait
-    """)
-    == """
-      Spare ribs
-      Begin at 17:15 for dinner at 18:30.
-      That's 1 h 15 min, and your hands are busy for 0 min of it.
-
-      [ ] 17:15  Preheat the oven to 180°
-                 It's ready at 17:30.
-                 -- You're free from 17:15 for 15 min. --
-
-      [ ] 17:30  Spare ribs: Spare ribs in the oven
-                 1 h, in the oven at 180°, until 18:30.
-                 -- You're free from 17:30 for 1 h. --
-
-      [ ] 18:30  Spare ribs: Take it out of the oven
-      [ ] 18:30  Turn the oven off
-      [ ] 18:30  Dinner is ready. Sit down and enjoy it.
-
-      """
-}
-
-test "a beginner who follows it has the time to spare that he asked for" (seed: u64) {
-  _ = followed(:with_spare, seed)
-}
-
-test "so he does with a fixed set that has plenty of ways to spend it" {
-  set_time_limit(120s)
-  last_notes =
-    followed_set(:with_spare, seed_count: 200).map(text => "{text.lines().reversed()[2]}")
-  kinds = ["You're away", "You're free", "ON THE DAY", "[ ] "]
-  expect kinds.filter(kind => last_notes.count(note => note.contains(kind)) < 10) == []
-}
+// ---- The warning that a shorter day may be possible ----
 
 // Returns when the day that's offered begins, and whether the checklist doubts that it's the
 // shortest. With little effort, the search stops at every stage of shortening it.
@@ -667,7 +784,7 @@ test "by the model, a day begins as late as any could, or the checklist says tha
   expect too_long >= 20
 }
 
-test "nor does a real dinner begin before a day that's known to work, unless it says so" {
+test "a real dinner begins as late as a known day does, or the checklist says that it may not" {
   set_time_limit(120s)
   var too_long = 0, unwarned = 0
   for seed in 0..1000 {
@@ -681,73 +798,49 @@ test "nor does a real dinner begin before a day that's known to work, unless it 
   expect too_long >= 20 and unwarned >= 200
 }
 
-test "an absence of 33 hours doesn't read as one night" {
-  expect checklist_for("""
-    dinner 13:00
-    asleep 22:00 to 07:00
-    out 07:00 to 22:00 the day before
-    recipe Ham
-      Brine: 20 h, wait any
-      Glaze: 10 min, hands, no wait
-    """)
-    == """
-      Ham
-      Begin at 22:00 2 days before for dinner at 13:00.
-      That's 39 h, and your hands are busy for 10 min of it.
+// ---- A beginner follows the checklist ----
 
-      2 DAYS BEFORE
-
-      [ ] 22:00  Ham: Brine
-                 20 h, until 18:00 the day before. Then it waits 18 h 50 min.
-                 -- You're away from 22:00 2 days before until 07:00 on the day. --
-                 -- You're free from 07:00 for 5 h 50 min. --
-
-      ON THE DAY
-
-      [ ] 12:50  Ham: Glaze
-                 10 min, hands on, until 13:00.
-
-      [ ] 13:00  Dinner is ready. Sit down and enjoy it.
-
-      """
+// Has the beginner follow each checklist for this seed, and returns them.
+fn followed(kind: Kind, seed: u64) -> List<Text> {
+  schedules.offered(kind, seed).map(plan => {
+    text = checklist(plan)
+    _ = beginner.follow(plan.menu, text)
+    text
+  })
 }
 
-test "two outings that make just 24 hours get their days, and a shorter one doesn't" {
-  expect checklist_for("""
-    dinner 13:00
-    out 09:00 to 9 pm the day before
-    out 21:00 to 9 am the day before
-    out 10:00 to 11:30
-    recipe: Ham
-      Rub: 10 min, hands, no wait
-      Brine: 20 h, wait any
-      Glaze: 10 min, hands, no wait
-    """)
-    == """
-      Ham
-      Begin at 08:50 the day before for dinner at 13:00.
-      That's 28 h 10 min, and your hands are busy for 20 min of it.
+fn followed_set(kind: Kind, seed_count: Int) -> List<Text> {
+  List.filled_by(seed_count, seed => followed(kind, u64(seed))).join([])
+}
 
-      THE DAY BEFORE
+test "a beginner who does just what the checklist says gets dinner on the table" (seed: u64) {
+  _ = followed(:plain, seed)
+}
 
-      [ ] 08:50  Ham: Rub
-                 10 min, hands on, until 09:00 the day before.
+test "a beginner can follow a fixed set of checklists with plenty of every kind of line" {
+  set_time_limit(120s)
+  printed = followed_set(:plain, seed_count: 400).join("")
+  kinds = [
+    "Wash the bowl", "Wash bowl 2", "Preheat", "Turn the oven to", "oven off", "out of the oven",
+    "off the hob", "at most", "You're free", "THE DAY BEFORE", "DAYS BEFORE", "Break off",
+  ]
+  expect kinds.filter(kind => printed.count(kind) < 20) == []
+}
 
-      [ ] 09:00  Ham: Brine
-                 20 h, until 05:00. Then it waits 7 h 50 min.
-                 -- You're away from 09:00 the day before until 09:00 on the day. --
-                 -- You're free from 09:00 for 1 h. --
-                 -- You're away from 10:00 until 11:30. --
-                 -- You're free from 11:30 for 1 h 20 min. --
+test "a beginner can follow the checklist around his absences" (seed: u64) {
+  _ = followed(:with_absences, seed)
+}
 
-      ON THE DAY
-
-      [ ] 12:50  Ham: Glaze
-                 10 min, hands on, until 13:00.
-
-      [ ] 13:00  Dinner is ready. Sit down and enjoy it.
-
-      """
+test "a beginner can follow a fixed set of checklists with absences among the free time" {
+  set_time_limit(120s)
+  printed = followed_set(:with_absences, seed_count: 400).join("")
+  kinds = [
+    "oven off\n{indent}-- You're away",
+    "hands on.\n{indent}-- You're away",
+    "--\n{indent}-- You're away",
+    "--\n{indent}-- You're free",
+  ]
+  expect kinds.filter(kind => printed.count(kind) < 10) == []
 }
 
 test "a beginner knows which day he's back, however his nights and outings run together" {
@@ -780,89 +873,14 @@ test "a beginner knows which day he's back, however his nights and outings run t
   expect kinds.filter(kind => notes.count(note => note.contains(kind)) < 10) == []
 }
 
-test "titles that begin with the format's own words are steps, and a setting may follow them" {
-  expect checklist_for("""
-    dinner 6 pm
-    start 9:00
-    recipe Dinner rolls
-      Start the dough: 10 min, hands, bowl, no wait
-      Washing: 5 min, hands, no wait
-      Spare 2 eggs: 5 min, no wait
-      Out: 20 min, no wait
-    Bowls: 2
-    """)
-    == """
-      Dinner rolls
-      Begin at 17:20 for dinner at 18:00.
-      That's 40 min, and your hands are busy for 15 min of it.
-
-      [ ] 17:20  Dinner rolls: Start the dough
-                 10 min, hands on, in bowl 1, until 17:30.
-
-      [ ] 17:30  Dinner rolls: Washing
-                 5 min, hands on, until 17:35.
-
-      [ ] 17:35  Dinner rolls: Spare 2 eggs
-                 5 min, until 17:40.
-
-      [ ] 17:40  Dinner rolls: Out
-                 20 min, until 18:00.
-                 -- You're free from 17:40 for 20 min. --
-
-      [ ] 18:00  Dinner is ready. Sit down and enjoy it.
-
-      """
+test "a beginner who follows the checklist has the spare time that he asked for" (seed: u64) {
+  _ = followed(:with_spare, seed)
 }
 
-test "the oven stays on through a gap of twice its preheating, and is off in a longer one" {
-  expect checklist_for("""
-    dinner 18:00
-    recipe Biscotti
-      Bake: 10 min, oven 160, no wait
-      Cool: 30 min, no wait
-      Toast: 10 min, oven 160, no wait
-      Rest: 31 min, no wait
-      Crisp: 10 min, oven 160, no wait
-    """)
-    == """
-      Biscotti
-      Begin at 16:14 for dinner at 18:00.
-      That's 1 h 46 min, and your hands are busy for 0 min of it.
-
-      [ ] 16:14  Preheat the oven to 160°
-                 It's ready at 16:29.
-                 -- You're free from 16:14 for 15 min. --
-
-      [ ] 16:29  Biscotti: Bake
-                 10 min, in the oven at 160°, until 16:39.
-                 -- You're free from 16:29 for 10 min. --
-
-      [ ] 16:39  Biscotti: Take it out of the oven
-      [ ] 16:39  Biscotti: Cool
-                 30 min, until 17:09.
-                 -- You're free from 16:39 for 30 min. --
-
-      [ ] 17:09  Biscotti: Toast
-                 10 min, in the oven at 160°, until 17:19.
-                 -- You're free from 17:09 for 10 min. --
-
-      [ ] 17:19  Biscotti: Take it out of the oven
-      [ ] 17:19  Turn the oven off
-      [ ] 17:19  Biscotti: Rest
-                 31 min, until 17:50.
-                 -- You're free from 17:19 for 16 min. --
-
-      [ ] 17:35  Preheat the oven to 160°
-                 It's ready at 17:50.
-                 -- You're free from 17:35 for 15 min. --
-
-      [ ] 17:50  Biscotti: Crisp
-                 10 min, in the oven at 160°, until 18:00.
-                 -- You're free from 17:50 for 10 min. --
-
-      [ ] 18:00  Biscotti: Take it out of the oven
-      [ ] 18:00  Turn the oven off
-      [ ] 18:00  Dinner is ready. Sit down and enjoy it.
-
-      """
+test "a beginner can follow a fixed set of checklists with every use of the spare time" {
+  set_time_limit(120s)
+  last_notes =
+    followed_set(:with_spare, seed_count: 200).map(text => "{text.lines().reversed()[2]}")
+  kinds = ["You're away", "You're free", "ON THE DAY", "[ ] "]
+  expect kinds.filter(kind => last_notes.count(note => note.contains(kind)) < 10) == []
 }
