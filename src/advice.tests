@@ -9,7 +9,9 @@ import ./typing
 
 fn advice_for(recipes: Str) -> Text { explain(reader.read_menu("dinner 10:00\n{recipes}")) }
 
-test "names the dishes that clash, and the least wait that would do" {
+// ---- Which dishes clash ----
+
+test "the advice names the dishes that clash, and the least wait that would do" {
   expect advice_for("""
     recipe Pie
       Bake: 30 min, oven 200, no wait
@@ -27,22 +29,24 @@ test "names the dishes that clash, and the least wait that would do" {
       """
 }
 
-test "suggests a bowl when that's what's short" {
-  expect advice_for("recipe A\nToss: 5m, bowl, no wait\nrecipe B\nToss: 5m, bowl, no wait")
-    .contains("- Borrow another bowl, and write `bowls 2`.")
+test "the advice suggests nothing if no single change is enough" {
+  recipes = ["A", "B", "C"].map(name => "recipe {name}\nStir: 5 min, hands, no wait")
+  expect advice_for(recipes.join("\n"))
+    == "B and C can't be made together in this kitchen and time."
 }
 
-test "suggests an earlier start, even on the day before" {
+test "any impossible menu gets an explanation that names a dish" (seed: u64) {
+  menu = samples.small_menu(seed, most_steps: 7)
+  if search.shortest_day(menu) is :impossible { expect explain(menu).starts_with("Dish ") }
+}
+
+// ---- An earlier start, or another bowl ----
+
+test "the advice suggests an earlier start, even on the day before" {
   expect advice_for("start 9:00\nrecipe Stew\nSimmer: 2 h, no wait")
     .ends_with(":\n  - Start at 08:00.")
   expect advice_for("start 9:00\nrecipe Stew\nSimmer: 12 h, no wait")
     .ends_with("Remove the `start` line, and begin at 22:00 the day before.")
-}
-
-test "suggests nothing if no single change is enough" {
-  recipes = ["A", "B", "C"].map(name => "recipe {name}\nStir: 5 min, hands, no wait")
-  expect advice_for(recipes.join("\n"))
-    == "B and C can't be made together in this kitchen and time."
 }
 
 test "an undecided dinner gets an earlier start, if there's one that works" {
@@ -52,10 +56,12 @@ test "an undecided dinner gets an earlier start, if there's one that works" {
   expect explain_undecided(reader.read_menu("dinner 10:00\n{stew}")).ends_with("or longer waits.")
 }
 
-test "any impossible menu gets an explanation that names a dish" (seed: u64) {
-  menu = samples.small_menu(seed, most_steps: 7)
-  if search.shortest_day(menu) is :impossible { expect explain(menu).starts_with("Dish ") }
+test "the advice suggests a bowl when that's what's short" {
+  expect advice_for("recipe A\nToss: 5m, bowl, no wait\nrecipe B\nToss: 5m, bowl, no wait")
+    .contains("- Borrow another bowl, and write `bowls 2`.")
 }
+
+// ---- Longer waits, and staying in the oven ----
 
 test "a step whose title comes twice in its recipe is told apart" {
   expect advice_for("""
@@ -94,13 +100,97 @@ test "a dish that stays in can be told to wait instead" {
     .contains("let Pie wait 20 min after \"Brown\".")
 }
 
-fn between(text: Str, before: Str, after: Str) -> Str {
-  (text.cut_text(before).1 else panic("`{text}` has no `{before}`")).cut_text(after).0
+// ---- Shorter absences ----
+
+test "a roast that fits in no waking day is helped at either end of the night" {
+  pork = "recipe Pork\nSlow roast: 16 h, oven 110, wait any"
+  expect explain(reader.read_menu("dinner 18:00\nasleep 22:00 to 07:00\n{pork}")) == """
+    Pork can't be made in this kitchen and time. Any one of these would do it:
+      - Go to bed 1 h 15 min later, and change the line to `asleep 23:15 to 07:00`.
+      - Get up 1 h 15 min sooner, and change the line to `asleep 22:00 to 05:45`.
+    """
 }
 
-fn with_only(menu: Menu, dishes: [Text]) -> Menu {
-  Menu { ..menu, steps: menu.steps.filter(step => dishes.has(menu.dishes[step.dish])) }
+test "an absence is rewritten on the 24-hour clock, for the day on which it now begins" {
+  expect advice_for("asleep 10 pm to 7 am\nrecipe Pork\nRoast: 18 h, hob, wait any")
+    .contains("3 h later, and change the line to `asleep 01:00 to 07:00`.")
+  expect advice_for("out 11 pm to 9 am the day before\nrecipe Ham\nCure: 9 h, no wait").contains("""
+      - Go out 2 h later, and change the line to `out 01:00 to 09:00`.
+      - Come back 8 h sooner, and change the line to `out 23:00 to 01:00 the day before`.
+    """)
 }
+
+test "removing an absence is only suggested if no shorter one would do" {
+  expect advice_for(
+    "out 9am to 9:30am\nout 7am to 8:10am\nrecipe Stew\nSimmer: 1 h 45 min, hob, no wait"
+  ) == """
+    Stew can't be made in this kitchen and time. Any one of these would do it:
+      - Remove the line `out 09:00 to 09:30`.
+      - If it won't spoil, let Stew wait 3 h after "Simmer".
+    """
+}
+
+// ---- Dishes that can't wait through the spare time ----
+
+// Returns the lines that the cook is owed about dishes that can't wait through his spare time.
+fn owed_reasons(menu: Menu) -> Text {
+  var owed = ""
+  for dish, name in menu.dishes {
+    recipe = menu.steps.filter(step => step.dish == dish)
+    last = recipe[recipe.size - 1]
+    wait = last.may_wait else continue
+    if wait >= menu.spare { continue }
+    is_repeated = recipe[..recipe.size - 1].any(step => step.title == last.title)
+    number = if is_repeated { " (step {recipe.size})" } else { "" }
+    owed.add("\n{name} can't wait through your {length_text(menu.spare)} of spare time")
+    owed.add(" after \"{last.title}\"{number}.")
+  }
+
+  owed
+}
+
+test "a dish that can't wait through the spare time is told how long it has to" {
+  expect advice_for("spare 15 min\nrecipe Soup\nSimmer: 30 min, hob, wait 5 min") == """
+    Soup can't be made in this kitchen and time. Any one of these would do it:
+      - If it won't spoil, let Soup wait 15 min after "Simmer".
+    Soup can't wait through your 15 min of spare time after "Simmer".
+    """
+  expect advice_for("spare 365 days\nrecipe Soup\nSimmer: 30 min, hob, no wait")
+    .contains("let Soup wait 8760 h after")
+}
+
+test "only a last wait that's shorter than the spare time gets a line" {
+  expect advice_for("""
+    spare 90 min
+    recipe Soup
+      Simmer: 30 min, hob, wait 89 min
+    recipe Bread
+      Bake: 30 min, oven 200, no wait
+      Cool: 10 min, wait 90 min
+    recipe Pie
+      Bake: 10 min, oven 200, wait any
+      Bake: 20 min, oven 200, no wait
+    """)
+    == """
+      Pie can't be made in this kitchen and time.
+      Soup can't wait through your 1 h 30 min of spare time after "Simmer".
+      Pie can't wait through your 1 h 30 min of spare time after "Bake" (step 2).
+      """
+}
+
+test "however many dishes of a real dinner can't wait through the spare time, I'm told of each" (
+  seed: u64,
+) {
+  menu = Menu { ..dinners.real_dinner(seed).menu, spare: random.new(~seed).between(1, 120) }
+  reasons = owed_reasons(menu)
+  if reasons.is_empty() { return }
+
+  // Even a search that has no effort to spend mustn't leave this undecided.
+  expect search.shortest_day(menu, effort: 0) is :impossible
+  expect explain(menu, effort: 0).ends_with("in this kitchen and time.{reasons}")
+}
+
+// ---- Helpers that follow the advice as a cook would, and judge it ----
 
 // Makes the change as the cook would, from the words alone.
 fn following(menu: Menu, suggestion: Str) -> Menu {
@@ -142,6 +232,14 @@ fn following(menu: Menu, suggestion: Str) -> Menu {
   changed
 }
 
+fn between(text: Str, before: Str, after: Str) -> Str {
+  (text.cut_text(before).1 else panic("`{text}` has no `{before}`")).cut_text(after).0
+}
+
+fn with_only(menu: Menu, dishes: [Text]) -> Menu {
+  Menu { ..menu, steps: menu.steps.filter(step => dishes.has(menu.dishes[step.dish])) }
+}
+
 fn absence_quoted(menu: Menu, suggestion: Str) -> Absence {
   line = between(suggestion, "`", "`")
   reader.read_menu(
@@ -163,16 +261,6 @@ fn difference(before: Absence, after: Absence) -> Text {
   }
 }
 
-fn is_accepted(menu: Menu) -> Bool {
-  _ = reader.read_menu(typing.typed(menu, seed: 0)) catch _ { return false }
-  true
-}
-
-// Allows no wait after a step, and between two bakes, leaves the dish in.
-fn hurry(edit menu: Menu, step: Size) {
-  menu.steps[step] = Step { ..menu.steps[step], may_wait: 0, stays_in: menu.can_stay_in(step) }
-}
-
 fn step_meant(menu: Menu, suggestion: Str, verb: Str) -> Size {
   dish = menu.dishes.find(between(suggestion, "let ", verb)) else panic("which dish?")
   var meant = List<Size>()
@@ -187,21 +275,9 @@ fn step_meant(menu: Menu, suggestion: Str, verb: Str) -> Size {
   meant[0]
 }
 
-// Returns the lines that the cook is owed about dishes that can't wait through his spare time.
-fn owed_reasons(menu: Menu) -> Text {
-  var owed = ""
-  for dish, name in menu.dishes {
-    recipe = menu.steps.filter(step => step.dish == dish)
-    last = recipe[recipe.size - 1]
-    wait = last.may_wait else continue
-    if wait >= menu.spare { continue }
-    is_repeated = recipe[..recipe.size - 1].any(step => step.title == last.title)
-    number = if is_repeated { " (step {recipe.size})" } else { "" }
-    owed.add("\n{name} can't wait through your {length_text(menu.spare)} of spare time")
-    owed.add(" after \"{last.title}\"{number}.")
-  }
-
-  owed
+fn is_accepted(menu: Menu) -> Bool {
+  _ = reader.read_menu(typing.typed(menu, seed: 0)) catch _ { return false }
+  true
 }
 
 // Judges the advice for an impossible menu by `can_cook`. Returns the dishes that it names, and its
@@ -243,6 +319,37 @@ fn model_can_cook(menu: Menu) -> Bool {
   menu.steps.is_empty() or model.latest_beginning(menu) is not none
 }
 
+fn search_can_cook(menu: Menu) -> Bool {
+  var effort = search.usual_effort
+  outcome = search.find(menu, menu.earliest, edit effort)
+  expect outcome is not :undecided
+  outcome is :found(_)
+}
+
+// Allows no wait after a step, and between two bakes, leaves the dish in.
+fn hurry(edit menu: Menu, step: Size) {
+  menu.steps[step] = Step { ..menu.steps[step], may_wait: 0, stays_in: menu.can_stay_in(step) }
+}
+
+// Takes away something that a real dinner may well need. Returns the dish that it changed, if it
+// changed only one.
+fn spoil(edit menu: Menu, seed: u64) -> Size? {
+  var rng = random.new(seed)
+  match rng.below(3) {
+    0 => menu.earliest = max(menu.dinner - rng.between(120, 300), 0)
+    1 => menu.kitchen.bowls = 1
+    else => {
+      dish = rng.below(menu.dishes.size)
+      for step in menu.steps_of(dish) { hurry(edit menu, step) }
+      return dish
+    }
+  }
+
+  none
+}
+
+// ---- Small menus, judged by trying every timetable ----
+
 test "by the model, the dishes named really clash, none is named needlessly, and each change works" {
   set_time_limit(120s)
   var given = List<Text>()
@@ -281,112 +388,6 @@ test "by the model, wherever a shorter wait makes a dinner possible, it's sugges
   }
 
   expect helped >= 10
-}
-
-// Takes away something that a real dinner may well need. Returns the dish that it changed, if it
-// changed only one.
-fn spoil(edit menu: Menu, seed: u64) -> Size? {
-  var rng = random.new(seed)
-  match rng.below(3) {
-    0 => menu.earliest = max(menu.dinner - rng.between(120, 300), 0)
-    1 => menu.kitchen.bowls = 1
-    else => {
-      dish = rng.below(menu.dishes.size)
-      for step in menu.steps_of(dish) { hurry(edit menu, step) }
-      return dish
-    }
-  }
-
-  none
-}
-
-fn search_can_cook(menu: Menu) -> Bool {
-  var effort = search.usual_effort
-  outcome = search.find(menu, menu.earliest, edit effort)
-  expect outcome is not :undecided
-  outcome is :found(_)
-}
-
-test "the same holds of real dinners that have been spoiled" {
-  set_time_limit(120s)
-  var given = List<Text>()
-  for seed in 0..100 {
-    var menu = dinners.real_dinner(u64(seed)).menu
-    spoiled = spoil(edit menu, u64(seed))
-    if search.shortest_day(menu, dinners.effort) is not :impossible { continue }
-    (named, suggestions) = judge(menu, search_can_cook)
-    given += suggestions
-
-    // The others are known to be possible together.
-    if spoiled is some(dish) { expect named.has(menu.dishes[dish]) }
-  }
-
-  expect_every_kind(given)
-}
-
-// With so little effort, the search often gives up on a dinner that's only a little different from
-// one that it can schedule. Returns the suggestions.
-fn follow_with_little_effort(seed: u64, with_absences: Bool = false) -> List<Text> {
-  var menu = dinners.real_dinner(seed, with_absences).menu, rng = random.new(seed)
-  if rng.chance(0.7) { _ = spoil(edit menu, seed) }
-  effort = 10_000 * 2.pow(rng.below(9))
-  advice = match search.shortest_day(menu, effort) {
-    :found(_) => return []
-    :impossible => explain(menu, effort).lines()[1..].map(line => "{line.trim_prefix("  - ")}")
-    :undecided => ["{between(explain_undecided(menu, effort), "may be one. ", "\n")}"]
-  }
-
-  suggestions = advice.filter(line => not line.starts_with("Try "))
-  for suggestion in suggestions {
-    changed = following(menu, suggestion)
-    expect changed != menu
-    if changed.earliest is some(start) and menu.earliest is some(before) { expect start <= before }
-
-    // Only a new start is worked out with the search's whole effort.
-    allowed = if changed.earliest == menu.earliest { effort / question_share } else { effort }
-    expect search.shortest_day(changed, allowed) is :found(_)
-  }
-
-  suggestions
-}
-
-test "however hard the dinner is for the search, a suggestion gives a schedule" (seed: u64) {
-  _ = follow_with_little_effort(seed)
-}
-
-test "so it does for a fixed set that has every kind of suggestion" {
-  set_time_limit(120s)
-  var given = List<Text>()
-  for seed in 0..5000 { given += follow_with_little_effort(u64(seed)) }
-  expect_every_kind(given)
-}
-
-test "a roast that fits in no waking day is helped at either end of the night" {
-  pork = "recipe Pork\nSlow roast: 16 h, oven 110, wait any"
-  expect explain(reader.read_menu("dinner 18:00\nasleep 22:00 to 07:00\n{pork}")) == """
-    Pork can't be made in this kitchen and time. Any one of these would do it:
-      - Go to bed 1 h 15 min later, and change the line to `asleep 23:15 to 07:00`.
-      - Get up 1 h 15 min sooner, and change the line to `asleep 22:00 to 05:45`.
-    """
-}
-
-test "a line is rewritten on the 24-hour clock, for the day on which it now begins" {
-  expect advice_for("asleep 10 pm to 7 am\nrecipe Pork\nRoast: 18 h, hob, wait any")
-    .contains("3 h later, and change the line to `asleep 01:00 to 07:00`.")
-  expect advice_for("out 11 pm to 9 am the day before\nrecipe Ham\nCure: 9 h, no wait").contains("""
-      - Go out 2 h later, and change the line to `out 01:00 to 09:00`.
-      - Come back 8 h sooner, and change the line to `out 23:00 to 01:00 the day before`.
-    """)
-}
-
-test "removing a line is only suggested if no shorter one would do" {
-  expect advice_for(
-    "out 9am to 9:30am\nout 7am to 8:10am\nrecipe Stew\nSimmer: 1 h 45 min, hob, no wait"
-  ) == """
-    Stew can't be made in this kitchen and time. Any one of these would do it:
-      - Remove the line `out 09:00 to 09:30`.
-      - If it won't spoil, let Stew wait 3 h after "Simmer".
-    """
 }
 
 // Tries every shorter absence on the model, and returns the changes that the cook is owed.
@@ -441,46 +442,6 @@ test "by the model, all advice works around my absences, and each is cut by the 
   }
 }
 
-test "advice works when the cooking takes days" (seed: u64) {
-  menu = samples.slow_menu(seed, most_steps: 6)
-  if not search_can_cook(menu) { _ = judge(menu, search_can_cook) }
-}
-
-test "around my absences too, a suggestion gives a schedule however hard the dinner is" (
-  seed: u64,
-) {
-  _ = follow_with_little_effort(seed, with_absences: true)
-}
-
-test "a dish that can't wait through the spare time is told how long it has to" {
-  expect advice_for("spare 15 min\nrecipe Soup\nSimmer: 30 min, hob, wait 5 min") == """
-    Soup can't be made in this kitchen and time. Any one of these would do it:
-      - If it won't spoil, let Soup wait 15 min after "Simmer".
-    Soup can't wait through your 15 min of spare time after "Simmer".
-    """
-  expect advice_for("spare 365 days\nrecipe Soup\nSimmer: 30 min, hob, no wait")
-    .contains("let Soup wait 8760 h after")
-}
-
-test "only a last wait that's shorter than the spare time gets a line" {
-  expect advice_for("""
-    spare 90 min
-    recipe Soup
-      Simmer: 30 min, hob, wait 89 min
-    recipe Bread
-      Bake: 30 min, oven 200, no wait
-      Cool: 10 min, wait 90 min
-    recipe Pie
-      Bake: 10 min, oven 200, wait any
-      Bake: 20 min, oven 200, no wait
-    """)
-    == """
-      Pie can't be made in this kitchen and time.
-      Soup can't wait through your 1 h 30 min of spare time after "Simmer".
-      Pie can't wait through your 1 h 30 min of spare time after "Bake" (step 2).
-      """
-}
-
 test "by the model, all advice leaves the spare time, and cuts an absence by the fewest minutes" {
   set_time_limit(120s)
   menus = List.filled_by(
@@ -490,19 +451,76 @@ test "by the model, all advice leaves the spare time, and cuts an absence by the
   expect_every_kind(judge_around_absences(menus))
 }
 
+// ---- Larger menus, judged by the search ----
+
+test "for a spoiled real dinner, the dishes named really clash, and each change works" {
+  set_time_limit(120s)
+  var given = List<Text>()
+  for seed in 0..100 {
+    var menu = dinners.real_dinner(u64(seed)).menu
+    spoiled = spoil(edit menu, u64(seed))
+    if search.shortest_day(menu, dinners.effort) is not :impossible { continue }
+    (named, suggestions) = judge(menu, search_can_cook)
+    given += suggestions
+
+    // The others are known to be possible together.
+    if spoiled is some(dish) { expect named.has(menu.dishes[dish]) }
+  }
+
+  expect_every_kind(given)
+}
+
+test "advice works when the cooking takes days" (seed: u64) {
+  menu = samples.slow_menu(seed, most_steps: 6)
+  if not search_can_cook(menu) { _ = judge(menu, search_can_cook) }
+}
+
 test "advice works when the spare time has nights in it" (seed: u64) {
   menu = samples.slow_menu_with_spare(seed, most_steps: 6)
   if not search_can_cook(menu) { _ = judge(menu, search_can_cook) }
 }
 
-test "however many dishes of a real dinner can't wait through the spare time, I'm told of each" (
+// ---- Dinners that the search can barely decide ----
+
+// With so little effort, the search often gives up on a dinner that's only a little different from
+// one that it can schedule. Returns the suggestions.
+fn follow_with_little_effort(seed: u64, with_absences: Bool = false) -> List<Text> {
+  var menu = dinners.real_dinner(seed, with_absences).menu, rng = random.new(seed)
+  if rng.chance(0.7) { _ = spoil(edit menu, seed) }
+  effort = 10_000 * 2.pow(rng.below(9))
+  advice = match search.shortest_day(menu, effort) {
+    :found(_) => return []
+    :impossible => explain(menu, effort).lines()[1..].map(line => "{line.trim_prefix("  - ")}")
+    :undecided => ["{between(explain_undecided(menu, effort), "may be one. ", "\n")}"]
+  }
+
+  suggestions = advice.filter(line => not line.starts_with("Try "))
+  for suggestion in suggestions {
+    changed = following(menu, suggestion)
+    expect changed != menu
+    if changed.earliest is some(start) and menu.earliest is some(before) { expect start <= before }
+
+    // Only a new start is worked out with the search's whole effort.
+    allowed = if changed.earliest == menu.earliest { effort / question_share } else { effort }
+    expect search.shortest_day(changed, allowed) is :found(_)
+  }
+
+  suggestions
+}
+
+test "however hard the dinner is for the search, a suggestion gives a schedule" (seed: u64) {
+  _ = follow_with_little_effort(seed)
+}
+
+test "each suggestion gives a schedule, on a fixed set of hard dinners that gets every kind" {
+  set_time_limit(120s)
+  var given = List<Text>()
+  for seed in 0..5000 { given += follow_with_little_effort(u64(seed)) }
+  expect_every_kind(given)
+}
+
+test "however hard a dinner with absences is for the search, a suggestion gives a schedule" (
   seed: u64,
 ) {
-  menu = Menu { ..dinners.real_dinner(seed).menu, spare: random.new(~seed).between(1, 120) }
-  reasons = owed_reasons(menu)
-  if reasons.is_empty() { return }
-
-  // Even a search that has no effort to spend mustn't leave this undecided.
-  expect search.shortest_day(menu, effort: 0) is :impossible
-  expect explain(menu, effort: 0).ends_with("in this kitchen and time.{reasons}")
+  _ = follow_with_little_effort(seed, with_absences: true)
 }
