@@ -4,6 +4,38 @@ import ./typing
 
 const sunday: Str = embed "../examples/sunday.txt"
 
+// Most of these begin with one of the format's own words.
+const odd_titles: List<Text> = [
+  "Dinner rolls",
+  "start",
+  "Bowls",
+  "Washing",
+  "Preheating",
+  "Out",
+  "Out of the freezer",
+  "out 10 am to 11 am or so",
+  "Asleep",
+  "Spare",
+  "Spare ribs",
+  "spare 15 min",
+  "recipes",
+  "Read recipe 2",
+  "hands",
+  "10 min",
+  "No wait, oven 200",
+  "Mix; well",
+  "Add 2 eggs, beaten",
+  "Rise 2",
+  "焼く",
+]
+
+fn complaint(text: Str) -> Text {
+  _ = read_menu(text) catch mistake { return "{mistake.line else 0}: {mistake.message}" }
+  "accepted"
+}
+
+// ---- Whole menus ----
+
 test "reads every part of the format" {
   read = read_menu("""
     # A comment
@@ -35,24 +67,6 @@ test "reads every part of the format" {
   }
 }
 
-test "a step whose title begins with the word recipe isn't taken for a recipe" {
-  bread = "dinner 6pm\nrecipe: Bread, brown"
-  line = each("Recipe check", "recipe", "Recipe 2") + each(": 5 min, no wait", ": 5 min")
-  expect complaint("{bread}\n{line}\nMix: 5 min, no wait").starts_with("3: ")
-
-  read = read_menu("{bread}\nRecipes check: 5 min, no wait")
-  expect read.dishes == ["Bread, brown"] and read.steps[0].title == "Recipes check"
-}
-
-test "a setting may come below the recipes, if it can't be a step" {
-  read = read_menu("recipe Pie\nMix: 5 min, no wait\nwashing 3 min\nBowls: 2\nDinner: 18:00")
-  expect read.kitchen == Kitchen { bowls: 2, washing: 3 } and read.dinner == 1080
-}
-
-test "reads a file that was saved on Windows" {
-  expect read_menu("\u{feff}" + sunday.replace("\n", "\r\n")) == read_menu(sunday)
-}
-
 test "every step of a real dinner arrives with its own length, wait and needs" {
   with_absences = each(false, true)
   for seed in 0..500 {
@@ -61,32 +75,7 @@ test "every step of a real dinner arrives with its own length, wait and needs" {
   }
 }
 
-// Most of these begin with one of the format's own words.
-const odd_titles: List<Text> = [
-  "Dinner rolls",
-  "start",
-  "Bowls",
-  "Washing",
-  "Preheating",
-  "Out",
-  "Out of the freezer",
-  "out 10 am to 11 am or so",
-  "Asleep",
-  "Spare",
-  "Spare ribs",
-  "spare 15 min",
-  "recipes",
-  "Read recipe 2",
-  "hands",
-  "10 min",
-  "No wait, oven 200",
-  "Mix; well",
-  "Add 2 eggs, beaten",
-  "Rise 2",
-  "焼く",
-]
-
-test "so does a step with any numbers and an odd title" (
+test "a step with any numbers and an odd title arrives as it was meant" (
   drawn: List<Step>,
   kitchen: Kitchen,
   dinner: TimeOfDay,
@@ -124,31 +113,17 @@ test "so does a step with any numbers and an odd title" (
   expect read_menu(typing.typed(meant, seed)) == meant
 }
 
+test "reads a file that was saved on Windows" {
+  expect read_menu("\u{feff}" + sunday.replace("\n", "\r\n")) == read_menu(sunday)
+}
+
 // A word processor puts these in for a line break, and they come along with pasted text.
 test "whatever ends a line on the screen ends it here" {
   ending = each("\r", "\u{b}", "\u{c}", "\u{85}", "\u{2028}", "\u{2029}")
   expect read_menu(sunday.replace("\n", ending)) == read_menu(sunday)
 }
 
-test "any two lines that have run together are refused" (seed: u64) {
-  text = typing.typed(dinners.real_dinner(seed).menu, seed)
-  lines = text.lines().filter(line => not line.is_blank() and not line.starts_with("#"))
-  glue = each(" ", "; ", ". ")
-  for i in 1..lines.size {
-    joined = "{lines[..i].join("\n")}{glue}{lines[i..].join("\n")}"
-    expect complaint(joined).starts_with("{i}: ")
-  }
-}
-
-test "a step that has only its length is refused, whatever its title" {
-  line = "{odd_titles[each(0..odd_titles.size)]}{each(": ", " : ")}{each("10 min", "1h")}"
-  expect complaint("recipe Pie\nMix: 5 min, no wait\n{line}").starts_with("3: ")
-}
-
-fn complaint(text: Str) -> Text {
-  _ = read_menu(text) catch mistake { return "{mistake.line else 0}: {mistake.message}" }
-  "accepted"
-}
+// ---- Where a mistake is reported ----
 
 test "a mistake in a line is reported with its number" {
   (line, words) = each(
@@ -190,6 +165,54 @@ test "a mistake in a line is reported with its number" {
   expect found.starts_with("3: ") and found.contains(words)
 }
 
+test complaint {
+  ""                       => "0: say when dinner is, with a line such as `dinner 18:30`"
+  "dinner 6pm"             => "0: add a recipe, with a line such as `recipe Bread`"
+  "dinner 6pm\nrecipe Pie" => "0: Pie has no steps"
+  "dinner 6pm\nstart 6pm"  => "0: `start` has to be earlier in the day than `dinner`"
+  "Mix: 5 min, no wait"    => "1: a step needs a line such as `recipe Bread` above it"
+}
+
+// ---- Comments ----
+
+test "a numbered step doesn't vanish as a comment" {
+  soup = "recipe Soup\n  #1 Chop: 15 min, hands, wait any\n  Simmer: 30 min, hob, no wait"
+  expect complaint("dinner 18:00\n{soup}").starts_with("3: ")
+}
+
+test "wherever it is, a line that begins with # is a comment unless a digit comes straight after" {
+  lines = ["dinner 18:00", "recipe Soup", "Boil #2: 30 min, hob, no wait"]
+  at = each(0..=lines.size)
+  indent = each("", "  ", "\t")
+  rest = each("", " Chop: 15 min, no wait", "2. recipe Pie")
+  for byte in u8(' ')..=u8('~') {
+    line = "{indent}#{Char(byte)}{rest}"
+    text =
+      "{lines[..at].join("\n")}{if at > 0 { "\n" } else { "" }}{line}\n{lines[at..].join("\n")}"
+    if byte is '0'..='9' {
+      expect complaint(text).starts_with("{at + 1}: ")
+    } else {
+      expect read_menu(text) == read_menu(lines.join("\n"))
+    }
+  }
+}
+
+// ---- Telling a step from a recipe, a setting or an absence ----
+
+test "a step whose title begins with the word recipe isn't taken for a recipe" {
+  bread = "dinner 6pm\nrecipe: Bread, brown"
+  line = each("Recipe check", "recipe", "Recipe 2") + each(": 5 min, no wait", ": 5 min")
+  expect complaint("{bread}\n{line}\nMix: 5 min, no wait").starts_with("3: ")
+
+  read = read_menu("{bread}\nRecipes check: 5 min, no wait")
+  expect read.dishes == ["Bread, brown"] and read.steps[0].title == "Recipes check"
+}
+
+test "a setting may come below the recipes, if it can't be a step" {
+  read = read_menu("recipe Pie\nMix: 5 min, no wait\nwashing 3 min\nBowls: 2\nDinner: 18:00")
+  expect read.kitchen == Kitchen { bowls: 2, washing: 3 } and read.dinner == 1080
+}
+
 test "a line that could be either a step or something else is refused" {
   line = each(
     "recipe Gravy: 10 min, hands, hob, no wait",
@@ -199,6 +222,139 @@ test "a line that could be either a step or something else is refused" {
   )
   expect complaint("dinner 18:00\nrecipe Pie\nBake: 15 min, oven 220, wait 5 min\n{line}")
     .starts_with("4: ")
+}
+
+test "a step that has only its length is refused, whatever its title" {
+  line = "{odd_titles[each(0..odd_titles.size)]}{each(": ", " : ")}{each("10 min", "1h")}"
+  expect complaint("recipe Pie\nMix: 5 min, no wait\n{line}").starts_with("3: ")
+}
+
+test "a step with a mistake gets the same words, whether or not it begins with Out or Asleep" {
+  rest = each(
+    " of the tin",
+    " of the tin: hands, 5 min, no wait",
+    " to cool: 5 min no wait",
+    " 2 tins: 5 min",
+    ": 5 min",
+    ": 5 mns, no wait",
+    ": 1:30 h, no wait",
+    ": soon",
+  )
+  above = "dinner 18:00\nrecipe Bread"
+  expect complaint("{above}\n{each("Out", "Asleep")}{rest}") == complaint("{above}\nMix{rest}")
+}
+
+test "a step with a mistake gets the same words, whether or not it begins with Spare" {
+  rest = each(
+    " ribs",
+    " ribs: 1 h",
+    " ribs:1 h oven 180",
+    " ribs: oven 180, 1 h, no wait",
+    " 2 eggs: 5 min",
+    " (if any): 5 min no wait",
+    ": hands, 5 min, no wait",
+    ": 5 mns, no wait",
+    ": 1:30 h, no wait",
+  )
+  above = "dinner 18:00" + each("", "\nrecipe Pork", "\nspare 5 min\nrecipe Pork")
+  expect complaint("{above}\nSpare{rest}") == complaint("{above}\nMix{rest}")
+}
+
+// ---- Colons in titles and names ----
+
+test "wherever a colon is put in a title or a name, I'm told to take it out" {
+  name = each("Fold turn 1", "Add 2 eggs, beaten", "Out 1000 to 11 am", "Soak 12 h.", "Spare ribs")
+  line = each("_: 30 min, no wait", "recipe _", "recipe: _")
+  for at in 0..=name.size {
+    typed = line.replace("_", "{name[..at]}:{name[at..]}")
+    found = complaint("dinner 18:00\nrecipe Bread\n{typed}")
+    expect found.starts_with("3: ")
+    expect found.contains("take the colon out, or give each step its own line")
+  }
+}
+
+test "any two lines that have run together are refused" (seed: u64) {
+  text = typing.typed(dinners.real_dinner(seed).menu, seed)
+  lines = text.lines().filter(line => not line.is_blank() and not line.starts_with("#"))
+  glue = each(" ", "; ", ". ")
+  for i in 1..lines.size {
+    joined = "{lines[..i].join("\n")}{glue}{lines[i..].join("\n")}"
+    expect complaint(joined).starts_with("{i}: ")
+  }
+}
+
+test "an hour and a half with a space after its colon isn't 30 hours" {
+  expect complaint("dinner 18:00\nrecipe Bread\n  Rise: 1: 30 h, no wait").starts_with("3: ")
+}
+
+test "however its colons are spaced, half of a length is never taken for the end of a title" {
+  title = odd_titles[each(0..odd_titles.size)]
+  colons: List<Text> = [":", ": ", " :", " :\t"]
+  for hours in ["0", "1", "01", "12", "1.5", "9".repeat(30)].list() {
+    for first in colons {
+      for second in colons {
+        line = "{title}{first}{hours}{second}30 h, no wait"
+        expect complaint("dinner 18:00\nrecipe Bread\n{line}").starts_with("3: ")
+      }
+    }
+  }
+}
+
+test "even a length that gives a unit twice can't be taken for part of a name" {
+  line = each("recipe: _", "recipe Gravy: _", "Mix: _, no wait Boil: 5 min, no wait")
+  for (length, _) in compound_lengths() {
+    expect complaint("dinner 18:00\nrecipe Soup\n{line.replace("_", length)}").starts_with("3: ")
+  }
+}
+
+test "a title may have a number anywhere" {
+  title = each("Fold 1", "1", "Fold turn 1", "Fold 2nd", "Stage 1 fold", "Add 2 eggs", "Fold")
+  read = read_menu("dinner 18:00\nrecipe Bread\n{title}: 30 min, no wait")
+  expect read.steps == [Step { dish: 0, title, minutes: 30, may_wait: 0 }]
+}
+
+// ---- Lengths ----
+
+test "two lengths in a row aren't added up" {
+  expect complaint("dinner 18:00\nrecipe Soup\n  Simmer: 30 min 40 min, hob, no wait")
+    .starts_with("3: ")
+}
+
+// Returns every length of two or three parts, with its minutes, or none if it gives a unit twice.
+fn compound_lengths() -> List<(Text, Int?)> {
+  parts: List<(Text, Int, Int)> = [
+    ("0 min", 0, 1),
+    ("40m", 40, 1),
+    ("1 h", 1, 60),
+    ("2hours", 2, 60),
+    ("1 day", 1, 1440),
+  ]
+  pairs = parts.flat_map(first => parts.map(second => [first, second].list()))
+  triples = pairs.flat_map(pair => parts.map(third => pair + [third]))
+  (pairs + triples).flat_map(chosen => {
+    is_clear = Set.of(chosen.map(part => part.2)).size == chosen.size
+    minutes: Int? = if is_clear { chosen.sum(part => part.1 * part.2) } else { none }
+    ["", " "].map(gap => (chosen.map(part => part.0).join(gap), minutes))
+  })
+}
+
+test "wherever a length is written, it's refused just if it gives a unit twice" {
+  line = each("Mix: _, no wait", "Mix: 5 min, wait _", "washing _", "preheating _", "spare _")
+  around = "dinner 18:00\nrecipe Soup\n{line}\nBoil: 5 min, no wait"
+  for (length, meant) in compound_lengths() {
+    if meant is some(minutes) {
+      expect read_menu(around.replace("_", length)) == read_menu(around.replace("_", "{minutes}m"))
+    } else {
+      expect complaint(around.replace("_", length)).starts_with("3: ")
+    }
+  }
+}
+
+// ---- Times of day, with and without am or pm ----
+
+fn on_the_dial(hour: Int, has_half: Bool) -> Text {
+  half = if not has_half { "" } else if hour < 12 { " am" } else { " pm" }
+  "{(hour + 11) % 12 + 1}:30{half}"
 }
 
 test "an afternoon time without its pm isn't taken for the small hours" {
@@ -240,153 +396,21 @@ test "whichever of an absence's am and pm is left off, it's read as meant or ref
   }
 }
 
-fn on_the_dial(hour: Int, has_half: Bool) -> Text {
-  half = if not has_half { "" } else if hour < 12 { " am" } else { " pm" }
-  "{(hour + 11) % 12 + 1}:30{half}"
-}
-
-test complaint {
-  ""                       => "0: say when dinner is, with a line such as `dinner 18:30`"
-  "dinner 6pm"             => "0: add a recipe, with a line such as `recipe Bread`"
-  "dinner 6pm\nrecipe Pie" => "0: Pie has no steps"
-  "dinner 6pm\nstart 6pm"  => "0: `start` has to be earlier in the day than `dinner`"
-  "Mix: 5 min, no wait"    => "1: a step needs a line such as `recipe Bread` above it"
-}
-
-test "two bakes in a row are refused just if the oven couldn't be ready for the second" {
-  (wait, minutes) = each(
-    ("no wait", 0),
-    ("wait 0 min", 0),
-    ("wait 4 min", 4),
-    ("wait 5 min", 5),
-    ("wait 14 min", 14),
-    ("wait 15 min", 15),
-    ("wait 1 h", 60),
-    ("wait any", Int.max_value()),
+test "a time of an absence that needs no am or pm, and has none, is on the 24-hour clock" {
+  (times, start, end) = each(
+    ("22:00 to 7 am", 1320, 1860),
+    ("09:00 to 9 pm", 540, 1260),
+    ("09:59 to 11 am", 599, 660),
+    ("11 am to 13:00", 660, 780),
+    ("11 pm to 0:30", 1380, 1470),
+    ("10:00 to 11:30", 600, 690),
+    ("10:30 to 07:00", 630, 1860),
   )
-  (above, below, preheating) = each(
-    ("", "", 15),
-    ("preheating 5 min", "", 5),
-    ("", "preheating 5 min", 5),
-    ("", "preheating 61 min", 61),
-  )
-  degrees = each(35, 200, 240)
-  between = each("", "# A comment", "recipe Rolls", "Fill: 1 min, no wait")
-  found = complaint("""
-    dinner 18:00
-    {above}
-    recipe Pie
-    First: 20 min, oven 200, {wait}
-    {between}
-    Second: 20 min, oven {degrees}, no wait
-    {below}
-    """)
-
-  if between is "" | "# A comment" and degrees != 200 and minutes < preheating {
-    expect found.starts_with("4: ") and found.contains("`stays in`")
-    expect found.contains("`wait {clock.length_text(preheating)}`")
-  } else {
-    expect found == "accepted"
-  }
+  expect read_menu("dinner 08:00\nasleep {times}\nrecipe Soup\nBoil: 5 min, no wait").absences
+    == [Absence { reason: :asleep, start, end }]
 }
 
-test "a numbered step doesn't vanish as a comment" {
-  soup = "recipe Soup\n  #1 Chop: 15 min, hands, wait any\n  Simmer: 30 min, hob, no wait"
-  expect complaint("dinner 18:00\n{soup}").starts_with("3: ")
-}
-
-test "wherever it is, a line that begins with # is a comment unless a digit comes straight after" {
-  lines = ["dinner 18:00", "recipe Soup", "Boil #2: 30 min, hob, no wait"]
-  at = each(0..=lines.size)
-  indent = each("", "  ", "\t")
-  rest = each("", " Chop: 15 min, no wait", "2. recipe Pie")
-  for byte in u8(' ')..=u8('~') {
-    line = "{indent}#{Char(byte)}{rest}"
-    text =
-      "{lines[..at].join("\n")}{if at > 0 { "\n" } else { "" }}{line}\n{lines[at..].join("\n")}"
-    if byte is '0'..='9' {
-      expect complaint(text).starts_with("{at + 1}: ")
-    } else {
-      expect read_menu(text) == read_menu(lines.join("\n"))
-    }
-  }
-}
-
-test "two lengths in a row aren't added up" {
-  expect complaint("dinner 18:00\nrecipe Soup\n  Simmer: 30 min 40 min, hob, no wait")
-    .starts_with("3: ")
-}
-
-// Returns every length of two or three parts, with its minutes, or none if it gives a unit twice.
-fn compound_lengths() -> List<(Text, Int?)> {
-  parts: List<(Text, Int, Int)> = [
-    ("0 min", 0, 1),
-    ("40m", 40, 1),
-    ("1 h", 1, 60),
-    ("2hours", 2, 60),
-    ("1 day", 1, 1440),
-  ]
-  pairs = parts.flat_map(first => parts.map(second => [first, second].list()))
-  triples = pairs.flat_map(pair => parts.map(third => pair + [third]))
-  (pairs + triples).flat_map(chosen => {
-    is_clear = Set.of(chosen.map(part => part.2)).size == chosen.size
-    minutes: Int? = if is_clear { chosen.sum(part => part.1 * part.2) } else { none }
-    ["", " "].map(gap => (chosen.map(part => part.0).join(gap), minutes))
-  })
-}
-
-test "wherever a length is written, it's refused just if it gives a unit twice" {
-  line = each("Mix: _, no wait", "Mix: 5 min, wait _", "washing _", "preheating _", "spare _")
-  around = "dinner 18:00\nrecipe Soup\n{line}\nBoil: 5 min, no wait"
-  for (length, meant) in compound_lengths() {
-    if meant is some(minutes) {
-      expect read_menu(around.replace("_", length)) == read_menu(around.replace("_", "{minutes}m"))
-    } else {
-      expect complaint(around.replace("_", length)).starts_with("3: ")
-    }
-  }
-}
-
-test "even a length that gives a unit twice can't be taken for part of a name" {
-  line = each("recipe: _", "recipe Gravy: _", "Mix: _, no wait Boil: 5 min, no wait")
-  for (length, _) in compound_lengths() {
-    expect complaint("dinner 18:00\nrecipe Soup\n{line.replace("_", length)}").starts_with("3: ")
-  }
-}
-
-test "an hour and a half with a space after its colon isn't 30 hours" {
-  expect complaint("dinner 18:00\nrecipe Bread\n  Rise: 1: 30 h, no wait").starts_with("3: ")
-}
-
-test "however its colons are spaced, half of a length is never taken for the end of a title" {
-  title = odd_titles[each(0..odd_titles.size)]
-  colons: List<Text> = [":", ": ", " :", " :\t"]
-  for hours in ["0", "1", "01", "12", "1.5", "9".repeat(30)].list() {
-    for first in colons {
-      for second in colons {
-        line = "{title}{first}{hours}{second}30 h, no wait"
-        expect complaint("dinner 18:00\nrecipe Bread\n{line}").starts_with("3: ")
-      }
-    }
-  }
-}
-
-test "wherever a colon is put in a title or a name, I'm told to take it out" {
-  name = each("Fold turn 1", "Add 2 eggs, beaten", "Out 1000 to 11 am", "Soak 12 h.", "Spare ribs")
-  line = each("_: 30 min, no wait", "recipe _", "recipe: _")
-  for at in 0..=name.size {
-    typed = line.replace("_", "{name[..at]}:{name[at..]}")
-    found = complaint("dinner 18:00\nrecipe Bread\n{typed}")
-    expect found.starts_with("3: ")
-    expect found.contains("take the colon out, or give each step its own line")
-  }
-}
-
-test "a title may have a number anywhere" {
-  title = each("Fold 1", "1", "Fold turn 1", "Fold 2nd", "Stage 1 fold", "Add 2 eggs", "Fold")
-  read = read_menu("dinner 18:00\nrecipe Bread\n{title}: 30 min, no wait")
-  expect read.steps == [Step { dish: 0, title, minutes: 30, may_wait: 0 }]
-}
+// ---- Absences ----
 
 test "reads any number of absences, wherever they are" {
   read = read_menu("""
@@ -405,20 +429,6 @@ test "reads any number of absences, wherever they are" {
     Absence { reason: :out, start: 600, end: 690 },
     Absence { reason: :asleep, start: 750, end: 780 },
   ]
-}
-
-test "any other time of an absence that has no am or pm is on the 24-hour clock" {
-  (times, start, end) = each(
-    ("22:00 to 7 am", 1320, 1860),
-    ("09:00 to 9 pm", 540, 1260),
-    ("09:59 to 11 am", 599, 660),
-    ("11 am to 13:00", 660, 780),
-    ("11 pm to 0:30", 1380, 1470),
-    ("10:00 to 11:30", 600, 690),
-    ("10:30 to 07:00", 630, 1860),
-  )
-  expect read_menu("dinner 08:00\nasleep {times}\nrecipe Soup\nBoil: 5 min, no wait").absences
-    == [Absence { reason: :asleep, start, end }]
 }
 
 test "a mistake in an absence is reported with its line, above or below the rest" {
@@ -469,20 +479,7 @@ test "however it's typed, an absence is refused just if it would make me miss di
   }
 }
 
-test "a step with a mistake gets the same words, whether or not it begins with Out or Asleep" {
-  rest = each(
-    " of the tin",
-    " of the tin: hands, 5 min, no wait",
-    " to cool: 5 min no wait",
-    " 2 tins: 5 min",
-    ": 5 min",
-    ": 5 mns, no wait",
-    ": 1:30 h, no wait",
-    ": soon",
-  )
-  above = "dinner 18:00\nrecipe Bread"
-  expect complaint("{above}\n{each("Out", "Asleep")}{rest}") == complaint("{above}\nMix{rest}")
-}
+// ---- Spare time ----
 
 test "spare time is from a minute to a year, above or below the recipes" {
   (length, minutes) = each(("1 min", 1), ("365 days", 365 * 24 * 60))
@@ -509,18 +506,41 @@ test "a mistake in the spare time is reported with its line, above or below the 
   }
 }
 
-test "a step with a mistake gets the same words, whether or not it begins with Spare" {
-  rest = each(
-    " ribs",
-    " ribs: 1 h",
-    " ribs:1 h oven 180",
-    " ribs: oven 180, 1 h, no wait",
-    " 2 eggs: 5 min",
-    " (if any): 5 min no wait",
-    ": hands, 5 min, no wait",
-    ": 5 mns, no wait",
-    ": 1:30 h, no wait",
+// ---- Waits between bakes ----
+
+test "two bakes in a row are refused just if the oven couldn't be ready for the second" {
+  (wait, minutes) = each(
+    ("no wait", 0),
+    ("wait 0 min", 0),
+    ("wait 4 min", 4),
+    ("wait 5 min", 5),
+    ("wait 14 min", 14),
+    ("wait 15 min", 15),
+    ("wait 1 h", 60),
+    ("wait any", Int.max_value()),
   )
-  above = "dinner 18:00" + each("", "\nrecipe Pork", "\nspare 5 min\nrecipe Pork")
-  expect complaint("{above}\nSpare{rest}") == complaint("{above}\nMix{rest}")
+  (above, below, preheating) = each(
+    ("", "", 15),
+    ("preheating 5 min", "", 5),
+    ("", "preheating 5 min", 5),
+    ("", "preheating 61 min", 61),
+  )
+  degrees = each(35, 200, 240)
+  between = each("", "# A comment", "recipe Rolls", "Fill: 1 min, no wait")
+  found = complaint("""
+    dinner 18:00
+    {above}
+    recipe Pie
+    First: 20 min, oven 200, {wait}
+    {between}
+    Second: 20 min, oven {degrees}, no wait
+    {below}
+    """)
+
+  if between is "" | "# A comment" and degrees != 200 and minutes < preheating {
+    expect found.starts_with("4: ") and found.contains("`stays in`")
+    expect found.contains("`wait {clock.length_text(preheating)}`")
+  } else {
+    expect found == "accepted"
+  }
 }
