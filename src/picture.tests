@@ -8,22 +8,12 @@ import ./viewer { Viewer }
 
 fn svg_for(text: Str) -> Text { svg(schedules.for_text(text)) }
 
+// ---- The file ----
+
 test "names can't break the picture" {
   drawn = svg_for("dinner 6pm\nrecipe Mac & <b>cheese\nStir </svg>: 5 min, hands, no wait")
   expect drawn.contains("Mac &amp; &lt;b&gt;cheese: Stir &lt;/svg&gt;")
   expect not drawn.contains("<b>") and drawn.count("</svg>") == 1
-}
-
-test "every line of the checklist is a caption, in the same order" (seed: u64) {
-  :found(plan) = search.shortest_day(samples.small_menu(seed, most_steps: 10)) else return
-  drawn = svg(plan)
-  var rest = drawn[..]
-  for entry in agenda.agenda(plan) {
-    headline = wording.headline(plan, entry)
-    rest = rest.cut_text(">{headline}</tspan>").1 else panic("no caption says {headline}")
-  }
-
-  expect rest.ends_with("</svg>\n")
 }
 
 // A browser silently ignores an animation that breaks these rules.
@@ -50,25 +40,27 @@ test "the saved picture can be played, and has the parts that the tests look for
   }
 }
 
-fn watch(kind: Kind, seed: u64) {
-  for plan in schedules.offered(kind, seed) {
-    audience.expect_same_day(plan.menu, checklist.checklist(plan), svg(plan))
+// ---- The captions ----
+
+test "every line of the checklist is a caption, in the same order" (seed: u64) {
+  :found(plan) = search.shortest_day(samples.small_menu(seed, most_steps: 10)) else return
+  drawn = svg(plan)
+  var rest = drawn[..]
+  for entry in agenda.agenda(plan) {
+    headline = wording.headline(plan, entry)
+    rest = rest.cut_text(">{headline}</tspan>").1 else panic("no caption says {headline}")
   }
+
+  expect rest.ends_with("</svg>\n")
 }
 
-test "the picture and the checklist show the same day" (seed: u64) { watch(:plain, seed) }
-
-test "so they do for a fixed set of dinners" {
-  set_time_limit(120s)
-  for seed in 0..60 { watch(:plain, u64(seed)) }
+test "the opening title keeps the time of dinner" {
+  film = Viewer.new(svg_for("dinner 6pm\nspare 15 min\nrecipe Pie\nMix: 5 min, wait any"))
+  expect film.text("captions", 0).ends_with("from 17:40 until dinner at 18:00.")
+  expect film.text("captions", film.length) == "18:00 Dinner is ready. Sit down and enjoy it."
 }
 
-test "so they do around the cook's absences" (seed: u64) { watch(:with_absences, seed) }
-
-test "so they do for a fixed set of dinners with absences" {
-  set_time_limit(120s)
-  for seed in 0..30 { watch(:with_absences, u64(seed)) }
-}
+// ---- A night ----
 
 test "the dough goes on rising through a night that passes in a few seconds" {
   film = Viewer.new(svg_for("""
@@ -87,17 +79,35 @@ test "the dough goes on rising through a night that passes in a few seconds" {
   expect sizes[0] < sizes[1] < sizes[2]
 }
 
+// ---- The picture against the checklist ----
+
+fn watch(kind: Kind, seed: u64) {
+  for plan in schedules.offered(kind, seed) {
+    audience.expect_same_day(plan.menu, checklist.checklist(plan), svg(plan))
+  }
+}
+
+test "the picture and the checklist show the same day" (seed: u64) { watch(:plain, seed) }
+
+test "the picture and the checklist show the same day for a fixed set of dinners" {
+  set_time_limit(120s)
+  for seed in 0..60 { watch(:plain, u64(seed)) }
+}
+
+test "the picture and the checklist show the same day around the cook's absences" (seed: u64) {
+  watch(:with_absences, seed)
+}
+
+test "the picture and the checklist show the same day for a fixed set with absences" {
+  set_time_limit(120s)
+  for seed in 0..30 { watch(:with_absences, u64(seed)) }
+}
+
 test "the picture and the checklist show the same spare time" (seed: u64) {
   watch(:with_spare, seed)
 }
 
-test "so they do for a fixed set of dinners with spare time" {
+test "the picture and the checklist show the same day for a fixed set with spare time" {
   set_time_limit(120s)
   for seed in 0..20 { watch(:with_spare, u64(seed)) }
-}
-
-test "the opening title keeps the time of dinner" {
-  film = Viewer.new(svg_for("dinner 6pm\nspare 15 min\nrecipe Pie\nMix: 5 min, wait any"))
-  expect film.text("captions", 0).ends_with("from 17:40 until dinner at 18:00.")
-  expect film.text("captions", film.length) == "18:00 Dinner is ready. Sit down and enjoy it."
 }
