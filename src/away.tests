@@ -28,7 +28,7 @@ test "a job may touch an absence at either end, but may be too long for any day"
   ) == [0, 0, 0, 8 * 60, 13 * 60, none]
 }
 
-test "agrees with looking at every hour" (seed: u64) {
+test "the merged absences, and the room for a job, agree with looking at every hour" (seed: u64) {
   var rng = random.new(seed), absences = List<Absence>()
   dinner = rng.below(24)
   for _ in 0..rng.below(7) {

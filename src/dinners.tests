@@ -258,7 +258,7 @@ fn add_if_harmless(edit menu: Menu, absence: Absence, day: Timetable) -> Bool {
   true
 }
 
-test "the dinners have plenty of everything that makes a day hard" {
+test "real dinners have plenty of everything that makes a day hard" {
   plans = List.filled_by(200, seed => real_dinner(u64(seed)))
   expect plans.all(plan => 15 <= plan.menu.steps.size <= 40)
   expect plans.count(plan => plan.menu.earliest is not none) > 40
@@ -268,13 +268,13 @@ test "the dinners have plenty of everything that makes a day hard" {
   expect plans.count(plan => plan.day.heats.size >= 3) > 40
 }
 
-test "those with absences have plenty of both kinds" {
+test "real dinners with absences have plenty of both nights and outings" {
   menus = List.filled_by(200, seed => real_dinner(u64(seed), with_absences: true).menu)
   expect menus.count(menu => menu.absences.any(absence => absence.reason == :asleep)) > 80
   expect menus.count(menu => menu.absences.any(absence => absence.reason == :out)) > 80
 }
 
-test "most of those that are put off have spare time, and many have an outing in it" {
+test "most real dinners that are put off have spare time, and many have an outing in it" {
   menus = List.filled_by(200, seed => real_dinner_with_spare(u64(seed)).menu)
   expect menus.count(menu => menu.spare > 0) > 150
   expect menus.count(

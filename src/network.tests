@@ -89,7 +89,7 @@ fn settle_around(menu: Menu, lengths: [Int], ties: [Tie]) -> List<Int>? {
   times
 }
 
-test "so they do around absences, with no floor to stop a tie from going around forever" {
+test "times match a slow model around absences, with no floor to stop a circle of ties" {
   set_time_limit(120s)
   for seed in 0..500 {
     var rng = random.new(u64(seed))

@@ -335,7 +335,7 @@ test "a real dinner that can be cooked around my absences is never called imposs
 }
 
 // The few that aren't are those on which the tests' small effort runs out.
-test "of a fixed set of real dinners with absences, none is impossible, and 96% are as short" {
+test "no real dinner of a fixed set with absences is called impossible, and 96% are as short" {
   set_time_limit(120s)
   known = List.filled_by(300, seed => dinners.real_dinner(u64(seed), with_absences: true))
   expect known.count(plan => matches_known_day(plan)) >= 288
