@@ -1,21 +1,60 @@
 # Baking Day Rehearsal
 
-Fits several recipes around one cook and one oven. It works backward from dinner, adds washing and preheating where they're needed, and writes a timed checklist and an animation of the kitchen, so that you can watch the day before you attempt it.
+This program helps a beginner to cook several recipes for one dinner, with one pair of hands and one oven. You write down the steps of each recipe. It works backward from dinner, adds washing and preheating where they're needed, and gives you a timed checklist. It also draws an animation of the kitchen, so that you can watch the day before you attempt it.
+
+## Running it
+
+You describe the dinner in a text file, which is called a menu. This one is examples/supper.txt:
+
+    dinner 18:30
+
+    recipe Scones
+      Mix: 10 min, hands, bowl, no wait
+      Bake: 20 min, oven 220, wait 30 min
+
+    recipe Salad
+      Toss: 5 min, hands, bowl, wait 10 min
+
+From the project's folder, build the program, and then give it the menu and a folder to save in:
 
     stet build -o tmp/rehearse
-    tmp/rehearse examples/sunday.txt tmp/sunday
+    tmp/rehearse examples/supper.txt tmp/supper
 
-That prints the checklist, and saves `checklist.txt` and `kitchen.svg` in tmp/sunday. Open `kitchen.svg` in a web browser. Click the kitchen to pause it, or the chart below to jump to a time.
+It prints this checklist:
 
-Follow the checklist from the top. If something has to be done in the middle of a hands-on job, you're warned under that job: `-- Break off at 17:40. --`.
+    Scones and Salad
+    Begin at 17:55 for dinner at 18:30.
+    That's 35 min, and your hands are busy for 20 min of it.
 
-The day begins as late as it can. On a large menu, the search may stop before it has ruled out a later beginning, and then the checklist says so under its summary:
+    [ ] 17:55  Preheat the oven to 220°
+               It's ready at 18:10.
 
-    A shorter day may be possible. Try a later `start`, or the recipes in another order.
+    [ ] 18:00  Scones: Mix
+               10 min, hands on, in the bowl, until 18:10.
 
-That can save hours, or the day may be the shortest already.
+    [ ] 18:10  Scones: Bake
+               20 min, in the oven at 220°, until 18:30.
+               -- You're free from 18:10 for 10 min. --
+
+    [ ] 18:20  Wash the bowl
+               5 min, hands on.
+
+    [ ] 18:25  Salad: Toss
+               5 min, hands on, in the bowl, until 18:30.
+
+    [ ] 18:30  Scones: Take it out of the oven
+    [ ] 18:30  Turn the oven off
+    [ ] 18:30  Dinner is ready. Sit down and enjoy it.
+
+Follow the checklist from the top. The day begins as late as it can. If something has to be done in the middle of a hands-on job, you're warned under that job, as in `-- Break off at 17:40. --`.
+
+The checklist is also saved in tmp/supper as `checklist.txt`, beside the animation, `kitchen.svg`. Open that in a web browser. Click the kitchen to pause it, or the chart below it to jump to another part of the day.
+
+For a whole dinner of bread, soup and pie, try examples/sunday.txt.
 
 ## Writing a menu
+
+A menu has some settings, and then the recipes, with each step on a line of its own:
 
     # Lines like this one are ignored.
     dinner 6:30 pm
@@ -48,8 +87,6 @@ A step is a title, a colon and how long it takes, followed by these, with commas
 
 To turn the oven up or down with a dish still in it, write two oven steps, with `stays in` on the first, as in `Brown: 15 min, oven 220, stays in`. The second is timed from when you turn the dial. Otherwise the dish comes out until the oven has reached the new temperature, so the menu is refused unless it may wait for at least the preheating time.
 
-Give each step a line of its own. A step's title or a recipe's name can't have a colon in it, not even `Step 1: Knead`, since part of a step could be lost in it. Such a line is refused, though `recipe: Ham` is fine, and names Ham. Write an hour and a half as `1 h 30 min`, not `1:30`. A line can't begin with `#` and a digit, as `#1 Chop` does, since that could be a step or a comment.
-
 ## When you're asleep or out
 
 Say when you're away from the kitchen, in as many lines as you like. This loaf, from examples/overnight.txt, is mixed at 21:45, rises overnight, and is out of the oven in time for church:
@@ -67,8 +104,6 @@ Say when you're away from the kitchen, in as many lines as you like. This loaf, 
       Cool: 30 min, wait any
 
 `asleep` holds every day. `out` holds once, and begins on the day of the dinner, unless you write it as `out 19:00 to 23:00 the day before`. If the second time is earlier than the first, it runs past midnight. You have to be back by dinner.
-
-If one of the two times has am or pm, and the other is from `10:00` to `12:59`, that needs its am or pm too. So `asleep 10:30 to 7 am` is refused, and `asleep 22:00 to 7 am` is fine. In `asleep 10:30 to 07:00`, both times are on the 24-hour clock, so that bedtime is in the morning. For the evening, write `22:30` or `10:30 pm`.
 
 While you're away, no step begins, you have nothing to do, the oven is off and nothing is on the hob. A step such as a rise goes on, and may end, so give it a wait that's long enough. The checklist says `-- You're away from 22:00 until 07:00. --`, and the chart shows that time in gray. If absences overlap or touch, and come to 24 hours or more, it gives both days: `-- You're away from 22:00 2 days before until 07:00 on the day. --`.
 
@@ -89,22 +124,57 @@ The dishes stand until dinner, so each recipe's last step has to allow a wait of
 
 ## If there's no schedule
 
-If the dinner can't be cooked, you're told which dishes clash, and what would help, such as an earlier start, another bowl, a longer wait, or leaving later or coming back sooner. A few recipes take less than a second. With ten or more, or a very tight day, the search may give up after several seconds, and says that it did.
+If the dinner can't be cooked, you're told which dishes clash, and what would help, such as an earlier start, another bowl, a longer wait, or leaving later or coming back sooner.
+
+## If the menu has a mistake
+
+The program refuses a menu that it could misread, and says what to change, with the line if the mistake is in one. These refusals may surprise you:
+
+- A step's title or a recipe's name can't have a colon in it, not even `Step 1: Knead`, since part of a step could be lost in it. `recipe: Ham` is fine, and names Ham.
+- An hour and a half has to be written as `1 h 30 min`, and not as `1:30`.
+- A line can't begin with `#` and a digit, as `#1 Chop` does, since that could be a step or a comment.
+- If one of an absence's two times has am or pm, and the other is from `10:00` to `12:59`, that needs its am or pm too. So `asleep 10:30 to 7 am` is refused, and `asleep 22:00 to 7 am` is fine.
+
+## Exit codes
 
 The exit code is 0 for a schedule, 1 for an impossible dinner, 2 for a mistake in the menu or the command, 3 if the files weren't saved, and 4 if the search gave up.
 
 ## Limits
 
+The kitchen is simpler than a real one:
+
 - Moving a dish or turning the dial is taken to need no time or hands. If you want time for it, add a step with `hands`.
+- Any hands-on job may be broken off for such a move, even one that shouldn't be, such as whisking a sauce.
 - The oven and the hob are taken to hold any number of dishes, so check that yours will fit.
 - Nothing can be left cooking while you're away, not even in a low oven. A roast that's longer than your waking day makes the dinner impossible.
 - Work may fall at night, unless you write an `asleep` line.
 
-## How sure it is
+Some slips in a menu aren't caught:
 
-It's proved that no menu is accepted with a colon in a step's title or a recipe's name. The other proofs begin after your menu has been read, and stop before anything is put into words or drawn.
+- A `#` before a `recipe` line alone gives its steps to the recipe above. To leave a recipe out, put a `#` before each of its lines.
+- Only the ordinary `:` counts as a colon. A look-alike such as `：` is just part of a title or a name.
+- In `asleep 10:30 to 07:00`, both times are on the 24-hour clock, so that bedtime is in the morning. For the evening, write `22:30` or `10:30 pm`.
 
-**Checked on every run.** The search for a schedule isn't proved. So each schedule has to pass a check before it's offered, and it's proved that in any schedule that passes (src/rules.stet):
+The search for a schedule doesn't always finish:
+
+- A few recipes take less than a second. With ten or more, or a very tight day, the search may give up after several seconds, and says that it did.
+- It may give up even on a plainly impossible day, if that has many hands-on jobs.
+- On a large menu, it may stop before it has ruled out a later beginning. The checklist then says under its summary: ``A shorter day may be possible. Try a later `start`, or the recipes in another order.`` That can save hours, or the day may be the shortest already.
+
+The animation has two rough edges:
+
+- A click on the chart goes to the last thing that happened before that time, and not to the very minute.
+- With `asleep`, a step of some weeks crushes the chart and makes a long film.
+
+## What's proved and what's only tested
+
+A rule that's proved holds for every menu, while one that's tested has held for the menus that were tried. In short, it's proved that any schedule you're offered keeps the rules of the kitchen, and that the list of things to do matches it. Finding a schedule, putting it into words and drawing it are only tested, and so is nearly all of reading the menu.
+
+To check both, run `stet prove --thorough` and `stet test --thorough --scripts`.
+
+### Checked on every run
+
+The search for a schedule isn't proved. So each schedule has to pass a check before it's offered, and it's proved that in any schedule that passes (src/rules.stet):
 
 - You never have two hands-on jobs at once, counting washing. Moving a dish or the dial isn't counted as a job, so you may have to break off for it.
 - Dishes share the oven only at the same temperature. No bake begins before the oven has reached it, unless `stays in` kept that dish there while the dial was turned.
@@ -114,9 +184,11 @@ It's proved that no menu is accepted with a colon in a step's title or a recipe'
 - Every step and every planned wash has ended, and the oven is off, by dinner. With `spare`, that's so at least that long before dinner.
 - While you're asleep or out, no step begins, no hands-on job or washing goes on, the oven is off and nothing is on the hob. A step may begin in the very minute that you leave or come back.
 
-It's also proved that the check turns down no schedule that keeps the rules, and that a run which finds no schedule writes no files.
+It's also proved that the check turns down no schedule that keeps the rules.
 
-**Proved** of the list of things to do, from which the checklist and the captions are written (src/agenda.stet and src/duties.stet):
+### Proved
+
+The checklist and the captions are written from one list of things to do. These are proved of that list (src/agenda.stet and src/duties.stet):
 
 - It has every step exactly once, and every wash, preheating, turn of the dial, turning off and "take it out" that the schedule calls for. Each is at its scheduled time, and nothing is made up.
 - It's in order of time, and ends with dinner, at the time that you wrote.
@@ -125,15 +197,21 @@ It's also proved that the check turns down no schedule that keeps the rules, and
 - The oven is set in time for each bake, and the dial is left alone until that bake ends. The oven is turned off before you next go out or to bed, and after the last bake.
 - Nothing is listed in the middle of an absence or of the spare time, and no hands-on job runs into either. You may have something to do as they begin, such as taking out a pie.
 
-**Proved** of an impossible dinner (src/advice.stet): the dishes that are picked out as unable to wait through the spare time are just those whose last wait is shorter than it, and any one of them rules out every schedule. That each gets its line, in the menu's order, is only tested.
+Three other things are proved:
 
-**Only tested,** mostly on generated menus. The "real dinners" among them have 15 to 40 steps, and many begin a day or more ahead.
+- A run that finds no schedule writes no files.
+- The dishes that are picked out as unable to wait through the spare time are just those whose last wait is shorter than it, and any one of them rules out every schedule (src/advice.stet). That each gets its line, in the menu's order, is only tested.
+- No menu is accepted with a colon in a step's title or a recipe's name (src/reader.stet).
 
-- **Reading the menu.** Menus are typed out in many ways, and have to read back the same. The refusals are tested too, including those about am and pm, absences, `spare`, `stays in` and too short a wait between two temperatures.
-- **The printed checklist.** A pretend cook follows it line by line, with nothing else but his recipes. That also tests that no chore is listed twice, that each warning to break off is printed under its job, that the notes of absences and free time are right, and that nothing is washed needlessly.
-- **That "impossible" is true.** Menus of up to 7 steps are compared with trying every timetable, and so are menus of up to 6 with absences, some of which take days. Each kind is also tried with spare time. Real dinners are built around a schedule, with and without absences and spare time, and must never be called impossible.
-- **That the day is the shortest there is, unless the checklist says that it may not be.** Small menus are compared with trying every timetable, and real dinners with the schedule that they were built around. Both are also tried with the search cut short.
-- **That an empty oven is turned off** in a long gap between bakes while you're at home. That's tested on examples.
-- **The advice.** Each suggestion is followed, and has to give a menu that's accepted and a schedule, even on dinners that the search can barely decide. The dishes that are named have to be impossible together. On small menus that's judged by trying every timetable, and on real dinners by the search itself. On small menus, every shorter absence is tried too, to check that the fewest minutes are suggested.
-- **The animation.** The tests play the SVG, and compare its clock, captions, dishes, bowls, cook, oven dial and chart with the pretend cook's day. They use a small viewer of their own, so how it looks in a browser, and pausing and jumping there, were only tried by hand, in Chromium. Rising, browning and how quickly a night passes have just a few examples.
-- **Saving.** After a simulated crash or disk failure, or two runs at once, the checklist is never left beside another day's picture.
+### Only tested
+
+The rest is tested, mostly on generated menus. The "real dinners" among them have 15 to 40 steps, and many begin a day or more ahead.
+
+- **The menu is read as it was meant.** Menus are typed out in many ways, and have to read back the same. The refusals are tested too, including those about am and pm, absences, `spare`, `stays in` and too short a wait between two temperatures.
+- **The printed checklist can be followed.** A pretend cook follows it line by line, with nothing else but his recipes. That also tests that no chore is listed twice, that each warning to break off is printed under its job, that the notes of absences and free time are right, and that nothing is washed needlessly.
+- **A dinner that's called impossible really is.** Menus of up to 7 steps are compared with trying every timetable, and so are menus of up to 6 with absences, some of which take days. Each kind is also tried with spare time. Real dinners are built around a schedule, with and without absences and spare time, and must never be called impossible.
+- **The day is the shortest there is, unless the checklist says that it may not be.** Small menus are compared with trying every timetable, and real dinners with the schedule that they were built around. Both are also tried with the search cut short.
+- **An empty oven is turned off in a long gap between bakes while you're at home.** That's tested on examples.
+- **The advice works.** Each suggestion is followed, and has to give a menu that's accepted and a schedule, even on dinners that the search can barely decide. The dishes that are named have to be impossible together. On small menus that's judged by trying every timetable, and on real dinners by the search itself. On small menus, every shorter absence is tried too, to check that the fewest minutes are suggested.
+- **The animation shows the same day as the checklist.** The tests play the SVG, and compare its clock, captions, dishes, bowls, cook, oven dial and chart with the pretend cook's day. They use a small viewer of their own, so how it looks in a browser, and pausing and jumping there, were only tried by hand, in Chromium. Rising, browning and how quickly a night passes have just a few examples.
+- **The checklist is never left beside another day's picture.** That's tested with simulated crashes and disk failures, and with two runs at once.

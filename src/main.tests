@@ -5,8 +5,10 @@ import ./dinners
 import ./typing
 
 const sunday: Str = embed "../examples/sunday.txt"
+const supper: Str = embed "../examples/supper.txt"
 const overnight: Str = embed "../examples/overnight.txt"
 
+const readme: Str = embed "../README.md"
 const toast: Str = "dinner 08:00\nrecipe Toast\nButter: 2 min, hands, no wait"
 
 const pie: Str =
@@ -57,6 +59,19 @@ test "the overnight loaf is mixed before bed, and can be followed and watched" w
     expect result == CommandResult { exit_code: 0, stdout: saved("checklist.txt") }
     expect result.stdout.contains("Begin at 21:45 the day before for dinner at 13:00.")
     audience.expect_same_day(reader.read_menu(overnight), result.stdout, saved("kitchen.svg"))
+  })
+}
+
+fn indented(text: Str) -> Text {
+  text.lines().map(line => if line.is_empty() { "" } else { "    {line}" }).join("\n")
+}
+
+test "the example in README.md prints the checklist that's shown there" with scenarios {
+  with_tool(() => {
+    result = run_menu(supper)
+    expect result.exit_code == 0
+    expect readme.contains(":\n\n{indented(supper)}\n\n")
+    expect readme.contains("It prints this checklist:\n\n{indented(result.stdout)}\n\n")
   })
 }
 
