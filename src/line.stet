@@ -31,7 +31,7 @@ pub type Slip =
 pub fn classify(text: Str, is_in_recipe: Bool) -> Line {
   if text.is_empty() { return :ignored }
   if text.strip_prefix("#") is some(comment) {
-    is_numbered = comment.char_list().first() is some(c) and unicode.is_digit(c)
+    is_numbered = comment.chars.first() is some(c) and unicode.is_digit(c)
     return if is_numbered { :refused(:comment_or_step) } else { :ignored }
   }
 
@@ -69,8 +69,9 @@ type Ending =
   | other         // "dinner 18:30", or a line with no colon
 
 fn ending_of(details: Str?) -> Ending {
-  text = (details else return :other).trim().lower_ascii()
-  if text.contains(",") and text.get(0)?.is_digit() == true { return :list }
+  typed = (details else return :other).trim()
+  if typed.contains(",") and typed.get(0)?.is_digit() == true { return :list }
+  text = typed.lower_ascii()
   if clock.looks_like_length(text) { return :only_length }
   words = text.words().list()
   has_length = [1, 2].any(count => clock.looks_like_length(words.first_items(count).join(" ")))
@@ -90,7 +91,7 @@ fn rest_of(rest: Str) -> Rest {
     return if has_title_colon { :numbered_title } else { :number }
   }
 
-  begins_with_letter = rest.char_list().first() is some(c) and unicode.is_letter(c)
+  begins_with_letter = rest.chars.first() is some(c) and unicode.is_letter(c)
   if has_title_colon or begins_with_letter { :title } else { :other }
 }
 
